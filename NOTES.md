@@ -1,0 +1,26 @@
+# Notes
+
+## Open questions
+SPEC.md is silent on these. Each says what the program does until the owner decides otherwise.
+
+- **Is a revocation for one zone, or for the whole badge?** The whole badge, since it "beats every
+  grant for the same badge". That includes grants made later. To take away one zone, delete its grant.
+- **Which day does a window across midnight belong to?** The day that it starts. Weekdays from 22:00
+  to 06:00 covers Saturday at 03:00, and not Monday at 03:00.
+- **Whose clock do schedules follow?** The clock at the door, so each zone has a time zone. When the
+  clocks change, a night's window is an hour longer or shorter.
+- **What does a window mean if it starts and ends at the same time?** It could be no time or all
+  day, so it's refused. A whole day is 00:00 to 24:00.
+- **Should a visitor's grant run out by itself?** It doesn't. It lasts until an administrator deletes
+  it or revokes the badge.
+
+## Rules that must always hold
+1. A revoked badge gets in nowhere, whatever it has been granted.
+2. Any other badge gets in exactly when one of its grants for that zone is in force.
+3. A window that starts later than it ends runs across midnight, and a time on its end is outside it.
+4. Every denial names exactly one rule, and that rule really does keep the badge out.
+5. Once a change to a badge's grants, revocations or schedules is saved, no guard gets an answer from
+   before it.
+6. Only administrators change the rules, and only tablets get answers. A lost tablet gets none once
+   its key is revoked.
+7. A guard gets an answer within a moment, even when hundreds of scans arrive together.
