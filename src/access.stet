@@ -1,0 +1,13 @@
+// Who is calling, and which rows they may reach.
+import server/auth
+import server/http
+import server/members_sql
+import ./database { accounts }
+
+// Each role includes those below it. The chief also manages the other administrators' accounts.
+pub const admin_role = 1
+pub const chief_role = 2
+
+pub fn sign_in(request: http.SignInRequest) -> auth.SignIn<Text> {
+  members_sql.identify_caller(request, accounts)
+}

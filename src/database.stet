@@ -1,0 +1,25 @@
+// The tables. The tests check every statement in the program against them.
+import server/db
+import server/idempotency_sql
+import server/members
+import server/members_sql
+import server/session_sql
+
+// The administrators' accounts. A session ends after 12 hours without a request.
+pub const accounts: members_sql.Accounts = members_sql.Accounts {
+  options: members.Options { idle_timeout: 12h },
+}
+
+pub type Migrations {}
+
+// At startup the server runs any of these that it hasn't run before. To change a table, add a step
+// at the end, and never edit one that has run.
+pub Migrations is db.Schema {
+  steps = [
+    // Another app has another id, so neither starts on the other's database.
+    db.app_id("44021b0e3d60aa00"),
+    idempotency_sql.create_table,
+    members_sql.create_table,
+    session_sql.create_table,
+  ]
+}

@@ -1,0 +1,9 @@
+// A scene runs the real server beside an empty database, on a simulated network and clock. The
+// clock starts on Monday 2027-03-01, just after 09:00 UTC.
+import server/db { Schema }
+import server/test_db
+
+pub fn with_server(scene: fn()) {
+  settings: [Str] = ["ADMIN_NAME=chief", "ADMIN_PASSWORD=chief's password"]
+  test_db.run(main, database.Migrations.steps, settings: settings, scene)
+}
