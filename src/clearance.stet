@@ -1,0 +1,116 @@
+// Decides whether a badge may enter a zone, and which rule says so.
+import json { Json }
+import ./week { WeekTime, Window }
+
+pub data Revocation { id: Int, note: Text }
+pub data Schedule { id: Text, windows: List<Window> }
+
+// A grant with no schedule is in force at all times.
+pub data Grant { id: Int, schedule: Schedule? }
+
+// All that bears on one badge at one zone. Each list has its oldest first.
+pub data Rules { is_registered: Bool, revocations: List<Revocation>, grants: List<Grant> }
+
+// The rule that decides a scan. A denial names the first of these that applies, and if it has a
+// choice of revocations or of grants, the oldest.
+pub type DecidingRule =
+  | unknown_badge
+  | revocation(Revocation)
+  | no_grant
+  | outside_schedule(ScheduleOfGrant)
+  | grant(GrantInForce)
+
+pub DecidingRule is Json { tag = :member("kind") }
+pub data ScheduleOfGrant { grant: Int, schedule: Text }
+pub data GrantInForce { id: Int }
+
+// What a tablet is told.
+pub data Answer is Json { allowed: Bool, rule: DecidingRule, reason: Text }
+
+fn Answer.by(take rule: DecidingRule) -> Answer {
+  reason: Text = match rule {
+    :unknown_badge => "This badge isn't registered."
+    :revocation(revocation) => "This badge is revoked: {revocation.note}"
+    :no_grant => "This badge has no grant for this zone."
+    :outside_schedule(named) => "It's outside this badge's schedule, {named.schedule}."
+    :grant(_) => "This badge has a grant for this zone."
+  }
+
+  Answer { allowed: rule is :grant(_), rule, reason }
+}
+
+// A badge's answer at one zone for the whole week: it's let in while one of `grants` is in force,
+// and `otherwise` decides the rest of the time. So it can be cached, and stays right as windows
+// open and close.
+pub type Clearance { grants: List<Grant>, otherwise: DecidingRule }
+pub Clearance is Json
+
+fn Clearance.always(take rule: DecidingRule) -> Clearance {
+  Clearance { grants: [], otherwise: rule }
+}
+
+pub fn Clearance.under(rules: Rules) -> Clearance {
+  if not rules.is_registered { return Clearance.always(:unknown_badge) }
+  if rules.revocations.first() is some(first) { return Clearance.always(:revocation(first)) }
+
+  oldest = rules.grants.first() else return Clearance.always(:no_grant)
+  schedule = oldest.schedule else return Clearance.always(:grant(GrantInForce { id: oldest.id }))
+  Clearance {
+    grants: rules.grants,
+    otherwise: :outside_schedule(ScheduleOfGrant { grant: oldest.id, schedule: schedule.id }),
+  }
+}
+
+pub fn Clearance.answer_at(self, time: WeekTime) -> Answer {
+  grant = @grants.first_where(each => each.covers(time)) else return Answer.by(@otherwise)
+  Answer.by(:grant(GrantInForce { id: grant.id }))
+}
+
+fn Grant.covers(self, time: WeekTime) -> Bool {
+  schedule = @schedule else return true
+  schedule.windows.any(window => window.covers(time))
+}
+
+// ## What's proved of every answer
+
+spec fn is_in_force(grant: Grant, time: WeekTime) -> Bool {
+  schedule = grant.schedule else return true
+  any window in schedule.windows { week.is_inside(window, time) }
+}
+
+spec fn applies(rule: DecidingRule, rules: Rules, time: WeekTime) -> Bool {
+  match rule {
+    :unknown_badge => not rules.is_registered
+    :revocation(named) => rules.revocations.has(named)
+    :no_grant => rules.grants.is_empty()
+    :outside_schedule(named) => any grant in rules.grants {
+      grant.id == named.grant
+        and grant.schedule is some(schedule)
+        and schedule.id == named.schedule
+        and not is_in_force(grant, time)
+    }
+    :grant(named) => any grant in rules.grants { grant.id == named.id and is_in_force(grant, time) }
+  }
+}
+
+pub proof fn a_revocation_beats_every_grant(rules: Rules, time: WeekTime) {
+  require not rules.revocations.is_empty()
+
+  spec answer = Clearance.under(rules).answer_at(time)
+  claim not answer.allowed
+  claim if rules.is_registered { answer.rule is :revocation(_) }
+}
+
+// Nobody gets in without a grant, and nobody who has one is left at the door.
+pub proof fn entry_takes_a_grant_in_force(rules: Rules, time: WeekTime) {
+  require rules.revocations.is_empty()
+
+  claim Clearance.under(rules).answer_at(time).allowed
+    == (rules.is_registered and any grant in rules.grants { is_in_force(grant, time) })
+}
+
+pub proof fn the_named_rule_decides(rules: Rules, time: WeekTime) {
+  spec answer = Clearance.under(rules).answer_at(time)
+  claim applies(answer.rule, rules, time)
+  claim answer.allowed == (answer.rule is :grant(_))
+}
