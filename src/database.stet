@@ -3,12 +3,16 @@ import server/db
 import server/idempotency_sql
 import server/members
 import server/members_sql
+import server/owned
 import server/session_sql
 
 // The administrators' accounts. A session ends after 12 hours without a request.
 pub const accounts: members_sql.Accounts = members_sql.Accounts {
   options: members.Options { idle_timeout: 12h },
 }
+
+// Reads a list's `after` and `limit` from the query string.
+pub type Paging = owned.Wanted<100>
 
 pub type Migrations {}
 
@@ -21,5 +25,10 @@ pub Migrations is db.Schema {
     idempotency_sql.create_table,
     members_sql.create_table,
     session_sql.create_table,
+    db.step("create_zone", "create table zone (id text primary key, time_zone text not null)"),
+    db.step(
+      "create_schedule",
+      "create table schedule (id text primary key, windows jsonb not null)",
+    ),
   ]
 }

@@ -13,9 +13,13 @@ import server/session_sql
 import ./access
 import ./admins
 import ./database
+import ./schedules
+import ./zones
 
 fn add_routes(edit router: http.Router<Text>) {
   admins.add_routes(edit router)
+  zones.add_routes(edit router)
+  schedules.add_routes(edit router)
   router.health("/healthz", () => true)
 }
 
