@@ -4,9 +4,11 @@ import sql
 import server/auth
 import server/http
 import server/members_sql
+import server/owned
 import server/tables
 import server/verbs
 import ./database { accounts }
+import ./names { Code }
 import ./schedules { SavedSchedule }
 import ./zones { Zone }
 
@@ -53,4 +55,53 @@ pub fn schedules() -> sql.Rows<SavedSchedule> { Schedules.readable() }
 
 pub fn schedules_to_change(admin: Admin) -> sql.Writable<Schedules, sql.Everyone> {
   Schedules.whole().for_staff(admin)
+}
+
+// ## A badge's own rows
+// The library treats each badge as a tenant, so a statement reaches only that badge's rows.
+
+pub type BadgeKind {}
+pub BadgeKind is auth.TenantKind { name = "badge" }
+pub type Badge = owned.TenantOf<BadgeKind>
+
+// A badge has no members, and whoever may look at one badge may look at all. So unlike other
+// tenants, it's named by the request. It needn't be registered.
+pub fn badge(id: Code) -> Badge { owned.any_tenant<BadgeKind>(id) }
+
+pub type Badges {}
+
+Badges is tables.OfTenant {
+  Tenant = BadgeKind
+  name = "badge"
+  tenant_column = "id"
+}
+
+pub fn all_badges(admin: Admin) -> sql.Rows<Badges> { Badges.whole().for_staff(admin).read_only() }
+pub fn registration(of: Badge) -> sql.Rows<Badges> { Badges.readable(of) }
+
+pub fn registration_to_change(_: Admin, of: Badge) -> sql.Writable<Badges> { Badges.writable(of) }
+
+pub type Grants {}
+
+Grants is tables.OfTenant {
+  Tenant = BadgeKind
+  name = "zone_grant"
+  tenant_column = "badge"
+}
+
+pub fn grants(of: Badge) -> sql.Rows<Grants> { Grants.readable(of) }
+pub fn grants_to_change(_: Admin, of: Badge) -> sql.Writable<Grants> { Grants.writable(of) }
+
+pub type Revocations {}
+
+Revocations is tables.OfTenant {
+  Tenant = BadgeKind
+  name = "revocation"
+  tenant_column = "badge"
+}
+
+pub fn revocations(of: Badge) -> sql.Rows<Revocations> { Revocations.readable(of) }
+
+pub fn revocations_to_change(_: Admin, of: Badge) -> sql.Writable<Revocations> {
+  Revocations.writable(of)
 }

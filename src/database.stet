@@ -30,5 +30,32 @@ pub Migrations is db.Schema {
       "create_schedule",
       "create table schedule (id text primary key, windows jsonb not null)",
     ),
+    db.step("create_badge", "create table badge (id text primary key, holder text not null)"),
+
+    // A zone or a schedule can't be deleted while a grant names it.
+    db.step(
+      "create_zone_grant",
+      """
+        create table zone_grant (
+          id bigserial primary key,
+          badge text not null references badge on delete cascade,
+          zone text not null references zone,
+          schedule text references schedule);
+        create unique index granted_once on zone_grant (badge, zone, coalesce(schedule, ''));
+        create index grant_by_zone on zone_grant (zone);
+        create index grant_by_schedule on zone_grant (schedule)
+        """,
+    ),
+    db.step(
+      "create_revocation",
+      """
+        create table revocation (
+          id bigserial primary key,
+          badge text not null references badge on delete cascade,
+          note text not null,
+          created_at timestamptz not null default now());
+        create index revocation_by_badge on revocation (badge, id)
+        """,
+    ),
   ]
 }

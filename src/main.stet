@@ -12,6 +12,7 @@ import server/session { Sessions }
 import server/session_sql
 import ./access
 import ./admins
+import ./badges
 import ./database
 import ./schedules
 import ./zones
@@ -20,6 +21,7 @@ fn add_routes(edit router: http.Router<Text>) {
   admins.add_routes(edit router)
   zones.add_routes(edit router)
   schedules.add_routes(edit router)
+  badges.add_routes(edit router)
   router.health("/healthz", () => true)
 }
 

@@ -6,7 +6,7 @@ import server/db { Page, Tx }
 import server/http
 import server/verbs { Verbs }
 import ./access { Admin }
-import ./codes { Code }
+import ./names { Code }
 import ./database { Paging }
 import ./week { Window }
 
@@ -31,7 +31,7 @@ data NewSchedule is Json { windows: List<Window> }
   where windows.size <= 100, "can have at most 100 windows"
 
 fn put_schedule(admin: Admin, edit tx: Tx, id: Str, new: NewSchedule) {
-  code = codes.checked(id)
+  code = names.checked_code(id)
   schedules = access.schedules_to_change(admin)
   tx.execute("""
     insert into {schedules} (id, windows) values ({code}, {json.AsText(new.windows)})

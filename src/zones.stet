@@ -7,7 +7,7 @@ import server/db { Page, Tx }
 import server/http
 import server/verbs { Verbs }
 import ./access { Admin }
-import ./codes { Code }
+import ./names { Code }
 import ./database { Paging }
 
 pub fn add_routes(edit router: http.Router<Text>) {
@@ -25,7 +25,7 @@ fn list_zones(_: Admin, paging: Paging) -> Page<Zone> {
 data ZoneSettings is Json { time_zone: Text }
 
 fn put_zone(admin: Admin, edit tx: Tx, id: Str, new: ZoneSettings) {
-  code = codes.checked(id)
+  code = names.checked_code(id)
   _ = error.check_field(
     "time_zone",
     tzdata.load(new.time_zone),
