@@ -1,6 +1,7 @@
 // Who is calling, and which rows they may reach. A statement takes each table from one of these
 // functions, so a handler can't change a rule without an administrator.
 import sql
+import server/api_keys_sql
 import server/auth
 import server/http
 import server/members_sql
@@ -25,8 +26,22 @@ pub Chief is verbs.Caller<Text> {
   fn admit(take by: Admin, _given: (), edit _tx: verbs.NoDatabase) -> Chief { Chief { admin: by } }
 }
 
+// An administrator, with the session that the library asks for when it makes a key.
+pub check KeyIssuer { pub session: http.SignedIn<Text> }
+
+pub KeyIssuer is verbs.Caller<Text> {
+  checks = ["admin"]
+  role = admin_role
+  fn admit(take by: http.SignedIn<Text>, _given: (), edit _tx: verbs.NoDatabase) -> KeyIssuer {
+    KeyIssuer { session: by }
+  }
+}
+
+// A tablet's key has the kind "device", so only routes that list that kind accept it.
 pub fn sign_in(request: http.SignInRequest) -> auth.SignIn<Text> {
-  members_sql.identify_caller(request, accounts)
+  by_session = members_sql.identify_caller(request, accounts)
+  if by_session is not :unknown { return by_session }
+  api_keys_sql.by_api_key(request.bearer(), members_sql.account_of)
 }
 
 // ## Zones and schedules, which all badges share
@@ -105,3 +120,11 @@ pub fn revocations(of: Badge) -> sql.Rows<Revocations> { Revocations.readable(of
 pub fn revocations_to_change(_: Admin, of: Badge) -> sql.Writable<Revocations> {
   Revocations.writable(of)
 }
+
+// ## Tablets
+
+pub type Tablets {}
+Tablets is tables.Shared { name = "tablet" }
+
+pub fn tablets(_: Admin) -> sql.Writable<Tablets, sql.Everyone> { Tablets.rows() }
+pub fn tablets_to_add(_: KeyIssuer) -> sql.Writable<Tablets, sql.Everyone> { Tablets.rows() }

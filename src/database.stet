@@ -1,4 +1,5 @@
 // The tables. The tests check every statement in the program against them.
+import server/api_keys_sql
 import server/db
 import server/idempotency_sql
 import server/members
@@ -56,6 +57,13 @@ pub Migrations is db.Schema {
           created_at timestamptz not null default now());
         create index revocation_by_badge on revocation (badge, id)
         """,
+    ),
+    api_keys_sql.create_table,
+
+    // `added_by` has no foreign key, since a tablet outlasts its administrator's account.
+    db.step(
+      "create_tablet",
+      "create table tablet (id bigserial primary key, name text not null, added_by text not null)",
     ),
   ]
 }

@@ -15,6 +15,7 @@ import ./admins
 import ./badges
 import ./database
 import ./schedules
+import ./tablets
 import ./zones
 
 fn add_routes(edit router: http.Router<Text>) {
@@ -22,6 +23,7 @@ fn add_routes(edit router: http.Router<Text>) {
   zones.add_routes(edit router)
   schedules.add_routes(edit router)
   badges.add_routes(edit router)
+  tablets.add_routes(edit router)
   router.health("/healthz", () => true)
 }
 
