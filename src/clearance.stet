@@ -1,8 +1,9 @@
 // Decides whether a badge may enter a zone, and which rule says so.
 import json { Json }
+import sql { Row }
 import ./week { WeekTime, Window }
 
-pub data Revocation { id: Int, note: Text }
+pub data Revocation is Row { id: Int, note: Text }
 pub data Schedule { id: Text, windows: List<Window> }
 
 // A grant with no schedule is in force at all times.
@@ -38,6 +39,8 @@ fn Answer.by(take rule: DecidingRule) -> Answer {
 
   Answer { allowed: rule is :grant(_), rule, reason }
 }
+
+pub fn Answer.for_unknown_badge() -> Answer { Answer.by(:unknown_badge) }
 
 // A badge's answer at one zone for the whole week: it's let in while one of `grants` is in force,
 // and `otherwise` decides the rest of the time. So it can be cached, and stays right as windows

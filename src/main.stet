@@ -14,6 +14,7 @@ import ./access
 import ./admins
 import ./badges
 import ./database
+import ./scans
 import ./schedules
 import ./tablets
 import ./zones
@@ -24,6 +25,7 @@ fn add_routes(edit router: http.Router<Text>) {
   schedules.add_routes(edit router)
   badges.add_routes(edit router)
   tablets.add_routes(edit router)
+  scans.add_routes(edit router)
   router.health("/healthz", () => true)
 }
 

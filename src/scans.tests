@@ -1,0 +1,152 @@
+import time
+import server/scenarios { TestClient, anonymous, served_routes, wait }
+import ./admins { chief, new_admin }
+import ./badges { grant, register, revoke_badge }
+import ./main { with_server }
+import ./schedules { set_schedule }
+import ./tablets { new_tablet }
+import ./week { window }
+import ./zones { set_zone }
+
+with scenarios
+
+// Runs a scene with an administrator and a tablet. The zone "lobby" and the badge "b1" exist.
+fn at_the_door(scene: fn(TestClient, TestClient)) {
+  with_server(() => {
+    admin = chief()
+    set_zone(admin, "lobby")
+    register(admin, "b1")
+    scene(admin, new_tablet(admin).1)
+  })
+}
+
+// Returns the kind of rule that decides a scan.
+fn decided_by(tablet: TestClient, badge: Str = "b1", zone: Str = "lobby") -> Text {
+  reply = tablet.get("/clearance?badge={badge}&zone={zone}")
+  kind = reply.text_at("rule.kind")
+  expect reply.json_at("allowed") == "{kind == "grant"}"
+  kind
+}
+
+fn wait_until(utc: Str) {
+  wait((time.parse(utc) else panic("a test's time is valid")) - Clock.now())
+}
+
+test "each answer names its one rule, and gives its reason" {
+  at_the_door((admin, tablet) => {
+    path = "/clearance?badge=b1&zone=lobby"
+    expect tablet.get("/clearance?badge=b2&zone=lobby").body
+      == `{"allowed":false,"rule":{"kind":"unknown_badge"},"reason":"This badge isn't registered."}`
+    expect tablet.get(path).body
+      == `{"allowed":false,"rule":{"kind":"no_grant"},"reason":"This badge has no grant for this zone."}`
+
+    set_schedule(admin, "nights", [window([:mon], "22:00", "06:00")])
+    _ = grant(admin, "b1", "lobby", "nights")
+    expect tablet.get(path).body
+      == `{"allowed":false,"rule":{"kind":"outside_schedule","grant":1,"schedule":"nights"},`
+        + `"reason":"It's outside this badge's schedule, nights."}`
+
+    _ = grant(admin, "b1", "lobby")
+    expect tablet.get(path).body
+      == `{"allowed":true,"rule":{"kind":"grant","id":2},"reason":"This badge has a grant for this zone."}`
+
+    _ = (revoke_badge(admin, "b1"), revoke_badge(admin, "b1"))
+    expect tablet.get(path).body
+      == `{"allowed":false,"rule":{"kind":"revocation","id":1,"note":"lost"},"reason":"This badge is revoked: lost"}`
+
+    // Nothing between the server and the tablet may keep an answer.
+    expect tablet.get(path).header("cache-control").contains("no-store")
+  })
+}
+
+test "a grant is for one badge and one zone" {
+  at_the_door((admin, tablet) => {
+    set_zone(admin, "vault")
+    register(admin, "b2")
+    _ = grant(admin, "b1", "lobby")
+    expect decided_by(tablet, "b1", "lobby") == "grant"
+    expect decided_by(tablet, "b1", "vault") == "no_grant"
+    expect decided_by(tablet, "b2", "lobby") == "no_grant"
+  })
+}
+
+test "a revocation beats later grants too, until every revocation is lifted" {
+  at_the_door((admin, tablet) => {
+    ids = [revoke_badge(admin, "b1"), revoke_badge(admin, "b1")]
+    _ = grant(admin, "b1", "lobby")
+    for id in ids {
+      expect decided_by(tablet) == "revocation"
+      expect admin.delete("/badges/b1/revocations/{id}").status() == 204
+    }
+
+    expect decided_by(tablet) == "grant"
+  })
+}
+
+test "a foreign card is denied, and an unknown zone is an error" {
+  at_the_door((admin, tablet) => {
+    _ = grant(admin, "b1", "lobby")
+    for card in ["B1", "b1%20", "b1%00", "https%3A%2F%2Fexample.com", "b".repeat(65)] {
+      expect decided_by(tablet, card) == "unknown_badge"
+    }
+
+    reply = tablet.get("/clearance?badge=b1&zone=attic")
+    expect reply.status() == 404 and reply.contains("unknown_zone")
+  })
+}
+
+// Tokyo is 9 hours ahead of UTC, so the scene begins there on Monday at 18:00.
+test "a night cleaner gets in from 22:00 until 06:00, by the clock at the door" {
+  at_the_door((admin, tablet) => {
+    set_zone(admin, "lobby", "Asia/Tokyo")
+    set_schedule(admin, "nights", [window([:mon], "22:00", "06:00")])
+    _ = grant(admin, "b1", "lobby", "nights")
+    for (utc, expected) in [
+      ("12:59:59", "outside_schedule"),
+      ("13:00:00", "grant"),
+      ("15:00:00", "grant"),
+      ("20:59:59", "grant"),
+      ("21:00:00", "outside_schedule"),
+    ] {
+      wait_until("2027-03-01T{utc}Z")
+      expect decided_by(tablet) == expected
+    }
+  })
+}
+
+test "a lost tablet gets no answer once it's deleted, and the others still do" {
+  at_the_door((admin, tablet) => {
+    (id, lost) = new_tablet(admin)
+    expect decided_by(lost) == "no_grant"
+    expect admin.delete("/tablets/{id}").status() == 204
+    expect lost.get("/clearance?badge=b1&zone=lobby").status() == 401
+    expect decided_by(tablet) == "no_grant"
+  })
+}
+
+test "a tablet outlasts the administrator who added it" {
+  at_the_door((admin, _) => {
+    (id, ann) = new_admin("ann")
+    (_, tablet) = new_tablet(ann)
+    register(ann, "b2")
+    expect admin.delete("/admins/{id}").status() == 204
+    expect decided_by(tablet, "b2") == "no_grant"
+  })
+}
+
+// This finds the routes by itself, including any that are added later.
+test "only tablets get answers, and only administrators do anything else" {
+  at_the_door((admin, tablet) => {
+    forger = anonymous().with_header("authorization", "Bearer tablet_{"0".repeat(32)}")
+    routes = served_routes().filter(((_, pattern)) => pattern is not "/login" | "/healthz")
+    expect routes.has(("GET", "/clearance")) and routes.has(("PUT", "/badges/:id"))
+    for (method, pattern) in routes {
+      wrong_kind = if pattern == "/clearance" { admin } else { tablet }
+      for path in scenarios.fill_in_path(pattern, ["1"]) {
+        for client in [anonymous(), forger, wrong_kind] {
+          expect client.call(method, path, "").status() == 401
+        }
+      }
+    }
+  })
+}
