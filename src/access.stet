@@ -3,6 +3,7 @@
 import sql
 import server/api_keys_sql
 import server/auth
+import server/db { Tx }
 import server/http
 import server/members_sql
 import server/owned
@@ -10,6 +11,7 @@ import server/tables
 import server/verbs
 import ./database { accounts }
 import ./names { Code }
+import ./scans
 import ./schedules { SavedSchedule }
 import ./zones { Zone }
 
@@ -45,6 +47,8 @@ pub fn sign_in(request: http.SignInRequest) -> auth.SignIn<Text> {
 }
 
 // ## Zones and schedules, which all badges share
+// The only way to change one drops every badge's cached answers. Changes are rare, and that's one
+// write however many badges use it, with no badge missed for being granted it at the same moment.
 
 pub type Zones {}
 
@@ -55,7 +59,8 @@ Zones is tables.Unowned {
 
 pub fn zones() -> sql.Rows<Zone> { Zones.readable() }
 
-pub fn zones_to_change(admin: Admin) -> sql.Writable<Zones, sql.Everyone> {
+pub fn zones_to_change(edit tx: Tx, admin: Admin) -> sql.Writable<Zones, sql.Everyone> {
+  scans.forget_all_answers(edit tx)
   Zones.whole().for_staff(admin)
 }
 
@@ -68,12 +73,14 @@ Schedules is tables.Unowned {
 
 pub fn schedules() -> sql.Rows<SavedSchedule> { Schedules.readable() }
 
-pub fn schedules_to_change(admin: Admin) -> sql.Writable<Schedules, sql.Everyone> {
+pub fn schedules_to_change(edit tx: Tx, admin: Admin) -> sql.Writable<Schedules, sql.Everyone> {
+  scans.forget_all_answers(edit tx)
   Schedules.whole().for_staff(admin)
 }
 
 // ## A badge's own rows
-// The library treats each badge as a tenant, so a statement reaches only that badge's rows.
+// The library treats each badge as a tenant, so a statement reaches only that badge's rows, and
+// a write to any of them drops its cached answers.
 
 pub type BadgeKind {}
 pub BadgeKind is auth.TenantKind { name = "badge" }

@@ -1,5 +1,6 @@
 // The tables. The tests check every statement in the program against them.
 import server/api_keys_sql
+import server/cached
 import server/db
 import server/idempotency_sql
 import server/members
@@ -65,5 +66,6 @@ pub Migrations is db.Schema {
       "create_tablet",
       "create table tablet (id bigserial primary key, name text not null, added_by text not null)",
     ),
+    cached.create_table,
   ]
 }

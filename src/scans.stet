@@ -3,6 +3,7 @@ import error
 import json { Json }
 import sql { Row }
 import tzdata
+import server/cached
 import server/db { Tx }
 import server/http { SignedIn }
 import server/verbs { Verbs }
@@ -24,23 +25,37 @@ data Scan is http.Query { badge: Text, zone: Code }
 fn scan(_tablet: SignedIn<Text>, edit tx: Tx, asked: Scan) -> Answer {
   // A guard may be handed any card, so one that can't be ours is a denial and not a bad request.
   id = Code.of(asked.badge) else return Answer.for_unknown_badge()
-  found = clearance_at(edit tx, access.badge(id), asked.zone)
+  found = cached.get(edit tx, access.badge(id), AtZone { zone: asked.zone })
   time_zone =
     tzdata.load(found.time_zone) else panic("a zone's time zone was checked when it was saved")
   found.clearance.answer_at(WeekTime.at(Clock.now(), time_zone))
 }
 
+// The time isn't part of the question, since a Clearance answers for the whole week.
+data AtZone is Json { zone: Code }
 data ZoneClearance is Json { time_zone: Text, clearance: Clearance }
 
-fn clearance_at(edit tx: Tx, badge: Badge, zone_id: Code) -> ZoneClearance {
-  zone = tx.find<Zone>(access.zones(), zone_id)
-    else fail error.new(404, "There's no such zone.", code: "unknown_zone")
+// The library keeps a version for each badge in the database. A change raises it as it commits, and
+// every scan reads it, so no copy of the server can return an entry from before the change.
+AtZone is cached.Question<Badge> {
+  name = "clearances"
 
-  ZoneClearance {
-    time_zone: zone.time_zone,
-    clearance: Clearance.under(read_rules(edit tx, badge, zone_id)),
+  // This only matters after an edit by hand, which raises no version.
+  ttl = 1h
+
+  fn answer(self, badge: Badge, edit tx: Tx) -> ZoneClearance {
+    zone = tx.find<Zone>(access.zones(), @zone)
+      else fail error.new(404, "There's no such zone.", code: "unknown_zone")
+
+    ZoneClearance {
+      time_zone: zone.time_zone,
+      clearance: Clearance.under(read_rules(edit tx, badge, @zone)),
+    }
   }
 }
+
+// Drops every badge's cached answers when `tx` commits.
+pub fn forget_all_answers(edit tx: Tx) { cached.forget_everyones<AtZone, Badge>(edit tx) }
 
 data GrantRow is Row { id: Int, schedule: Text?, windows: json.AsText<List<Window>>? }
 

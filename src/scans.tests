@@ -1,5 +1,7 @@
+import tasks
 import time
 import server/scenarios { TestClient, anonymous, served_routes, wait }
+import server/test_db
 import ./admins { chief, new_admin }
 import ./badges { grant, register, revoke_badge }
 import ./main { with_server }
@@ -148,5 +150,103 @@ test "only tablets get answers, and only administrators do anything else" {
         }
       }
     }
+  })
+}
+
+// ## The cache
+
+test "answers are cached, and a change to a badge drops all of its own and no other's" {
+  at_the_door((admin, tablet) => {
+    set_zone(admin, "vault")
+    register(admin, "b2")
+    scans = [("b1", "lobby"), ("b1", "vault"), ("b2", "lobby")]
+    for (badge, zone) in scans { _ = grant(admin, badge, zone) }
+    expect scans.all(((badge, zone)) => decided_by(tablet, badge, zone) == "grant")
+
+    // The server isn't told of this, so it shows which answers come from the cache.
+    with db.Pool = db.new_pool(), db.Db = test_db.of_scene() {
+      _ = db.execute("delete from zone_grant")
+    }
+
+    expect scans.all(((badge, zone)) => decided_by(tablet, badge, zone) == "grant")
+
+    register(admin, "b1")
+    expect scans.map(((badge, zone)) => decided_by(tablet, badge, zone))
+      == ["no_grant", "no_grant", "grant"]
+
+    wait(1h)
+    expect decided_by(tablet, "b2") == "no_grant"
+  })
+}
+
+// Each scan caches the answer that the next change has to drop.
+test "every kind of change shows in the very next scan" {
+  at_the_door((admin, tablet) => {
+    set_schedule(admin, "shift", [window([:mon], "08:00", "16:00")])
+    expect decided_by(tablet, "b2") == "unknown_badge"
+    register(admin, "b2")
+    expect decided_by(tablet, "b2") == "no_grant"
+    grant_id = grant(admin, "b2", "lobby", "shift")
+    expect decided_by(tablet, "b2") == "grant"
+    revocation_id = revoke_badge(admin, "b2")
+    expect decided_by(tablet, "b2") == "revocation"
+    _ = admin.delete("/badges/b2/revocations/{revocation_id}")
+    expect decided_by(tablet, "b2") == "grant"
+    set_schedule(admin, "shift", [window([:mon], "16:00", "24:00")])
+    expect decided_by(tablet, "b2") == "outside_schedule"
+    set_zone(admin, "lobby", "Asia/Tokyo")
+    expect decided_by(tablet, "b2") == "grant"
+    _ = admin.delete("/badges/b2/grants/{grant_id}")
+    expect decided_by(tablet, "b2") == "no_grant"
+    _ = admin.delete("/badges/b2")
+    expect decided_by(tablet, "b2") == "unknown_badge"
+    _ = admin.delete("/zones/lobby")
+    expect tablet.get("/clearance?badge=b2&zone=lobby").status() == 404
+  })
+}
+
+// The danger is a scan that reads the old rules, and fills the cache after the change commits.
+test "scans that race with a change leave no old answer behind" {
+  set_time_limit(120s)
+  is_revocation = each(true, false)
+  at_the_door((admin, tablet) => {
+    set_schedule(admin, "shift", [window([:mon], "08:00", "16:00")])
+    _ = grant(admin, "b1", "lobby", "shift")
+    expected = if is_revocation { "revocation" } else { "outside_schedule" }
+    simulate(only: [], () => {
+      _ = tasks.map_index(4, i => {
+        if i > 0 {
+          for _ in 0..2 { expect ["grant", expected].has(decided_by(tablet)) }
+          return
+        }
+
+        if is_revocation { _ = revoke_badge(admin, "b1") } else { set_schedule(admin, "shift", []) }
+        expect decided_by(tablet) == expected
+      })
+    })
+
+    expect decided_by(tablet) == expected
+  })
+}
+
+test "whatever fails during a revocation, scans go by what was saved" {
+  set_time_limit(300s)
+  at_the_door((admin, tablet) => {
+    _ = grant(admin, "b1", "lobby")
+    expect decided_by(tablet) == "grant"
+    reply = simulate(() => admin.post("/badges/b1/revocations", `{"note":"lost"}`))
+
+    is_saved = not test_db.rows("select id from revocation").is_empty()
+    if reply.end is :status(201) { expect is_saved }
+    expect decided_by(tablet) == if is_saved { "revocation" } else { "grant" }
+  })
+}
+
+test "without the database, a scan gets an error and not a cached answer" {
+  at_the_door((admin, tablet) => {
+    _ = grant(admin, "b1", "lobby")
+    expect decided_by(tablet) == "grant"
+    scenarios.set_peer("sql", :down)
+    expect tablet.get("/clearance?badge=b1&zone=lobby").status() == 503
   })
 }
