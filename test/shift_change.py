@@ -1,0 +1,125 @@
+#!/usr/bin/env python3
+"""Runs two copies of the built server on one database, through a shift change."""
+import asyncio
+import json
+import os
+import subprocess
+import time
+
+PORTS = [int(os.environ["PORT"]), int(os.environ["PORT"]) + 1]
+LOGIN = {"name": "chief", "password": "chief's password"}
+DAYS = ["mon", "tue", "wed", "thu", "fri", "sat", "sun"]
+ALL_WEEK = {"windows": [{"days": DAYS, "start": "00:00", "end": "24:00"}]}
+BADGES = [f"b{n}" for n in range(600)]
+
+# A burst takes a small part of this, but other tests share the machine.
+MAX_BURST_SECONDS = 5
+
+
+class Client:
+    def __init__(self, port, token=None):
+        self.port, self.token = port, token
+
+    async def call(self, method, path, body=None, status=200):
+        sent = b"" if body is None else json.dumps(body).encode()
+        head = [f"{method} {path} HTTP/1.1", "host: 127.0.0.1", "connection: close",
+                "content-type: application/json", f"content-length: {len(sent)}"]
+        if self.token:
+            head.append(f"authorization: Bearer {self.token}")
+        reader, writer = await asyncio.open_connection("127.0.0.1", self.port)
+        writer.write("\r\n".join(head).encode() + b"\r\n\r\n" + sent)
+        reply_head, _, reply = (await reader.read()).partition(b"\r\n\r\n")
+        writer.close()
+        assert int(reply_head.split()[1]) == status, (method, path, reply_head, reply)
+        return json.loads(reply) if reply.startswith(b"{") else None
+
+    async def scan(self, badge):
+        answer = await self.call("GET", f"/clearance?badge={badge}&zone=lobby")
+        assert answer["allowed"] == (answer["rule"]["kind"] == "grant"), answer
+        return answer["rule"]["kind"]
+
+    async def register(self, badge, schedules):
+        await self.call("PUT", f"/badges/{badge}", {"holder": badge}, 204)
+        for schedule in schedules:
+            grant = {"zone": "lobby", "schedule": schedule}
+            await self.call("POST", f"/badges/{badge}/grants", grant, 201)
+
+
+async def wait_until_up(port):
+    for _ in range(600):
+        try:
+            return await Client(port).call("GET", "/healthz")
+        except OSError:
+            await asyncio.sleep(0.1)
+    raise TimeoutError("the server didn't start")
+
+
+async def burst(title, tablet, badges, expected):
+    began = time.monotonic()
+    kinds = await asyncio.gather(*(tablet.scan(badge) for badge in badges))
+    seconds = time.monotonic() - began
+    print(f"{title}: {len(badges)} scans at once in {seconds:.2f} s")
+    assert set(kinds) == {expected}, (title, set(kinds))
+    assert seconds < MAX_BURST_SECONDS, title
+
+
+async def changes_show_on_both_copies(admin, tablets):
+    """Revokes a badge and lifts that, over and over, while other scans keep refilling the caches."""
+    is_done = False
+
+    async def keep_scanning(tablet):
+        while not is_done:
+            assert await tablet.scan("b0") in ("grant", "revocation")
+
+    others = [asyncio.create_task(keep_scanning(tablet)) for tablet in tablets * 4]
+    for _ in range(100):
+        added = await admin.call("POST", "/badges/b0/revocations", {"note": "lost"}, 201)
+        assert [await tablet.scan("b0") for tablet in tablets] == ["revocation"] * 2
+        await admin.call("DELETE", f"/badges/b0/revocations/{added['id']}", status=204)
+        assert [await tablet.scan("b0") for tablet in tablets] == ["grant"] * 2
+    is_done = True
+    await asyncio.gather(*others)
+
+
+async def largest_badge(admin, tablet):
+    """Scans a badge that has the most grants allowed, each with the largest schedule."""
+    window = {"days": DAYS, "start": "00:00", "end": "24:00"}
+    schedules = [f"large{n}" for n in range(20)]
+    for schedule in schedules:
+        await admin.call("PUT", f"/schedules/{schedule}", {"windows": [window] * 100}, 204)
+    await admin.register("large", schedules)
+    await burst("largest badge", tablet, ["large"] * 100, "grant")
+
+
+async def main():
+    for port in PORTS:
+        await wait_until_up(port)
+    admin = Client(PORTS[0], (await Client(PORTS[0]).call("POST", "/login", LOGIN))["token"])
+    added = await admin.call("POST", "/tablets", {"name": "door", "password": LOGIN["password"]}, 201)
+    tablets = [Client(port, added["key"]) for port in PORTS]
+    await admin.call("PUT", "/zones/lobby", {"time_zone": "Europe/Berlin"}, 204)
+    await admin.call("PUT", "/schedules/shift", ALL_WEEK, 204)
+    for at in range(0, len(BADGES), 8):
+        await asyncio.gather(*(admin.register(badge, ["shift"]) for badge in BADGES[at:at + 8]))
+
+    await burst("nothing cached", tablets[1], BADGES, "grant")
+    await burst("all cached", tablets[1], BADGES, "grant")
+    await changes_show_on_both_copies(admin, tablets)
+    await admin.call("PUT", "/schedules/shift", {"windows": []}, 204)
+    await burst("after the other copy changed the schedule", tablets[1], BADGES, "outside_schedule")
+    await largest_badge(admin, tablets[1])
+
+    await admin.call("DELETE", f"/tablets/{added['id']}", status=204)
+    for tablet in tablets:
+        await tablet.call("GET", "/clearance?badge=b0&zone=lobby", status=401)
+
+
+settings = {**os.environ, "ADMIN_NAME": LOGIN["name"], "ADMIN_PASSWORD": LOGIN["password"]}
+servers = [subprocess.Popen([os.environ["PROGRAM"]], env={**settings, "PORT": str(port)}) for port in PORTS]
+try:
+    asyncio.run(asyncio.wait_for(main(), 240))
+finally:
+    for server in servers:
+        server.terminate()
+    for server in servers:
+        server.wait()
