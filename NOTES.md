@@ -24,3 +24,25 @@ SPEC.md is silent on these. Each says what the program does until the owner deci
 6. Only administrators change the rules, and only tablets get answers. A lost tablet gets none once
    its key is revoked.
 7. A guard gets an answer within a moment, even when hundreds of scans arrive together.
+
+## Other rules
+- The id of a badge, a zone or a schedule is 1 to 64 ASCII letters, digits, `-`, `_` or `:`, and its
+  case matters. A scan of any other card is denied as an unknown badge, whatever the zone.
+- A holder's name, a tablet's name and a revocation's note have 1 to 200 characters.
+- A schedule has up to 100 windows. One with none lets nobody in.
+- A badge can have 20 grants for one zone, each with a different schedule.
+- A badge stays revoked until each of its revocations is deleted. Deleting the badge deletes its
+  grants and revocations.
+- A zone or a schedule can't be deleted while a grant names it.
+- Any tablet may ask about any zone.
+- A cached answer covers one badge at one zone for the whole week. The clock is read at every scan, so
+  the cache never holds a window open.
+- A change to any zone or schedule drops the cached answers of all badges.
+- An edit that's made directly in the database, or a restore, can take an hour to show. Restart the
+  servers after one.
+- While the database is down, a scan gets 503, and never a cached answer.
+- The chief is the administrator from `ADMIN_NAME`. Starting with a new name adds another chief, but
+  no chief can be removed, so change the password when that job changes hands.
+- An administrator's session ends after 12 hours without a request.
+- A tablet keeps working after the administrator who added it is removed. Its `added_by` says who
+  that was.
