@@ -9,6 +9,7 @@ import server/members_sql
 import server/owned
 import server/tables
 import server/verbs
+import ./changes { Change }
 import ./database { accounts }
 import ./names { Code }
 import ./scans
@@ -135,3 +136,14 @@ Tablets is tables.Shared { name = "tablet" }
 
 pub fn tablets(_: Admin) -> sql.Writable<Tablets, sql.Everyone> { Tablets.rows() }
 pub fn tablets_to_add(_: KeyIssuer) -> sql.Writable<Tablets, sql.Everyone> { Tablets.rows() }
+
+// ## The log of changes, which only the database's triggers write
+
+pub type Changes {}
+
+Changes is tables.Unowned {
+  name = "rule_change"
+  Public = Change
+}
+
+pub fn changes() -> sql.Rows<Change> { Changes.readable() }

@@ -67,5 +67,74 @@ pub Migrations is db.Schema {
       "create table tablet (id bigserial primary key, name text not null, added_by text not null)",
     ),
     cached.create_table,
+
+    // See changes.stet. The lock is taken as a transaction commits, and held until it has, so
+    // numbers are committed in order. A counter in a row would do that too, but any two
+    // serializable transactions that raised it would conflict.
+    db.step(
+      "create_rule_change",
+      """
+        create table rule_change (kind text, id text, number bigserial, primary key (kind, id));
+        create index rule_change_by_number on rule_change (number);
+
+        create function note_change() returns trigger language plpgsql set search_path from current as $$
+        declare
+          subject text;
+        begin
+          perform pg_advisory_xact_lock('rule_change'::regclass::oid::bigint);
+          foreach subject in array array[to_jsonb(old) ->> tg_argv[1], to_jsonb(new) ->> tg_argv[1]] loop
+            -- Deleting a badge deletes any number of rows, and one note is enough.
+            continue when subject is null
+              or current_setting('rule_change.last', true) = tg_argv[0] || ' ' || subject;
+            perform set_config('rule_change.last', tg_argv[0] || ' ' || subject, true);
+            insert into rule_change (kind, id) values (tg_argv[0], subject)
+            on conflict (kind, id) do update set number = excluded.number;
+          end loop;
+          return null;
+        end $$
+        """,
+    ).ignorable(),
+    db.step(
+      "note_zone_changes",
+      """
+        create constraint trigger note_change after insert or update or delete on zone
+        initially deferred for each row execute function note_change('zone', 'id')
+        """,
+    ).ignorable(),
+    db.step(
+      "note_schedule_changes",
+      """
+        create constraint trigger note_change after insert or update or delete on schedule
+        initially deferred for each row execute function note_change('schedule', 'id')
+        """,
+    ).ignorable(),
+    db.step(
+      "note_badge_changes",
+      """
+        create constraint trigger note_change after insert or update or delete on badge
+        initially deferred for each row execute function note_change('badge', 'id')
+        """,
+    ).ignorable(),
+    db.step(
+      "note_grant_changes",
+      """
+        create constraint trigger note_change after insert or update or delete on zone_grant
+        initially deferred for each row execute function note_change('badge', 'badge')
+        """,
+    ).ignorable(),
+    db.step(
+      "note_revocation_changes",
+      """
+        create constraint trigger note_change after insert or update or delete on revocation
+        initially deferred for each row execute function note_change('badge', 'badge')
+        """,
+    ).ignorable(),
+    db.step(
+      "note_key_changes",
+      """
+        create constraint trigger note_change after delete on st_key
+        initially deferred for each row execute function note_change('key', 'id')
+        """,
+    ).ignorable(),
   ]
 }
