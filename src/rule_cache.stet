@@ -1,0 +1,150 @@
+// What one copy of the server remembers of the rules, from which it answers scans.
+//
+// All that it holds is as it was in the database just after change number `seen`. A change drops
+// what it touches, and for a scan that needs something which isn't held, there's no answer.
+import tzdata
+import zone
+import ./badge_table { BadgeRules, BadgeTable }
+import ./changes { Change, Kind }
+import ./clearance { Answer, Clearance, Grant, Rules, Schedule }
+import ./week { WeekTime, Window }
+
+// This only matters after a `truncate` or a restore, which the log doesn't show. It also frees the
+// records that have been replaced.
+const lifetime = 1h
+
+// A moment in a cache's life. Its `era` goes up whenever it's emptied.
+pub data Mark { era: Int, seen: Int }
+
+// What the database has under an id, which may be nothing.
+pub type Saved = badge(BadgeRules) | zone(time_zone: Text?) | schedule(windows: List<Window>?)
+
+table kind_of(saved: Saved) -> Kind {
+  :badge(_)    => :badge
+  :zone(_)     => :zone
+  :schedule(_) => :schedule
+}
+
+// An answer from `changes.read_from(first, limit)`.
+pub data News { first: Int, changes: List<Change>, is_cut_off: Bool }
+
+pub type RuleCache {
+  era: Int = 0,
+  seen: Int = 0,
+  emptied_at: MonotonicTime,
+
+  badges: BadgeTable = BadgeTable.new(),
+  schedules: Map<Text, Schedule> = Map(),
+  time_zone_of: Map<Text, Text> = Map(),
+  time_zones: Map<Text, zone.Zone> = Map(),
+
+  // If this is set, a badge that's neither held nor dropped isn't registered.
+  is_whole: Bool = false,
+
+  // For each kind, the ids that have been dropped and not filled again, with the change that did
+  // it.
+  dropped: List<Map<Text, Int>> = List.filled(Kind.all.size, Map()),
+}
+
+pub fn RuleCache.new(now: MonotonicTime) -> RuleCache { RuleCache { emptied_at: now } }
+
+pub fn RuleCache.mark(self) -> Mark { Mark { era: @era, seen: @seen } }
+
+// ## Answering
+
+// Returns none if the database has to be asked.
+pub fn RuleCache.answer(self, badge: Str, zone_id: Str, now: Moment) -> Answer? {
+  time_zone = try @time_zones.get(try @time_zone_of.get(zone_id))
+  Clearance.under(try @rules(badge, zone_id)).answer_at(WeekTime.at(now, time_zone))
+}
+
+fn RuleCache.rules(self, badge: Str, zone_id: Str) -> Rules? {
+  if @dropped[Int(Kind.badge)].has(badge) { return none }
+
+  var rules = Rules { is_registered: false, revocations: [], grants: [] }
+  held = @badges.get(badge, zone_id) else return if @is_whole { rules } else { none }
+  rules.is_registered = held.is_registered
+  if held.revocation is some(oldest) { rules.revocations.push(oldest) }
+  for grant in held.grants {
+    schedule: Schedule? = if grant.schedule is some(id) { try @schedules.get(id) } else { none }
+    rules.grants.push(Grant { id: grant.id, schedule })
+  }
+
+  rules
+}
+
+// ## Dropping
+
+// Drops all that the news touches. Several cores read the log, so this may be old news.
+pub fn RuleCache.hear(edit self, news: News, now: MonotonicTime) {
+  newest = news.changes.first()?.number else 0
+  is_complete_from = if news.is_cut_off { news.changes.last()?.number else 0 } else { news.first }
+
+  // A read includes the last change that was seen, so if that has gone, the database was restored.
+  if newest < news.first { return @empty(newest, now) }
+  if is_complete_from > @seen or now - @emptied_at >= lifetime {
+    return @empty(max(newest, @seen), now)
+  }
+
+  for change in news.changes {
+    if change.number > @seen { @drop(change) }
+  }
+
+  @seen = max(newest, @seen)
+}
+
+fn RuleCache.empty(edit self, seen: Int, now: MonotonicTime) {
+  self = RuleCache { era: @era + 1, seen, emptied_at: now }
+}
+
+fn RuleCache.drop(edit self, change: Change) {
+  match change.kind {
+    :badge => {}  // `rules` doesn't look at a dropped badge's record.
+    :zone => @time_zone_of.swap_remove(change.id)
+    :schedule => @schedules.swap_remove(change.id)
+    :key => return
+  }
+
+  @dropped[Int(change.kind)][change.id] = change.number
+}
+
+// ## Filling
+
+pub fn RuleCache.is_whole(self) -> Bool { @is_whole }
+pub fn RuleCache.size_in_bytes(self) -> Int { @badges.size_in_bytes() }
+pub fn RuleCache.dropped_count(self, kind: Kind) -> Int { @dropped[Int(kind)].size }
+
+pub fn RuleCache.dropped_ids(self, kind: Kind, limit: Int) -> List<Text> {
+  ids = @dropped[Int(kind)]
+  List.filled_by(min(ids.size, limit), i => ids.key_at(i))
+}
+
+// Keeps those of `rows` that haven't changed since `mark`. They have to have been read after that,
+// and the log has to have been heard after them, so that they're neither older nor newer than the
+// rest. Only one task may fill a cache, or its rows could replace another's newer ones.
+pub fn RuleCache.fill(edit self, mark: Mark, rows: [(Text, Saved)]) {
+  if mark.era != @era { return }
+  for (id, saved) in rows {
+    edit dropped = @dropped[Int(kind_of(saved))]
+    if dropped.get(id) is some(number) and number > mark.seen { continue }
+    dropped.swap_remove(id)
+
+    match saved {
+      :badge(rules) => @badges.put(id, rules)
+      :zone(some(name)) => @put_zone(id, name)
+      :schedule(some(windows)) => @schedules[id] = Schedule { id, windows }
+      :zone(none) | :schedule(none) => {}
+    }
+  }
+}
+
+fn RuleCache.put_zone(edit self, id: Str, time_zone: Str) {
+  // Only an edit by hand can save an unknown one, and then just that zone's scans should fail.
+  if not @time_zones.has(time_zone) { @time_zones[time_zone] = tzdata.load(time_zone) else return }
+  @time_zone_of[id] = time_zone
+}
+
+// Says that every id which was in the database has been filled since `mark`.
+pub fn RuleCache.set_whole(edit self, mark: Mark) {
+  if mark.era == @era { @is_whole = true }
+}

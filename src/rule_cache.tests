@@ -1,0 +1,182 @@
+import ./badge_table { SavedGrant }
+import ./clearance { Revocation }
+import ./week { window }
+
+// The plain version: a database in memory, with the scan as it was before there was a RuleCache.
+type Database { rows: Map<(Kind, Text), Saved> = Map(), log: List<Change> = [] }
+
+fn Database.save(edit self, id: Str, take saved: Saved) {
+  change = Change { number: @newest() + 1, kind: kind_of(saved), id }
+  @log.retain(older => older.kind != change.kind or older.id != id)
+  @rows[(change.kind, copy id)] = saved
+  @log.insert(0, change)
+}
+
+fn Database.newest(self) -> Int { @log.first()?.number else 0 }
+
+fn Database.news(self, first: Int, limit: Int = 100) -> News {
+  found = @log.filter(change => change.number >= first)
+  News { first, changes: copy found.first_items(limit), is_cut_off: found.size >= limit }
+}
+
+fn Database.read_all(self) -> List<(Text, Saved)> { @rows.map((key, saved) => (key.1, saved)) }
+
+fn Database.answer(self, badge: Str, zone_id: Str) -> Answer? {
+  :zone(some(name)) = try @rows.get((Kind.zone, copy zone_id)) else return none
+  var rules = Rules { is_registered: false, revocations: [], grants: [] }
+  if @rows.get((Kind.badge, copy badge)) is some(:badge(saved)) {
+    rules.is_registered = saved.is_registered
+    if saved.revocation is some(oldest) { rules.revocations.push(oldest) }
+    for grant in saved.grants.filter(each => each.zone == zone_id) {
+      rules.grants.push(Grant { id: grant.id, schedule: grant.schedule.map(id => @schedule(id)) })
+    }
+  }
+
+  Clearance.under(rules).answer_at(WeekTime.at(noon, try tzdata.load(name)))
+}
+
+fn Database.schedule(self, id: Str) -> Schedule {
+  :schedule(some(windows)) = @rows[(Kind.schedule, copy id)] else panic("no schedule is deleted")
+  Schedule { id, windows }
+}
+
+// A Thursday, and 21:00 in Tokyo.
+const noon = Moment.from_seconds(12 * 3600)
+
+fn hours(is_day: Bool) -> Saved {
+  :schedule(
+    List.filled(
+      1,
+      if is_day { window([:thu], "09:00", "17:00") } else { window([:thu], "20:00", "06:00") },
+    )
+  )
+}
+
+fn holding(take grants: List<SavedGrant>) -> Saved {
+  :badge(BadgeRules { is_registered: true, revocation: none, grants })
+}
+
+fn small_site() -> Database {
+  var database = Database {}
+  for n in 0..2 {
+    database.save("z{n}", :zone("UTC"))
+    database.save("s{n}", hours(is_day: true))
+    database.save("b{n}", holding([SavedGrant { id: n, zone: "z0", schedule: "s{n}" }]))
+  }
+
+  database
+}
+
+fn RuleCache.catch_up(edit self, database: Database) {
+  @hear(database.news(@seen), Clock.monotonic())
+}
+
+fn RuleCache.fill_from(edit self, database: Database) {
+  @catch_up(database)
+  mark = @mark()
+  @fill(mark, database.read_all())
+  @set_whole(mark)
+}
+
+fn filled_from(database: Database) -> RuleCache {
+  var cache = RuleCache.new(Clock.monotonic())
+  cache.fill_from(database)
+  cache
+}
+
+fn RuleCache.answered(self) -> List<Bool> {
+  ["b0", "b1", "b2"].map(id => @answer(id, "z0", noon) is not none)
+}
+
+test "a change drops what it touches, and nothing else" {
+  var database = small_site(), cache = filled_from(database)
+  expect cache.answered() == [true, true, true]
+
+  (id, saved, expected) = each(
+    ("b0", holding([]), [false, true, true]),
+    ("b2", holding([]), [true, true, false]),
+    ("s1", hours(is_day: false), [true, false, true]),
+    ("z0", Saved.zone("Asia/Tokyo"), [false, false, false]),
+    ("z1", Saved.zone(none), [true, true, true]),
+  )
+  database.save(id, saved)
+  cache.catch_up(database)
+  expect cache.answered() == expected
+}
+
+test "a cache is emptied if the log goes back, if it has too much to read, and after an hour" {
+  var database = small_site(), cache = filled_from(database)
+  for n in 5..8 { database.save("b{n}", holding([])) }
+  now = Clock.monotonic()
+  (news, heard_at) = each(
+    (Database {}.news(cache.seen), now),
+    (database.news(cache.seen, limit: 2), now),
+    (database.news(cache.seen), now + 1h),
+  )
+  cache.hear(news, heard_at)
+  expect cache.answered() == [false, false, false]
+}
+
+type Few = Int where 0 <= it <= 2
+
+// Reading and using what was read are separate steps, so that others can come between them.
+type Step =
+  | set_badge(badge: Few, is_registered: Bool, is_revoked: Bool, grants: List<(Bool, Bool?)>)
+  | set_zone(Bool, is_in_tokyo: Bool?)
+  | set_schedule(Bool, is_day: Bool)
+  | read_log(limit: Few)
+  | hear(which: Few)
+  | read_rows
+  | fill
+
+test "whatever the order of changes, reads and fills, an answer is the database's" (
+  steps: List<Step>,
+) {
+  var database = small_site(), cache = filled_from(database)
+  var versions = Map.of_pairs([(database.newest(), copy database)])
+  var unheard = List<News>(), unfilled = (cache.mark(), database.read_all())
+  for number, step in steps {
+    match step {
+      :set_badge(n, is_registered, is_revoked, grants) => database.save("b{n}", :badge(BadgeRules {
+        is_registered,
+        revocation: if is_revoked { Revocation { id: number, note: "lost" } } else { none },
+        grants: grants.map(((at, during)) => SavedGrant {
+          id: number,
+          zone: "z{Int(at)}",
+          schedule: during.map(which => "s{Int(which)}"),
+        }),
+      }))
+      :set_zone(which, is_in_tokyo) => database.save(
+        "z{Int(which)}",
+        :zone(is_in_tokyo.map(is_there => if is_there { "Asia/Tokyo" } else { "UTC" })),
+      )
+      :set_schedule(which, is_day) => database.save("s{Int(which)}", hours(is_day))
+      :read_log(limit) => unheard.push(database.news(cache.seen, 1 + 3 * limit))
+      :hear(which) => if which < unheard.size {
+        news = unheard.remove(which)
+        cache.hear(news, Clock.monotonic())
+        expect cache.seen >= news.changes[0].number
+      }
+      :read_rows => unfilled = (cache.mark(), database.read_all())
+      :fill => {
+        cache.catch_up(database)
+        cache.fill(unfilled.0, unfilled.1)
+        cache.set_whole(unfilled.0)
+      }
+    }
+
+    versions[database.newest()] = database
+    for badge in ["b0", "b1", "b2"] {
+      for zone_id in ["z0", "z1"] {
+        answer = cache.answer(badge, zone_id, noon) else continue
+        expect answer == versions[cache.seen].answer(badge, zone_id)
+      }
+    }
+  }
+
+  // A cache that never answered would have passed so far.
+  cache.fill_from(database)
+  for badge in ["b0", "b1", "b2"] {
+    expect cache.answer(badge, "z0", noon) == database.answer(badge, "z0")
+  }
+}
