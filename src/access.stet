@@ -11,8 +11,9 @@ import server/tables
 import server/verbs
 import ./changes { Change }
 import ./database { accounts }
+import ./filling { BadgeId, GrantOfBadge, RevocationOfBadge }
 import ./names { Code }
-import ./scans
+import ./older_builds
 import ./schedules { SavedSchedule }
 import ./zones { Zone }
 
@@ -48,8 +49,6 @@ pub fn sign_in(request: http.SignInRequest) -> auth.SignIn<Text> {
 }
 
 // ## Zones and schedules, which all badges share
-// The only way to change one drops every badge's cached answers. Changes are rare, and that's one
-// write however many badges use it, with no badge missed for being granted it at the same moment.
 
 pub type Zones {}
 
@@ -61,7 +60,7 @@ Zones is tables.Unowned {
 pub fn zones() -> sql.Rows<Zone> { Zones.readable() }
 
 pub fn zones_to_change(edit tx: Tx, admin: Admin) -> sql.Writable<Zones, sql.Everyone> {
-  scans.forget_all_answers(edit tx)
+  older_builds.forget_all_answers(edit tx)
   Zones.whole().for_staff(admin)
 }
 
@@ -75,13 +74,12 @@ Schedules is tables.Unowned {
 pub fn schedules() -> sql.Rows<SavedSchedule> { Schedules.readable() }
 
 pub fn schedules_to_change(edit tx: Tx, admin: Admin) -> sql.Writable<Schedules, sql.Everyone> {
-  scans.forget_all_answers(edit tx)
+  older_builds.forget_all_answers(edit tx)
   Schedules.whole().for_staff(admin)
 }
 
 // ## A badge's own rows
-// The library treats each badge as a tenant, so a statement reaches only that badge's rows, and
-// a write to any of them drops its cached answers.
+// The library treats each badge as a tenant, so a statement reaches only that badge's rows.
 
 pub type BadgeKind {}
 pub BadgeKind is auth.TenantKind { name = "badge" }
@@ -127,6 +125,14 @@ pub fn revocations(of: Badge) -> sql.Rows<Revocations> { Revocations.readable(of
 
 pub fn revocations_to_change(_: Admin, of: Badge) -> sql.Writable<Revocations> {
   Revocations.writable(of)
+}
+
+// The cache reads many badges' rows at once, and only the columns that decide a scan.
+pub fn badges_to_cache() -> sql.Rows<BadgeId> { Badges.whole().any_owner_read("true") }
+pub fn grants_to_cache() -> sql.Rows<GrantOfBadge> { Grants.whole().any_owner_read("true") }
+
+pub fn revocations_to_cache() -> sql.Rows<RevocationOfBadge> {
+  Revocations.whole().any_owner_read("true")
 }
 
 // ## Tablets

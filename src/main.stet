@@ -14,6 +14,9 @@ import ./access
 import ./admins
 import ./badges
 import ./database
+import ./filling
+import ./freshness { Cache, LogReads, Reads }
+import ./rule_cache { RuleCache }
 import ./scans
 import ./schedules
 import ./tablets
@@ -33,7 +36,11 @@ fn main() {
   system.private_file_modes()  // so that this machine's other users can't read what it saves
   host = settings.host("HOST") else "127.0.0.1"
   port = settings.port("PORT") else 8080
-  http_config = http.Config { max_body: 65_536, staff_role: access.admin_role }
+  http_config = http.Config {
+    max_body: 65_536,
+    staff_role: access.admin_role,
+    background_per_core: true,
+  }
 
   // Check the settings first, since a migration can't be undone.
   http_config.validate(host)
@@ -42,15 +49,21 @@ fn main() {
   // Transactions behave as if they ran one at a time, across all copies of the server. So what a
   // handler has checked is still true when it commits.
   var opened = db.open_from_settings(db.all_serializable())
-  opened.track_changes()  // so that a write to a badge's rows drops its cached answers
+  opened.track_changes()  // See older_builds.stet.
   opened.migrate<database.Migrations>()
   with Db = opened {
     members.add_admin_from_env("ADMIN_NAME", "ADMIN_PASSWORD", database.accounts, access.chief_role)
   }
 
-  cores.each(config.core_count(port), _ => {
-    with Db = opened, Sessions = session_sql.in_db() {
-      http.serve(host, port, http_config, access.sign_in, http.json_errors, add_routes)
-    }
-  })
+  with Cache = RuleCache.new(Clock.monotonic()) {
+    cores.each(config.core_count(port), core => {
+      with Db = opened, Sessions = session_sql.in_db(), Reads = LogReads.new() {
+        http.serve(host, port, http_config, access.sign_in, http.json_errors, router => {
+          add_routes(edit router)
+          router.background(freshness.read_log_when_wanted)
+          router.background(() => if core == 0 { filling.keep_filled() })
+        })
+      }
+    })
+  }
 }

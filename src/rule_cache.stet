@@ -2,6 +2,7 @@
 //
 // All that it holds is as it was in the database just after change number `seen`. A change drops
 // what it touches, and for a scan that needs something which isn't held, there's no answer.
+import serving
 import tzdata
 import zone
 import ./badge_table { BadgeRules, BadgeTable }
@@ -45,6 +46,9 @@ pub type RuleCache {
   // it.
   dropped: List<Map<Text, Int>> = List.filled(Kind.all.size, Map()),
 }
+
+// A badge's rows are only found by its id.
+pub RuleCache is serving.KeepsOwnersApart
 
 pub fn RuleCache.new(now: MonotonicTime) -> RuleCache { RuleCache { emptied_at: now } }
 
@@ -114,10 +118,7 @@ pub fn RuleCache.is_whole(self) -> Bool { @is_whole }
 pub fn RuleCache.size_in_bytes(self) -> Int { @badges.size_in_bytes() }
 pub fn RuleCache.dropped_count(self, kind: Kind) -> Int { @dropped[Int(kind)].size }
 
-pub fn RuleCache.dropped_ids(self, kind: Kind, limit: Int) -> List<Text> {
-  ids = @dropped[Int(kind)]
-  List.filled_by(min(ids.size, limit), i => ids.key_at(i))
-}
+pub fn RuleCache.dropped_ids(self, kind: Kind) -> List<Text> { @dropped[Int(kind)].keys() }
 
 // Keeps those of `rows` that haven't changed since `mark`. They have to have been read after that,
 // and the log has to have been heard after them, so that they're neither older nor newer than the

@@ -4,6 +4,7 @@ import server/scenarios { TestClient, anonymous, served_routes, wait }
 import server/test_db
 import ./admins { chief, new_admin }
 import ./badges { grant, register, revoke_badge }
+import ./changes { edit_by_hand }
 import ./main { with_server }
 import ./schedules { set_schedule }
 import ./tablets { new_tablet }
@@ -28,6 +29,15 @@ fn decided_by(tablet: TestClient, badge: Str = "b1", zone: Str = "lobby") -> Tex
   kind = reply.text_at("rule.kind")
   expect reply.json_at("allowed") == "{kind == "grant"}"
   kind
+}
+
+// Like `decided_by`, but scans again once the cache has been filled, and expects the same answer.
+fn decided_twice(tablet: TestClient, badge: Str = "b1", zone: Str = "lobby") -> Text {
+  path = "/clearance?badge={badge}&zone={zone}"
+  first = tablet.get(path).body
+  wait(2s)
+  expect tablet.get(path).body == first
+  decided_by(tablet, badge, zone)
 }
 
 fn wait_until(utc: Str) {
@@ -161,13 +171,10 @@ test "answers are cached, and a change to a badge drops all of its own and no ot
     register(admin, "b2")
     scans = [("b1", "lobby"), ("b1", "vault"), ("b2", "lobby")]
     for (badge, zone) in scans { _ = grant(admin, badge, zone) }
-    expect scans.all(((badge, zone)) => decided_by(tablet, badge, zone) == "grant")
+    expect scans.all(((badge, zone)) => decided_twice(tablet, badge, zone) == "grant")
 
     // The server isn't told of this, so it shows which answers come from the cache.
-    with db.Pool = db.new_pool(), db.Db = test_db.of_scene() {
-      _ = db.execute("delete from zone_grant")
-    }
-
+    edit_by_hand("truncate zone_grant")
     expect scans.all(((badge, zone)) => decided_by(tablet, badge, zone) == "grant")
 
     register(admin, "b1")
@@ -183,35 +190,78 @@ test "answers are cached, and a change to a badge drops all of its own and no ot
 test "every kind of change shows in the very next scan" {
   at_the_door((admin, tablet) => {
     set_schedule(admin, "shift", [window([:mon], "08:00", "16:00")])
-    expect decided_by(tablet, "b2") == "unknown_badge"
+    expect decided_twice(tablet, "b2") == "unknown_badge"
     register(admin, "b2")
-    expect decided_by(tablet, "b2") == "no_grant"
+    expect decided_twice(tablet, "b2") == "no_grant"
     grant_id = grant(admin, "b2", "lobby", "shift")
-    expect decided_by(tablet, "b2") == "grant"
+    expect decided_twice(tablet, "b2") == "grant"
     revocation_id = revoke_badge(admin, "b2")
-    expect decided_by(tablet, "b2") == "revocation"
+    expect decided_twice(tablet, "b2") == "revocation"
     _ = admin.delete("/badges/b2/revocations/{revocation_id}")
-    expect decided_by(tablet, "b2") == "grant"
+    expect decided_twice(tablet, "b2") == "grant"
     set_schedule(admin, "shift", [window([:mon], "16:00", "24:00")])
-    expect decided_by(tablet, "b2") == "outside_schedule"
+    expect decided_twice(tablet, "b2") == "outside_schedule"
     set_zone(admin, "lobby", "Asia/Tokyo")
-    expect decided_by(tablet, "b2") == "grant"
+    expect decided_twice(tablet, "b2") == "grant"
     _ = admin.delete("/badges/b2/grants/{grant_id}")
-    expect decided_by(tablet, "b2") == "no_grant"
+    expect decided_twice(tablet, "b2") == "no_grant"
     _ = admin.delete("/badges/b2")
-    expect decided_by(tablet, "b2") == "unknown_badge"
+    expect decided_twice(tablet, "b2") == "unknown_badge"
     _ = admin.delete("/zones/lobby")
     expect tablet.get("/clearance?badge=b2&zone=lobby").status() == 404
+  })
+}
+
+test "an edit by hand shows in the very next scan" {
+  at_the_door((admin, tablet) => {
+    _ = grant(admin, "b1", "lobby")
+    expect decided_twice(tablet) == "grant"
+    edit_by_hand("delete from zone_grant")
+    expect decided_twice(tablet) == "no_grant"
+  })
+}
+
+// The first import is read from the log. The second is too long for that, and empties the cache.
+test "every badge of an import is cached, however many there are" {
+  set_time_limit(120s)
+  count = each(501, 2001)
+  at_the_door((_, tablet) => {
+    expect decided_twice(tablet, "n1") == "unknown_badge"
+    edit_by_hand("""
+      with added as (
+        insert into badge select 'n' || n, 'Ada' from generate_series(1, {count}::int) n returning id)
+      insert into zone_grant (badge, zone) select id, 'lobby' from added
+      """)
+
+    expect decided_twice(tablet, "n1") == "grant"
+    edit_by_hand("truncate zone_grant")
+    for n in [1, 500, 501, 99, count] { expect decided_by(tablet, "n{n}") == "grant" }
+    expect decided_by(tablet, "n0") == "unknown_badge"
+  })
+}
+
+test "the cache and the database both name the oldest rule" {
+  at_the_door((admin, tablet) => {
+    for name in ["z", "a"] { set_schedule(admin, name, []) }
+    ids = ["z", "a"].map(name => grant(admin, "b1", "lobby", name))
+    expect decided_twice(tablet) == "outside_schedule"
+    expect tablet.get("/clearance?badge=b1&zone=lobby").int_at("rule.grant") == ids[0]
+
+    oldest = revoke_badge(admin, "b1")
+    _ = revoke_badge(admin, "b1")
+    expect decided_twice(tablet) == "revocation"
+    expect tablet.get("/clearance?badge=b1&zone=lobby").int_at("rule.id") == oldest
   })
 }
 
 // The danger is a scan that reads the old rules, and fills the cache after the change commits.
 test "scans that race with a change leave no old answer behind" {
   set_time_limit(120s)
-  is_revocation = each(true, false)
+  (is_revocation, is_cached) = (each(true, false), each(true, false))
   at_the_door((admin, tablet) => {
     set_schedule(admin, "shift", [window([:mon], "08:00", "16:00")])
     _ = grant(admin, "b1", "lobby", "shift")
+    if is_cached { expect decided_twice(tablet) == "grant" }
     expected = if is_revocation { "revocation" } else { "outside_schedule" }
     simulate(only: [], () => {
       _ = tasks.map_index(4, i => {
@@ -225,7 +275,7 @@ test "scans that race with a change leave no old answer behind" {
       })
     })
 
-    expect decided_by(tablet) == expected
+    expect decided_twice(tablet) == expected
   })
 }
 
@@ -233,7 +283,7 @@ test "whatever fails during a revocation, scans go by what was saved" {
   set_time_limit(300s)
   at_the_door((admin, tablet) => {
     _ = grant(admin, "b1", "lobby")
-    expect decided_by(tablet) == "grant"
+    expect decided_twice(tablet) == "grant"
     reply = simulate(() => admin.post("/badges/b1/revocations", `{"note":"lost"}`))
 
     is_saved = not test_db.rows("select id from revocation").is_empty()
@@ -245,8 +295,12 @@ test "whatever fails during a revocation, scans go by what was saved" {
 test "without the database, a scan gets an error and not a cached answer" {
   at_the_door((admin, tablet) => {
     _ = grant(admin, "b1", "lobby")
-    expect decided_by(tablet) == "grant"
-    scenarios.set_peer("sql", :down)
+    expect decided_twice(tablet) == "grant"
+    scenarios.set_peer("sql", each(:down, :stall))
     expect tablet.get("/clearance?badge=b1&zone=lobby").status() == 503
+
+    scenarios.set_peer("sql", :ok)
+    wait(1m)
+    expect decided_by(tablet) == "grant"
   })
 }

@@ -1,0 +1,135 @@
+// Fills the cache in the background, many badges at a time: all of them when it's empty, and then
+// those that are dropped. A scan never waits for this, since it can read its own rules.
+import sql { Row }
+import tasks
+import server/config
+import server/db
+import ./access
+import ./badge_table { BadgeRules, SavedGrant }
+import ./changes { Kind }
+import ./clearance { Revocation }
+import ./freshness { Cache, cache_changed }
+import ./rule_cache { Saved }
+import ./schedules { SavedSchedule }
+import ./zones { Zone }
+
+const batch_size = 500
+
+// Zones and schedules come first, since many badges' scans need each of them.
+const cached_kinds: [Kind] = [:zone, :schedule, :badge]
+
+// One core runs this.
+pub fn keep_filled() {
+  while not tasks.is_canceled() {
+    freshness.catch_up()
+    if not Cache.is_whole() { fill_everything() }
+    fill_dropped()
+
+    // With no scans, nothing else reads the log, and a shift change would begin far behind it.
+    if not has_room() {
+      _ = tasks.sleep(1m)
+    } else if cache_changed.wait_until(1m, () => is_behind_by(1)) {
+      // A few badges can wait to share a batch.
+      _ = cache_changed.wait_until(1s, () => is_behind_by(batch_size))
+    }
+  }
+}
+
+fn is_behind_by(badges: Int) -> Bool {
+  not Cache.is_whole()
+    or Cache.dropped_count(:zone) + Cache.dropped_count(:schedule) > 0
+    or Cache.dropped_count(:badge) >= badges
+}
+
+// A list doubles when it grows.
+fn has_room() -> Bool { config.has_memory_for_growth(2 * Cache.size_in_bytes()) }
+
+fn fill_everything() {
+  mark = Cache.mark()
+  for kind in cached_kinds {
+    var ids = ids_after(kind, "")
+    while ids.last() is some(last) {
+      if not has_room() or Cache.mark().era != mark.era { return }
+      fill(kind, ids)
+      ids = ids_after(kind, last)
+    }
+  }
+
+  Cache.set_whole(mark)
+}
+
+fn fill_dropped() {
+  for kind in cached_kinds {
+    for ids in Cache.dropped_ids(kind).chunks(batch_size) {
+      if has_room() { fill(kind, ids) }
+    }
+  }
+}
+
+// The statements needn't share a snapshot, since whatever changes among them isn't kept.
+fn fill(kind: Kind, ids: [Text]) {
+  mark = Cache.mark()
+  rows = match kind {
+    :zone => read_zones(ids)
+    :schedule => read_schedules(ids)
+    :badge => read_badges(ids)
+    :key => panic("keys aren't filled")
+  }
+
+  freshness.catch_up()
+  Cache.fill(mark, rows)
+}
+
+fn ids_after(kind: Kind, last: Str) -> List<Text> {
+  match kind {
+    :zone => db.all<Text>(
+      "select id from {access.zones()} where id > {last} order by id limit {batch_size}"
+    )
+    :schedule => db.all<Text>(
+      "select id from {access.schedules()} where id > {last} order by id limit {batch_size}"
+    )
+    :badge => db.all<Text>(
+      "select id from {access.badges_to_cache()} where id > {last} order by id limit {batch_size}"
+    )
+    :key => panic("keys aren't filled")
+  }
+}
+
+fn read_zones(ids: [Text]) -> List<(Text, Saved)> {
+  found = db.all<Zone>("select * from {access.zones()} where id = any({ids})")
+  by_id = Map.of(found, zone => (zone.id, zone.time_zone))
+  ids.map(id => (id, Saved.zone(by_id.get(id))))
+}
+
+fn read_schedules(ids: [Text]) -> List<(Text, Saved)> {
+  found = db.all<SavedSchedule>("select * from {access.schedules()} where id = any({ids})")
+  by_id = Map.of(found, schedule => (schedule.id, schedule.windows.value))
+  ids.map(id => (id, Saved.schedule(by_id.get(id))))
+}
+
+pub data BadgeId is Row { id: Text }
+pub data GrantOfBadge is Row { badge: Text, id: Int, zone: Text, schedule: Text? }
+pub data RevocationOfBadge is Row { badge: Text, id: Int, note: Text }
+
+fn read_badges(ids: [Text]) -> List<(Text, Saved)> {
+  var by_id =
+    Map.of(ids, id => (id, BadgeRules { is_registered: false, revocation: none, grants: [] }))
+  for id in db.all<Text>("select id from {access.badges_to_cache()} where id = any({ids})") {
+    by_id[id].is_registered = true
+  }
+
+  for row in db.all<RevocationOfBadge>("""
+    select distinct on (badge) * from {access.revocations_to_cache()}
+    where badge = any({ids}) order by badge, id
+    """) {
+    by_id[row.badge].revocation = Revocation { id: row.id, note: row.note }
+  }
+
+  for row in db.all<GrantOfBadge>(
+    "select * from {access.grants_to_cache()} where badge = any({ids}) order by id"
+  ) {
+    by_id[row.badge].grants.push(SavedGrant { id: row.id, zone: row.zone, schedule: row.schedule })
+  }
+
+  by_id.map((id, rules) => (id, Saved.badge(rules)))
+}
