@@ -12,6 +12,7 @@ import server/verbs
 import ./changes { Change }
 import ./database { accounts }
 import ./filling { BadgeId, GrantOfBadge, RevocationOfBadge }
+import ./freshness { Cache }
 import ./names { Code }
 import ./older_builds
 import ./schedules { SavedSchedule }
@@ -42,10 +43,33 @@ pub KeyIssuer is verbs.Caller<Text> {
 }
 
 // A tablet's key has the kind "device", so only routes that list that kind accept it.
+//
+// No tablet is signed in until the cache has caught up. That drops its key if it has been revoked,
+// and it's also what lets its scan be answered from the cache.
 pub fn sign_in(request: http.SignInRequest) -> auth.SignIn<Text> {
-  by_session = members_sql.identify_caller(request, accounts)
-  if by_session is not :unknown { return by_session }
-  api_keys_sql.by_api_key(request.bearer(), members_sql.account_of)
+  token = request.bearer() else return members_sql.identify_caller(request, accounts)
+  hash = token.hash()
+  if Cache.key_id(hash, Clock.monotonic()) is none {
+    by_session = members_sql.identify_caller(request, accounts)
+    if by_session is not :unknown { return by_session }
+  }
+
+  freshness.catch_up() catch e { return :failed(e) }
+  if Cache.key_id(hash, Clock.monotonic()) is some(id) {
+    return auth.restrict_to_routes_of_kind(
+      "device",
+      auth.by_hash(token, _ => :found("device:{id}", 0)),
+    )
+  }
+
+  // Only tablets have keys.
+  mark = Cache.mark()
+  by_key = api_keys_sql.by_api_key(token, members_sql.account_of)
+  if by_key is :known(tablet) and tablet.caller_id.strip_prefix("key:") is some(id) {
+    Cache.add_key(mark, hash, id, Clock.monotonic())
+  }
+
+  by_key
 }
 
 // ## Zones and schedules, which all badges share

@@ -16,6 +16,8 @@ pub locked port Cache = RuleCache {
   dropped_ids,
   fill,
   set_whole,
+  key_id,
+  add_key,
 }
 
 // Woken when the cache may have dropped something.

@@ -14,6 +14,10 @@ import ./week { WeekTime, Window }
 // records that have been replaced.
 const lifetime = 1h
 
+// api_keys_sql records when each key was last used, to within this long, but only as it looks one
+// up.
+const key_lifetime = 1m
+
 // A moment in a cache's life. Its `era` goes up whenever it's emptied.
 pub data Mark { era: Int, seen: Int }
 
@@ -29,6 +33,8 @@ table kind_of(saved: Saved) -> Kind {
 // An answer from `changes.read_from(first, limit)`.
 pub data News { first: Int, changes: List<Change>, is_cut_off: Bool }
 
+data KnownKey { id: Text, looked_up_at: MonotonicTime }
+
 pub type RuleCache {
   era: Int = 0,
   seen: Int = 0,
@@ -38,6 +44,10 @@ pub type RuleCache {
   schedules: Map<Text, Schedule> = Map(),
   time_zone_of: Map<Text, Text> = Map(),
   time_zones: Map<Text, zone.Zone> = Map(),
+
+  // The tablets' keys that have been looked up, by their hashes, and the last change to any key.
+  keys: Map<[u8; 32], KnownKey> = Map(),
+  last_key_change: Int = 0,
 
   // If this is set, a badge that's neither held nor dropped isn't registered.
   is_whole: Bool = false,
@@ -106,7 +116,7 @@ fn RuleCache.drop(edit self, change: Change) {
     :badge => {}  // `rules` doesn't look at a dropped badge's record.
     :zone => @time_zone_of.swap_remove(change.id)
     :schedule => @schedules.swap_remove(change.id)
-    :key => return
+    :key => return @drop_key(change)
   }
 
   @dropped[Int(change.kind)][change.id] = change.number
@@ -148,4 +158,24 @@ fn RuleCache.put_zone(edit self, id: Str, time_zone: Str) {
 // Says that every id which was in the database has been filled since `mark`.
 pub fn RuleCache.set_whole(edit self, mark: Mark) {
   if mark.era == @era { @is_whole = true }
+}
+
+// ## Tablets' keys
+
+// Returns the key's id, or none if it has to be looked up.
+pub fn RuleCache.key_id(self, hash: [u8; 32], now: MonotonicTime) -> Text? {
+  key = try @keys.get(hash)
+  if now - key.looked_up_at < key_lifetime { key.id } else { none }
+}
+
+// Keeps a key that was found after `mark`, unless it may have been revoked since.
+pub fn RuleCache.add_key(edit self, mark: Mark, hash: [u8; 32], id: Str, now: MonotonicTime) {
+  if mark.era == @era and @last_key_change <= mark.seen {
+    @keys[hash] = KnownKey { id, looked_up_at: now }
+  }
+}
+
+fn RuleCache.drop_key(edit self, change: Change) {
+  @keys.retain((_, key) => key.id != change.id)
+  @last_key_change = max(@last_key_change, change.number)
 }

@@ -117,6 +117,21 @@ test "a cache is emptied if the log goes back, if it has too much to read, and a
   expect cache.answered() == [false, false, false]
 }
 
+test "a key is kept for a minute, unless it's revoked, even while it's being looked up" {
+  var cache = filled_from(small_site())
+  (lost, other, mark, now) = ([u8(1); 32], [u8(2); 32], cache.mark(), Clock.monotonic())
+  cache.add_key(mark, lost, "lost", now)
+  cache.add_key(mark, other, "other", now)
+  expect cache.key_id(lost, now + 59s) == "lost" and cache.key_id(lost, now + 1m) is none
+
+  revoked = Change { number: mark.seen + 1, kind: :key, id: "lost" }
+  is_emptied = each(false, true)
+  cache.hear(News { first: mark.seen, changes: [revoked], is_cut_off: is_emptied }, now)
+  cache.add_key(mark, lost, "lost", now)
+  expect cache.key_id(lost, now) is none
+  expect (cache.key_id(other, now) is none) == is_emptied
+}
+
 type Few = Int where 0 <= it <= 2
 
 // Reading and using what was read are separate steps, so that others can come between them.

@@ -24,7 +24,8 @@ data Scan is http.Query { badge: Text, zone: Code }
 fn scan(_tablet: SignedIn<Text>, asked: Scan) -> Answer {
   // A guard may be handed any card, so one that can't be ours is a denial and not a bad request.
   id = Code.of(asked.badge) else return Answer.for_unknown_badge()
-  freshness.catch_up()
+
+  // The cache caught up as the tablet was signed in.
   Cache.answer(id, asked.zone, Clock.now()) else answer_from_database(id, asked.zone)
 }
 

@@ -136,6 +136,40 @@ test "a lost tablet gets no answer once it's deleted, and the others still do" {
   })
 }
 
+// The danger is a scan that finds the key, and caches it after it has been revoked.
+test "scans that race with their tablet's deletion leave no key behind" {
+  set_time_limit(120s)
+  at_the_door((admin, _) => {
+    (id, lost) = new_tablet(admin)
+    path = "/clearance?badge=b1&zone=lobby"
+    simulate(only: [], () => {
+      tasks.each_index(3, i => {
+        if i > 0 {
+          for _ in 0..2 { expect lost.get(path).status() is 200 | 401 }
+          return
+        }
+
+        expect admin.delete("/tablets/{id}").status() == 204
+        expect lost.get(path).status() == 401
+      })
+    })
+
+    expect lost.get(path).status() == 401
+  })
+}
+
+test "a key's last use is still recorded while it's cached" {
+  at_the_door((_, tablet) => {
+    for _ in 0..10 {
+      expect decided_by(tablet) == "no_grant"
+      wait(30s)
+    }
+
+    expect test_db.rows("select id from st_key where used > now() - interval '150 seconds'").size
+      == 1
+  })
+}
+
 test "a tablet outlasts the administrator who added it" {
   at_the_door((admin, _) => {
     (id, ann) = new_admin("ann")
