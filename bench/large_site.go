@@ -4,12 +4,14 @@
 //	go build -o tmp/large_site bench/large_site.go
 //	DATA=tmp/bench kit/bin/with-database tmp/large_site tmp/main
 //
-// It only runs on Linux, and needs psql.
+// Given several builds, it runs them in turns, and prints each one's medians. A build can have
+// settings, as in "STET_CORES=1 tmp/main". It only runs on Linux, and needs psql.
 package main
 
 import (
 	"bufio"
 	"bytes"
+	"cmp"
 	"crypto/sha256"
 	"encoding/json"
 	"flag"
@@ -35,6 +37,7 @@ var (
 	scans     = flag.Int("scans", 100_000, "how many scans to send")
 	burst     = flag.Int("burst", 500, "how many scans are sent at once")
 	every     = flag.Int("every", 500, "how many scans there are for each change")
+	runs      = flag.Int("runs", 1, "how many times to run each build")
 	port      = flag.String("port", "18080", "the server's port")
 	idle      = flag.Duration("idle", time.Second, "how long the server is up before the first scan")
 	reconnect = flag.Bool("reconnect", false, "open a connection for each scan")
@@ -102,7 +105,7 @@ func psql(statements string) {
 }
 
 func start(program string) *exec.Cmd {
-	server := exec.Command(program)
+	server := exec.Command("env", strings.Fields(program)...)
 	server.Env = append(os.Environ(), "PORT="+*port, "ADMIN_NAME=chief", "ADMIN_PASSWORD="+password)
 	server.Stderr = must(os.Create(os.TempDir() + "/large_site.log"))
 	server.SysProcAttr = &syscall.SysProcAttr{Pdeathsig: syscall.SIGTERM}
@@ -238,7 +241,28 @@ func main() {
 	for n, path := range planScans(granted) {
 		requests[n] = request("GET", path, keys[n%*burst%*tablets], "")
 	}
-	server = start(flag.Arg(0))
+
+	results := make([][][6]float64, flag.NArg())
+	for range *runs {
+		for n, program := range flag.Args() {
+			results[n] = append(results[n], shiftChange(program, requests, token, granted))
+		}
+	}
+	for n, program := range flag.Args() {
+		var medians []any
+		for column := range results[n][0] {
+			slices.SortFunc(results[n], func(a, b [6]float64) int { return cmp.Compare(a[column], b[column]) })
+			medians = append(medians, results[n][*runs/2][column])
+		}
+		fmt.Printf("%.2f s; bursts: first %.1f ms, median %.2f ms, slowest %.1f ms; server: %.2f s of CPU, peak %.1f MB", medians...)
+		fmt.Println(":", program)
+	}
+}
+
+// Starts the server, sends it the scans, and returns the numbers that main prints.
+func shiftChange(program string, requests [][]byte, token string, granted [][]int) [6]float64 {
+	psql("update st_key set used = null") // as after a quiet night
+	server := start(program)
 	defer stop(server)
 	time.Sleep(*idle)
 
@@ -257,7 +281,9 @@ func main() {
 				answers[scan] = tablet.send(requests[scan])
 				unanswered.Done()
 			}
+			tablet.conn.Close()
 		}(connect(), lanes[n])
+		defer close(lanes[n])
 	}
 	due, change := make(chan bool, *scans), changer(token, granted, *scans / *every)
 	go func() {
@@ -296,11 +322,10 @@ func main() {
 	first := bursts[0]
 	slices.Sort(bursts)
 	ms := func(d time.Duration) float64 { return d.Seconds() * 1000 }
-	fmt.Printf("%.2f s; bursts: first %.1f ms, median %.2f ms, slowest %.1f ms; server: %.2f s of CPU, peak %.1f MB\n",
-		took.Seconds(), ms(first), ms(bursts[len(bursts)/2]), ms(bursts[len(bursts)-1]),
-		float64(ticks)/100, float64(must(strconv.Atoi(strings.Fields(peak)[0])))/1024)
 	if *inTurns {
 		all := bytes.Join(answers, []byte("\n"))
 		fmt.Printf("answers: %x, of which %d allow\n", sha256.Sum256(all), bytes.Count(all, []byte(`"allowed":true`)))
 	}
+	return [6]float64{took.Seconds(), ms(first), ms(bursts[len(bursts)/2]), ms(bursts[len(bursts)-1]),
+		float64(ticks) / 100, float64(must(strconv.Atoi(strings.Fields(peak)[0]))) / 1024}
 }
