@@ -18,7 +18,7 @@ const batch_size = 500
 // Zones and schedules come first, since many badges' scans need each of them.
 const cached_kinds: [Kind] = [:zone, :schedule, :badge]
 
-// One core runs this.
+// This runs in the background, on one core.
 pub fn keep_filled() {
   while not tasks.is_canceled() {
     freshness.catch_up()

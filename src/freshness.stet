@@ -1,4 +1,4 @@
-// Brings the cache up to date before it's used. All the scans that are waiting on a core share one
+// Brings the cache up to date before it's used. All the scans that are waiting share one
 // read of the log, which is the only statement that most of them cost.
 import error
 import serving
@@ -29,45 +29,63 @@ const max_changes = 2000
 // As long as a request has.
 const read_time_limit = 30s
 
-// One core's reads of the log, which are numbered from 1, and run one at a time.
+// In a burst, a read is put off for as long as more scans keep arriving, up to this many pauses.
+const pause = 100us
+const max_pauses = 10
+
+// The reads of the log, which are numbered from 1, and run one at a time.
 pub type LogReads {
-  wanted: Int = 0,
   begun: Int = 0,
   ended: Int = 0,
   succeeded: Int = 0,
-  failure: error.Error? = none,
+  failure: error.Error = timed_out(),
+
+  // How many callers are waiting for the next read to begin.
+  waiting: Int = 0,
 }
 
 // It holds none of a badge's rows.
 pub LogReads is serving.KeepsOwnersApart
 
-pub shared port Reads = LogReads { want_next, is_wanted, begin, end, has_ended, failure_of }
+pub locked port Reads = LogReads { join_next, waiting, begin, end, outcome }
+
+type Outcome = pending | succeeded | failed(error.Error)
 
 const read_wanted = tasks.Notify.new()
 const read_ended = tasks.Notify.new()
 
 pub fn LogReads.new() -> LogReads { LogReads {} }
 
-// A read that has already begun won't do, since it may have missed a change.
-fn LogReads.want_next(edit self) -> Int {
-  if not @is_wanted() { read_wanted.core_local().wake_all() }
-  @wanted = @begun + 1
-  @wanted
+// Returns the read's number. One that has already begun won't do, since it may have missed a
+// change.
+fn LogReads.join_next(edit self) -> Int {
+  if @waiting == 0 { read_wanted.wake_all() }
+  @waiting += 1
+  @begun + 1
 }
 
-fn LogReads.is_wanted(self) -> Bool { @wanted > @begun }
-fn LogReads.begin(edit self) { @begun += 1 }
+fn LogReads.waiting(self) -> Int { @waiting }
+
+fn LogReads.begin(edit self) {
+  @begun += 1
+  @waiting = 0
+}
 
 fn LogReads.end(edit self, take failure: error.Error?) {
   @ended = @begun
-  if failure is none { @succeeded = @begun } else { @failure = failure }
-  read_ended.core_local().derive(@ended).wake_all()
+  if failure is some(e) { @failure = e } else { @succeeded = @begun }
+  read_ended.derive(@ended).wake_all()
 }
 
-fn LogReads.has_ended(self, read: Int) -> Bool { @ended >= read }
-
-fn LogReads.failure_of(self, read: Int) -> error.Error? {
-  if @succeeded >= read { none } else { @failure else timed_out() }
+// A later read that succeeds is as good.
+fn LogReads.outcome(self, read: Int) -> Outcome {
+  if @succeeded >= read {
+    :succeeded
+  } else if @ended >= read {
+    :failed(@failure)
+  } else {
+    :pending
+  }
 }
 
 fn timed_out() -> error.Error { error.unavailable("the database didn't answer in time") }
@@ -75,18 +93,22 @@ fn timed_out() -> error.Error { error.unavailable("the database didn't answer in
 // Returns once the cache has dropped all that was changed before this call, by any copy of the
 // server. Fails with 503 if that can't be known.
 pub fn catch_up() {
-  read = Reads.want_next()
-  if not read_ended.core_local().derive(read).wait_until(forever, () => Reads.has_ended(read)) {
-    fail timed_out()
+  read = Reads.join_next()
+  while read_ended.derive(read).wait() is :woke {
+    match Reads.outcome(read) {
+      :pending => {}
+      :succeeded => return
+      :failed(e) => fail e
+    }
   }
 
-  if Reads.failure_of(read) is some(failure) { fail failure }
+  fail timed_out()
 }
 
-// Each core runs this in the background.
+// This runs in the background.
 pub fn read_log_when_wanted() {
-  while read_wanted.core_local().wait_until(forever, () => Reads.is_wanted())
-      and not tasks.is_canceled() {
+  while read_wanted.wait_until(forever, () => Reads.waiting() > 0) and not tasks.is_canceled() {
+    let_burst_gather()
     Reads.begin()
     tasks.limit_waits(read_time_limit, read_log) catch e {
       Reads.end(e.as_unavailable())
@@ -94,6 +116,15 @@ pub fn read_log_when_wanted() {
     }
 
     Reads.end(none)
+  }
+}
+
+// A read costs as much as several scans. A scan that comes alone isn't held up.
+fn let_burst_gather() {
+  var waiting = 1
+  for _ in 0..max_pauses {
+    if replace(edit waiting, Reads.waiting()) == waiting { return }
+    _ = tasks.sleep(pause)
   }
 }
 

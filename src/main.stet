@@ -30,6 +30,8 @@ fn add_routes(edit router: http.Router<Text>) {
   tablets.add_routes(edit router)
   scans.add_routes(edit router)
   router.health("/healthz", () => true)
+  router.background(freshness.read_log_when_wanted)
+  router.background(filling.keep_filled)
 }
 
 fn main() {
@@ -39,7 +41,10 @@ fn main() {
   http_config = http.Config {
     max_body: 65_536,
     staff_role: access.admin_role,
-    background_per_core: true,
+
+    // A busy core runs only a quarter of its share, and scans that are kept waiting for a turn need
+    // another read of the log.
+    max_running: 4096,
   }
 
   // Check the settings first, since a migration can't be undone.
@@ -55,14 +60,10 @@ fn main() {
     members.add_admin_from_env("ADMIN_NAME", "ADMIN_PASSWORD", database.accounts, access.chief_role)
   }
 
-  with Cache = RuleCache.new(Clock.monotonic()) {
-    cores.each(config.core_count(port), core => {
-      with Db = opened, Sessions = session_sql.in_db(), Reads = LogReads.new() {
-        http.serve(host, port, http_config, access.sign_in, http.json_errors, router => {
-          add_routes(edit router)
-          router.background(freshness.read_log_when_wanted)
-          router.background(() => if core == 0 { filling.keep_filled() })
-        })
+  with Cache = RuleCache.new(Clock.monotonic()), Reads = LogReads.new() {
+    cores.each(config.core_count(port), _ => {
+      with Db = opened, Sessions = session_sql.in_db() {
+        http.serve(host, port, http_config, access.sign_in, http.json_errors, add_routes)
       }
     })
   }

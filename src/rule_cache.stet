@@ -89,7 +89,7 @@ fn RuleCache.rules(self, badge: Str, zone_id: Str) -> Rules? {
 
 // ## Dropping
 
-// Drops all that the news touches. Several cores read the log, so this may be old news.
+// Drops all that the news touches. Old news does no harm.
 pub fn RuleCache.hear(edit self, news: News, now: MonotonicTime) {
   newest = news.changes.first()?.number else 0
   is_complete_from = if news.is_cut_off { news.changes.last()?.number else 0 } else { news.first }

@@ -313,6 +313,16 @@ test "scans that race with a change leave no old answer behind" {
   })
 }
 
+test "scans that arrive together each get their own answer" {
+  at_the_door((admin, tablet) => {
+    _ = grant(admin, "b1", "lobby")
+    expect decided_twice(tablet) == "grant"
+    tasks.each_index(40, i => {
+      expect decided_by(tablet, "b{i % 2}") == ["unknown_badge", "grant"][i % 2]
+    })
+  })
+}
+
 test "whatever fails during a revocation, scans go by what was saved" {
   set_time_limit(300s)
   at_the_door((admin, tablet) => {
