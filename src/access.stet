@@ -1,7 +1,6 @@
 // Who is calling, and which rows they may reach. A statement takes each table from one of these
 // functions, so a handler can't change a rule without an administrator.
 import sql
-import server/api_keys_sql
 import server/auth
 import server/db { Tx }
 import server/http
@@ -12,10 +11,10 @@ import server/verbs
 import ./changes { Change }
 import ./database { accounts }
 import ./filling { BadgeId, GrantOfBadge, RevocationOfBadge }
-import ./freshness { Cache }
 import ./names { Code }
 import ./older_builds
 import ./schedules { SavedSchedule }
+import ./tablet_keys
 import ./zones { Zone }
 
 // Each role includes those below it. The chief also manages the other administrators' accounts.
@@ -42,34 +41,21 @@ pub KeyIssuer is verbs.Caller<Text> {
   }
 }
 
-// A tablet's key has the kind "device", so only routes that list that kind accept it.
-//
-// No tablet is signed in until the cache has caught up. That drops its key if it has been revoked,
-// and it's also what lets its scan be answered from the cache.
+// A token is a session's or a tablet's, so the path only decides which is tried first.
 pub fn sign_in(request: http.SignInRequest) -> auth.SignIn<Text> {
-  token = request.bearer() else return members_sql.identify_caller(request, accounts)
-  hash = token.hash()
-  if Cache.key_id(hash, Clock.monotonic()) is none {
-    by_session = members_sql.identify_caller(request, accounts)
-    if by_session is not :unknown { return by_session }
+  is_scan = request.without_body().path == "/clearance"
+  first = if is_scan {
+    tablet_keys.sign_in(request)
+  } else {
+    members_sql.identify_caller(request, accounts)
   }
 
-  freshness.catch_up() catch e { return :failed(e) }
-  if Cache.key_id(hash, Clock.monotonic()) is some(id) {
-    return auth.restrict_to_routes_of_kind(
-      "device",
-      auth.by_hash(token, _ => :found("device:{id}", 0)),
-    )
+  if first is not :unknown { return first }
+  if is_scan {
+    members_sql.identify_caller(request, accounts)
+  } else {
+    tablet_keys.sign_in(request)
   }
-
-  // Only tablets have keys.
-  mark = Cache.mark()
-  by_key = api_keys_sql.by_api_key(token, members_sql.account_of)
-  if by_key is :known(tablet) and tablet.caller_id.strip_prefix("key:") is some(id) {
-    Cache.add_key(mark, hash, id, Clock.monotonic())
-  }
-
-  by_key
 }
 
 // ## Zones and schedules, which all badges share

@@ -2,6 +2,7 @@
 // database. NOTES.md lists the rules that must always hold, and README.md says what checks each.
 
 import cores
+import semaphore
 import settings
 import system
 import server/config
@@ -19,6 +20,7 @@ import ./freshness { Cache, LogReads, Reads }
 import ./rule_cache { RuleCache }
 import ./scans
 import ./schedules
+import ./tablet_keys { KeyLookups }
 import ./tablets
 import ./zones
 
@@ -60,7 +62,9 @@ fn main() {
     members.add_admin_from_env("ADMIN_NAME", "ADMIN_PASSWORD", database.accounts, access.chief_role)
   }
 
-  with Cache = RuleCache.new(Clock.monotonic()), Reads = LogReads.new() {
+  with Cache = RuleCache.new(Clock.monotonic()),
+      Reads = LogReads.new(),
+      KeyLookups = semaphore.Semaphore.new(tablet_keys.max_lookups) {
     cores.each(config.core_count(port), _ => {
       with Db = opened, Sessions = session_sql.in_db() {
         http.serve(host, port, http_config, access.sign_in, http.json_errors, add_routes)
