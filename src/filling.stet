@@ -1,5 +1,5 @@
 // Fills the cache in the background, many badges at a time: all of them when it's empty, and then
-// those that are dropped. A scan never waits for this, since it can read its own rules.
+// those that are dropped. A scan doesn't depend on this, since it can read its own rules.
 import sql { Row }
 import tasks
 import server/config
@@ -30,15 +30,23 @@ pub fn keep_filled() {
       _ = tasks.sleep(1m)
     } else if cache_changed.wait_until(1m, () => is_behind_by(1)) {
       // A few badges can wait to share a batch.
-      _ = cache_changed.wait_until(1s, () => is_behind_by(batch_size))
+      _ = cache_changed.wait_until(50ms, () => is_behind_by(batch_size))
     }
   }
 }
 
 fn is_behind_by(badges: Int) -> Bool {
-  not Cache.is_whole()
-    or Cache.dropped_count(:zone) + Cache.dropped_count(:schedule) > 0
-    or Cache.dropped_count(:badge) >= badges
+  not Cache.is_whole() or lacks_zone_or_schedule() or Cache.dropped_count(:badge) >= badges
+}
+
+fn lacks_zone_or_schedule() -> Bool {
+  Cache.dropped_count(:zone) + Cache.dropped_count(:schedule) > 0
+}
+
+// One that's dropped is missed by many scans at once, and is usually back within a few
+// milliseconds. That's sooner than they could all read their own rules.
+pub fn wait_for_zones_and_schedules() {
+  _ = cache_changed.wait_until(20ms, () => not lacks_zone_or_schedule())
 }
 
 // A list doubles when it grows.
@@ -78,6 +86,7 @@ fn fill(kind: Kind, ids: [Text]) {
 
   freshness.catch_up()
   Cache.fill(mark, rows)
+  cache_changed.wake_all()
 }
 
 fn ids_after(kind: Kind, last: Str) -> List<Text> {

@@ -20,7 +20,7 @@ pub locked port Cache = RuleCache {
   add_key,
 }
 
-// Woken when the cache may have dropped something.
+// Woken when the cache may have dropped something, or been filled.
 pub const cache_changed = tasks.Notify.new()
 
 // After more changes than this, it's quicker to empty the cache and fill it again.

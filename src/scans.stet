@@ -8,6 +8,7 @@ import server/http { SignedIn }
 import server/verbs { Verbs }
 import ./access
 import ./clearance { Answer, Clearance, Grant, Revocation, Rules, Schedule }
+import ./filling
 import ./freshness { Cache }
 import ./names { Code }
 import ./week { WeekTime, Window }
@@ -26,6 +27,9 @@ fn scan(_tablet: SignedIn<Text>, asked: Scan) -> Answer {
   id = Code.of(asked.badge) else return Answer.for_unknown_badge()
 
   // The cache caught up as the tablet was signed in.
+  if Cache.answer(id, asked.zone, Clock.now()) is some(answer) { return answer }
+
+  filling.wait_for_zones_and_schedules()
   Cache.answer(id, asked.zone, Clock.now()) else answer_from_database(id, asked.zone)
 }
 
