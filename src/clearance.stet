@@ -4,7 +4,9 @@ import sql { Row }
 import ./week { WeekTime, Window }
 
 pub data Revocation is Row { id: Int, note: Text }
-pub data Schedule { id: Text, windows: List<Window> }
+
+// This borrows from the cache, since copying the windows would take longer than testing them.
+pub data Schedule { id: Str, windows: [Window] }
 
 // A grant with no schedule is in force at all times.
 pub data Grant { id: Int, schedule: Schedule? }
@@ -42,31 +44,16 @@ fn Answer.by(take rule: DecidingRule) -> Answer {
 
 pub fn Answer.for_unknown_badge() -> Answer { Answer.by(:unknown_badge) }
 
-// A badge's answer at one zone for the whole week: it's let in while one of `grants` is in force,
-// and `otherwise` decides the rest of the time. So it can be cached, and stays right as windows
-// open and close.
-pub type Clearance { grants: List<Grant>, otherwise: DecidingRule }
-pub Clearance is Json
-
-fn Clearance.always(take rule: DecidingRule) -> Clearance {
-  Clearance { grants: [], otherwise: rule }
-}
-
-pub fn Clearance.under(rules: Rules) -> Clearance {
-  if not rules.is_registered { return Clearance.always(:unknown_badge) }
-  if rules.revocations.first() is some(first) { return Clearance.always(:revocation(first)) }
-
-  oldest = rules.grants.first() else return Clearance.always(:no_grant)
-  schedule = oldest.schedule else return Clearance.always(:grant(GrantInForce { id: oldest.id }))
-  Clearance {
-    grants: rules.grants,
-    otherwise: :outside_schedule(ScheduleOfGrant { grant: oldest.id, schedule: schedule.id }),
+pub fn Rules.answer_at(self, time: WeekTime) -> Answer {
+  if not @is_registered { return Answer.by(:unknown_badge) }
+  if @revocations.first() is some(first) { return Answer.by(:revocation(first)) }
+  if @grants.first_where(each => each.covers(time)) is some(grant) {
+    return Answer.by(:grant(GrantInForce { id: grant.id }))
   }
-}
 
-pub fn Clearance.answer_at(self, time: WeekTime) -> Answer {
-  grant = @grants.first_where(each => each.covers(time)) else return Answer.by(@otherwise)
-  Answer.by(:grant(GrantInForce { id: grant.id }))
+  oldest = @grants.first() else return Answer.by(:no_grant)
+  schedule = oldest.schedule else panic("a grant with no schedule is in force")
+  Answer.by(:outside_schedule(ScheduleOfGrant { grant: oldest.id, schedule: schedule.id }))
 }
 
 fn Grant.covers(self, time: WeekTime) -> Bool {
@@ -99,7 +86,7 @@ spec fn applies(rule: DecidingRule, rules: Rules, time: WeekTime) -> Bool {
 pub proof fn a_revocation_beats_every_grant(rules: Rules, time: WeekTime) {
   require not rules.revocations.is_empty()
 
-  spec answer = Clearance.under(rules).answer_at(time)
+  spec answer = rules.answer_at(time)
   claim not answer.allowed
   claim if rules.is_registered { answer.rule is :revocation(_) }
 }
@@ -108,12 +95,12 @@ pub proof fn a_revocation_beats_every_grant(rules: Rules, time: WeekTime) {
 pub proof fn entry_takes_a_grant_in_force(rules: Rules, time: WeekTime) {
   require rules.revocations.is_empty()
 
-  claim Clearance.under(rules).answer_at(time).allowed
+  claim rules.answer_at(time).allowed
     == (rules.is_registered and any grant in rules.grants { is_in_force(grant, time) })
 }
 
 pub proof fn the_named_rule_decides(rules: Rules, time: WeekTime) {
-  spec answer = Clearance.under(rules).answer_at(time)
+  spec answer = rules.answer_at(time)
   claim applies(answer.rule, rules, time)
   claim answer.allowed == (answer.rule is :grant(_))
 }

@@ -7,7 +7,7 @@ import tzdata
 import zone
 import ./badge_table { BadgeRules, BadgeTable }
 import ./changes { Change, Kind }
-import ./clearance { Answer, Clearance, Grant, Rules, Schedule }
+import ./clearance { Answer, Grant, Rules, Schedule }
 import ./week { WeekTime, Window }
 
 // This only matters after a `truncate` or a restore, which the log doesn't show. It also frees the
@@ -41,7 +41,7 @@ pub type RuleCache {
   emptied_at: MonotonicTime,
 
   badges: BadgeTable = BadgeTable.new(),
-  schedules: Map<Text, Schedule> = Map(),
+  schedules: Map<Text, List<Window>> = Map(),
   time_zone_of: Map<Text, Text> = Map(),
   time_zones: Map<Text, zone.Zone> = Map(),
 
@@ -69,7 +69,7 @@ pub fn RuleCache.mark(self) -> Mark { Mark { era: @era, seen: @seen } }
 // Returns none if the database has to be asked.
 pub fn RuleCache.answer(self, badge: Str, zone_id: Str, now: Moment) -> Answer? {
   time_zone = try @time_zones.get(try @time_zone_of.get(zone_id))
-  Clearance.under(try @rules(badge, zone_id)).answer_at(WeekTime.at(now, time_zone))
+  (try @rules(badge, zone_id)).answer_at(WeekTime.at(now, time_zone))
 }
 
 fn RuleCache.rules(self, badge: Str, zone_id: Str) -> Rules? {
@@ -80,7 +80,12 @@ fn RuleCache.rules(self, badge: Str, zone_id: Str) -> Rules? {
   rules.is_registered = held.is_registered
   if held.revocation is some(oldest) { rules.revocations.push(oldest) }
   for grant in held.grants {
-    schedule: Schedule? = if grant.schedule is some(id) { try @schedules.get(id) } else { none }
+    schedule: Schedule? = if grant.schedule is some(id) {
+      Schedule { id, windows: try @schedules.get(id) }
+    } else {
+      none
+    }
+
     rules.grants.push(Grant { id: grant.id, schedule })
   }
 
@@ -143,7 +148,7 @@ pub fn RuleCache.fill(edit self, mark: Mark, rows: [(Text, Saved)]) {
     match saved {
       :badge(rules) => @badges.put(id, rules)
       :zone(some(name)) => @put_zone(id, name)
-      :schedule(some(windows)) => @schedules[id] = Schedule { id, windows }
+      :schedule(some(windows)) => @schedules[id] = windows
       :zone(none) | :schedule(none) => {}
     }
   }

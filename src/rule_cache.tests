@@ -1,5 +1,5 @@
 import ./badge_table { SavedGrant }
-import ./clearance { Revocation }
+import ./clearance { Revocation, plain_answer }
 import ./week { window }
 
 // The plain version: a database in memory, with the scan as it was before there was a RuleCache.
@@ -27,12 +27,14 @@ fn Database.answer(self, badge: Str, zone_id: Str) -> Answer? {
   if @rows.get((Kind.badge, copy badge)) is some(:badge(saved)) {
     rules.is_registered = saved.is_registered
     if saved.revocation is some(oldest) { rules.revocations.push(oldest) }
-    for grant in saved.grants.filter(each => each.zone == zone_id) {
-      rules.grants.push(Grant { id: grant.id, schedule: grant.schedule.map(id => @schedule(id)) })
+    for grant in saved.grants {
+      if grant.zone != zone_id { continue }
+      schedule: Schedule? = if grant.schedule is some(id) { @schedule(id) } else { none }
+      rules.grants.push(Grant { id: grant.id, schedule })
     }
   }
 
-  Clearance.under(rules).answer_at(WeekTime.at(noon, try tzdata.load(name)))
+  plain_answer(rules, WeekTime.at(noon, try tzdata.load(name)))
 }
 
 fn Database.schedule(self, id: Str) -> Schedule {

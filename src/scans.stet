@@ -7,7 +7,7 @@ import server/db
 import server/http { SignedIn }
 import server/verbs { Verbs }
 import ./access
-import ./clearance { Answer, Clearance, Grant, Revocation, Rules, Schedule }
+import ./clearance { Answer, Grant, Revocation, Rules, Schedule }
 import ./filling
 import ./freshness { Cache }
 import ./names { Code }
@@ -79,5 +79,5 @@ fn answer_from_database(id: Code, zone_id: Code) -> Answer {
     grants: rows.filter_map(row => row.grant()),
   }
 
-  Clearance.under(rules).answer_at(WeekTime.at(Clock.now(), time_zone))
+  rules.answer_at(WeekTime.at(Clock.now(), time_zone))
 }
