@@ -1,8 +1,8 @@
 // Fills the cache in the background, many badges at a time: all of them when it's empty, and then
 // those that are dropped. A scan doesn't depend on this, since it can read its own rules.
+import runtime
 import sql { Row }
 import tasks
-import server/config
 import server/db
 import ./access
 import ./badge_table { BadgeRules, SavedGrant }
@@ -22,21 +22,21 @@ const cached_kinds: [Kind] = [:zone, :schedule, :badge]
 pub fn keep_filled() {
   while not tasks.is_canceled() {
     freshness.catch_up()
-    if not Cache.is_whole() { fill_everything() }
+    if has_room() and not Cache.is_whole() { fill_everything() }
     fill_dropped()
 
     // With no scans, nothing else reads the log, and a shift change would begin far behind it.
-    if not has_room() {
-      _ = tasks.sleep(1m)
-    } else if cache_changed.wait_until(1m, () => is_behind_by(1)) {
+    if cache_changed.wait_until(1m, () => can_fill(badges: 1)) {
       // A few badges can wait to share a batch.
-      _ = cache_changed.wait_until(50ms, () => is_behind_by(batch_size))
+      _ = cache_changed.wait_until(50ms, () => can_fill(badges: batch_size))
     }
   }
 }
 
-fn is_behind_by(badges: Int) -> Bool {
-  not Cache.is_whole() or lacks_zone_or_schedule() or Cache.dropped_count(:badge) >= badges
+// Whether there's room, and the cache lacks that many badges or anything else.
+fn can_fill(badges: Int) -> Bool {
+  has_room()
+    and (not Cache.is_whole() or lacks_zone_or_schedule() or Cache.dropped_count(:badge) >= badges)
 }
 
 fn lacks_zone_or_schedule() -> Bool {
@@ -46,11 +46,13 @@ fn lacks_zone_or_schedule() -> Bool {
 // One that's dropped is missed by many scans at once, and is usually back within a few
 // milliseconds. That's sooner than they could all read their own rules.
 pub fn wait_for_zones_and_schedules() {
-  _ = cache_changed.wait_until(20ms, () => not lacks_zone_or_schedule())
+  _ = cache_changed.wait_until(20ms, () => not (has_room() and lacks_zone_or_schedule()))
 }
 
-// A list doubles when it grows.
-fn has_room() -> Bool { config.has_memory_for_growth(2 * Cache.size_in_bytes()) }
+// The cache gets the share of memory that server/cached would. Scans read the rest for themselves.
+fn has_room() -> Bool {
+  Cache.size_in_bytes() < (runtime.read(:memory_limit) else (1 << 30)) / 32
+}
 
 fn fill_everything() {
   mark = Cache.mark()

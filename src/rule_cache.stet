@@ -18,6 +18,9 @@ const lifetime = 1h
 // up.
 const key_lifetime = 1m
 
+// A cache that's full isn't filled again, so its dropped ids would pile up.
+const max_dropped = 10_000
+
 // A moment in a cache's life. Its `era` goes up whenever it's emptied.
 pub data Mark { era: Int, seen: Int }
 
@@ -44,6 +47,9 @@ pub type RuleCache {
   schedules: Map<Text, List<Window>> = Map(),
   time_zone_of: Map<Text, Text> = Map(),
   time_zones: Map<Text, zone.Zone> = Map(),
+
+  // Roughly what the zones and schedules take, counting any that have been replaced.
+  other_bytes: Int = 0,
 
   // The tablets' keys that have been looked up, by their hashes, and the last change to any key.
   keys: Map<[u8; 32], KnownKey> = Map(),
@@ -110,6 +116,7 @@ pub fn RuleCache.hear(edit self, news: News, now: MonotonicTime) {
   }
 
   @seen = max(newest, @seen)
+  if @dropped.sum(ids => ids.size) > max_dropped { @empty(@seen, now) }
 }
 
 fn RuleCache.empty(edit self, seen: Int, now: MonotonicTime) {
@@ -130,7 +137,7 @@ fn RuleCache.drop(edit self, change: Change) {
 // ## Filling
 
 pub fn RuleCache.is_whole(self) -> Bool { @is_whole }
-pub fn RuleCache.size_in_bytes(self) -> Int { @badges.size_in_bytes() }
+pub fn RuleCache.size_in_bytes(self) -> Int { @badges.size_in_bytes() + @other_bytes }
 pub fn RuleCache.dropped_count(self, kind: Kind) -> Int { @dropped[Int(kind)].size }
 
 pub fn RuleCache.dropped_ids(self, kind: Kind) -> List<Text> { @dropped[Int(kind)].keys() }
@@ -148,7 +155,7 @@ pub fn RuleCache.fill(edit self, mark: Mark, rows: [(Text, Saved)]) {
     match saved {
       :badge(rules) => @badges.put(id, rules)
       :zone(some(name)) => @put_zone(id, name)
-      :schedule(some(windows)) => @schedules[id] = windows
+      :schedule(some(windows)) => @put_schedule(id, windows)
       :zone(none) | :schedule(none) => {}
     }
   }
@@ -158,6 +165,12 @@ fn RuleCache.put_zone(edit self, id: Str, time_zone: Str) {
   // Only an edit by hand can save an unknown one, and then just that zone's scans should fail.
   if not @time_zones.has(time_zone) { @time_zones[time_zone] = tzdata.load(time_zone) else return }
   @time_zone_of[id] = time_zone
+  @other_bytes += 128
+}
+
+fn RuleCache.put_schedule(edit self, id: Str, windows: [Window]) {
+  @schedules[id] = copy windows
+  @other_bytes += 128 + 64 * windows.size
 }
 
 // Says that every id which was in the database has been filled since `mark`.

@@ -119,6 +119,17 @@ test "a cache is emptied if the log goes back, if it has too much to read, and a
   expect cache.answered() == [false, false, false]
 }
 
+test "a cache that isn't being filled forgets its dropped ids, and all else with them" {
+  var cache = filled_from(small_site())
+  for n in 0..=max_dropped {
+    expect cache.answered() == [true, true, true]
+    change = Change { number: cache.seen + 1, kind: :badge, id: "n{n}" }
+    cache.hear(News { first: cache.seen, changes: [change], is_cut_off: false }, Clock.monotonic())
+  }
+
+  expect cache.dropped_count(:badge) == 0 and cache.answered() == [false, false, false]
+}
+
 test "a key is kept for a minute, unless it's revoked, even while it's being looked up" {
   var cache = filled_from(small_site())
   (lost, other, mark, now) = ([u8(1); 32], [u8(2); 32], cache.mark(), Clock.monotonic())

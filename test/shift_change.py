@@ -91,6 +91,27 @@ async def largest_badge(admin, tablet):
     await burst("largest badge", tablet, ["large"] * 100, "grant")
 
 
+def psql(statements):
+    subprocess.run(["psql", "-q", "-v", "ON_ERROR_STOP=1", os.environ["DATABASE_URL"], "-c", statements], check=True)
+
+
+async def site_too_large_to_cache(tablets):
+    """Imports more badges than the second copy has room for."""
+    count = 70_000
+    psql(f"""insert into badge select lpad(n::text, 64, '0'), 'Ada' from generate_series(1, {count}) n;
+             insert into zone_grant (badge, zone) select id, 'lobby' from badge where length(id) = 64""")
+    sample = [f"{n:064}" for n in range(count, 0, -200)]
+    for _ in range(3):
+        for tablet in tablets:
+            await burst("after an import", tablet, sample, "grant")
+        await asyncio.sleep(1)
+    assert [await tablet.scan("0" * 64) for tablet in tablets] == ["unknown_badge"] * 2
+
+    # The servers aren't told of this, so it shows which answers they have cached.
+    psql("truncate zone_grant")
+    assert [await tablets[1].scan(badge) for badge in (sample[-1], sample[0])] == ["grant", "no_grant"]
+
+
 async def main():
     for port in PORTS:
         await wait_until_up(port)
@@ -102,12 +123,13 @@ async def main():
     for at in range(0, len(BADGES), 8):
         await asyncio.gather(*(admin.register(badge, ["shift"]) for badge in BADGES[at:at + 8]))
 
-    await burst("nothing cached", tablets[1], BADGES, "grant")
-    await burst("all cached", tablets[1], BADGES, "grant")
+    await burst("just registered", tablets[1], BADGES, "grant")
+    await burst("the same again", tablets[1], BADGES, "grant")
     await changes_show_on_both_copies(admin, tablets)
     await admin.call("PUT", "/schedules/shift", {"windows": []}, 204)
     await burst("after the other copy changed the schedule", tablets[1], BADGES, "outside_schedule")
     await largest_badge(admin, tablets[1])
+    await site_too_large_to_cache(tablets)
 
     await admin.call("DELETE", f"/tablets/{added['id']}", status=204)
     for tablet in tablets:
@@ -115,7 +137,8 @@ async def main():
 
 
 settings = {**os.environ, "ADMIN_NAME": LOGIN["name"], "ADMIN_PASSWORD": LOGIN["password"]}
-servers = [subprocess.Popen([os.environ["PROGRAM"]], env={**settings, "PORT": str(port)}) for port in PORTS]
+servers = [subprocess.Popen([os.environ["PROGRAM"]], env={**settings, "PORT": str(port), "STET_MEMORY": memory})
+           for port, memory in zip(PORTS, ["1G", "128M"])]
 try:
     asyncio.run(asyncio.wait_for(main(), 240))
 finally:
