@@ -61,6 +61,7 @@ fn fill_everything() {
     while ids.last() is some(last) {
       if not has_room() or Cache.mark().era != mark.era { return }
       fill(kind, ids)
+      if lacks_zone_or_schedule() { fill_dropped() }
       ids = ids_after(kind, last)
     }
   }
