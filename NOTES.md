@@ -35,11 +35,15 @@ SPEC.md is silent on these. Each says what the program does until the owner deci
   grants and revocations.
 - A zone or a schedule can't be deleted while a grant names it.
 - Any tablet may ask about any zone.
-- A cached answer covers one badge at one zone for the whole week. The clock is read at every scan, so
+- What's cached for a badge covers every zone for the whole week. The clock is read at every scan, so
   the cache never holds a window open.
-- A change to any zone or schedule drops the cached answers of all badges.
-- An edit that's made directly in the database, or a restore, can take an hour to show. Restart the
-  servers after one.
+- After a change to a zone or a schedule, no scan that needs it is answered from the cache until it
+  has been read again.
+- The cache takes about a 32nd of the memory limit at most. Badges that don't fit are read at each scan.
+- An edit that's made directly in the database shows in the next scan, unless it skips the triggers,
+  as a `truncate` or a restore does. That can take an hour to show, so restart the servers after one.
+- Changes commit one at a time. A bulk import by SQL holds up administrators' changes, but not scans,
+  for about 3 s for each 100,000 rows, so make a large one in pieces.
 - While the database is down, a scan gets 503, and never a cached answer.
 - The chief is the administrator from `ADMIN_NAME`. Starting with a new name adds another chief, but
   no chief can be removed, so change the password when that job changes hands.

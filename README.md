@@ -1,6 +1,6 @@
 # Guard Tablet Clearance Answers
 
-An HTTP service on Postgres that tells a guard's tablet whether a badge may enter a zone now, and which rule says so. Administrators manage the grants, revocations and weekly schedules. Answers are cached for each badge, and dropped when its rules change. Any number of copies can share one database.
+An HTTP service on Postgres that tells a guard's tablet whether a badge may enter a zone now, and which rule says so. Administrators manage the grants, revocations and weekly schedules. Each badge's rules are cached, and dropped when they change. Any number of copies can share one database.
 
 ## Running it
 With Postgres 14 or later installed, this builds it and serves http://127.0.0.1:8080 on a development database:
@@ -55,6 +55,11 @@ By day, that prints:
 
 A tablet's key is shown once. If the tablet is lost, delete it. Lists other than `/admins` have up to 100 `items`, and `?after=` with their `next` gets the rest. Anyone may call `GET /healthz`.
 
+## How a scan is answered
+Each copy of the server loads the rules into memory in the background (src/filling.stet). Triggers in the database log every change (src/changes.stet). A scan waits for a read of that log that began after it arrived, and all the scans that are waiting share one (src/freshness.stet). That drops whatever has changed, including a tablet's key. If the scan's badge, zone and schedules are still cached, it's answered from them, and otherwise it reads them itself.
+
+bench/large_site.go times a shift change: 20,000 badges, and 100,000 scans from 200 tablets in bursts of 500, while administrators make changes. On four cores that also run Postgres and the tablets, that takes about 1.3 s, or 6 ms for a burst, and the server peaks at 35 MB. The first burst takes about 0.1 s, since it has to look up every tablet's key.
+
 ## What's proved, and what's tested
 **Proved,** for any rules that were read for a badge and a zone, at any minute of the week (src/clearance.stet, src/week.stet):
 - A revoked badge is denied, whatever its grants.
@@ -63,7 +68,7 @@ A tablet's key is shown once. If the tablet is lost, delete it. Lists other than
 - An answer names one rule, and that rule applies to the badge at that time.
 
 **Only tested:**
-- Reading the right rules from the database, finding the time at the door, naming the oldest of several rules, and the words and JSON of an answer.
-- That no answer from before a change is returned after it: for each kind of change, with scans that race it, with crashes and lost replies, and across two real copies of the server.
-- Who may call each route, and that a deleted tablet gets no answer.
-- Speed. On four cores, 600 scans at once took about 0.3 s in all with nothing cached, and 0.15 s from the cache (test/shift_change.py).
+- Reading the right rules from the database or the cache, finding the time at the door, naming the oldest of several rules, and the words and JSON of an answer.
+- That no answer from before a change is returned after it: for each kind of change, with scans that race it, with crashes and lost replies, and across two real copies of the server. The cache's answers are also compared with a plain version's, under generated orders of changes and reads.
+- Who may call each route, and that a deleted tablet gets no answer, even if its key was cached.
+- Speed: that 600 scans at once are answered within seconds, and that a site too large for the cache still gets its answers (test/shift_change.py).
