@@ -45,6 +45,8 @@ fn Answer.by(take rule: DecidingRule) -> Answer {
 pub fn Answer.for_unknown_badge() -> Answer { Answer.by(:unknown_badge) }
 
 pub fn Rules.answer_at(self, time: WeekTime) -> Answer {
+  claim never panics
+
   if not @is_registered { return Answer.by(:unknown_badge) }
   if @revocations.first() is some(first) { return Answer.by(:revocation(first)) }
   if @grants.first_where(each => each.covers(time)) is some(grant) {
