@@ -106,3 +106,42 @@ pub proof fn the_named_rule_decides(rules: Rules, time: WeekTime) {
   claim applies(answer.rule, rules, time)
   claim answer.allowed == (answer.rule is :grant(_))
 }
+
+// Ids are given out in order, so the oldest has the lowest.
+pub spec fn has_oldest_first(grants: [Grant]) -> Bool {
+  every later in 0..grants.size {
+    every earlier in 0..later { grants[earlier].id < grants[later].id }
+  }
+}
+
+pub proof fn the_oldest_revocation_is_named(rules: Rules, time: WeekTime) {
+  require every later in rules.revocations { rules.revocations[0].id <= later.id }
+
+  claim if rules.answer_at(time).rule is :revocation(named) {
+    every other in rules.revocations { named.id <= other.id }
+  }
+}
+
+pub proof fn the_oldest_grant_is_named(rules: Rules, time: WeekTime) {
+  require has_oldest_first(rules.grants)
+
+  spec rule = rules.answer_at(time).rule
+  claim if rule is :outside_schedule(named) {
+    every other in rules.grants { named.grant <= other.id }
+  }
+
+  claim if rule is :grant(named) {
+    every other in rules.grants {
+      if is_in_force(other, time) { named.id <= other.id }
+    }
+  }
+}
+
+// A guard isn't told of a grant that's missing or out of hours, when mending that wouldn't help.
+pub proof fn the_first_rule_that_applies_is_named(rules: Rules, time: WeekTime) {
+  spec rule = rules.answer_at(time).rule
+  claim (rule is :unknown_badge) == not rules.is_registered
+  claim if rule is :no_grant | :outside_schedule(_) {
+    rules.revocations.is_empty() and every grant in rules.grants { not is_in_force(grant, time) }
+  }
+}

@@ -288,6 +288,32 @@ test "the cache and the database both name the oldest rule" {
   })
 }
 
+// Postgres tends to return rows as they're stored, which can hide a missing `order by`.
+test "the oldest rule is named, even if it was stored last" {
+  at_the_door((admin, tablet) => {
+    path = "/clearance?badge=b1&zone=lobby"
+    for name in ["a", "m", "z"] { set_schedule(admin, name, []) }
+    edit_by_hand("""
+      insert into zone_grant values
+        (3, 'b1', 'lobby', 'a'), (2, 'b1', 'lobby', 'm'), (1, 'b1', 'lobby', 'z')
+      """)
+    expect decided_twice(tablet) == "outside_schedule"
+    expect tablet.get(path).int_at("rule.grant") == 1
+
+    for name in ["a", "m"] {
+      set_schedule(admin, name, [window([:mon], "00:00", "24:00")])
+    }
+
+    expect decided_twice(tablet) == "grant"
+    expect tablet.get(path).int_at("rule.id") == 2
+
+    edit_by_hand("drop index revocation_by_badge")
+    edit_by_hand("insert into revocation (id, badge, note) values (2, 'b1', 'a'), (1, 'b1', 'z')")
+    expect decided_twice(tablet) == "revocation"
+    expect tablet.get(path).int_at("rule.id") == 1
+  })
+}
+
 // The danger is a scan that reads the old rules, and fills the cache after the change commits.
 test "scans that race with a change leave no old answer behind" {
   set_time_limit(120s)
