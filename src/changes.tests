@@ -1,5 +1,5 @@
 import tasks
-import server/scenarios
+import server/scenarios { wait }
 import server/test_db
 import ./admins { chief }
 import ./badges { grant, register, revoke_badge }
@@ -58,5 +58,106 @@ test "changes that are made at once are all logged" {
     admin = chief()
     expect logged_by(() => tasks.each_index(3, i => register(admin, "b{i}"))).sorted()
       == ["badge b0", "badge b1", "badge b2"]
+  })
+}
+
+// The badge "b1" has a grant and a revocation. Nothing refers to the rows whose id is "spare".
+fn with_a_row_in_each_table(scene: fn()) {
+  with_server(() => {
+    admin = chief()
+    for id in ["lobby", "spare"] { set_zone(admin, id) }
+    for id in ["b1", "spare"] { register(admin, id) }
+    set_schedule(admin, "spare", [])
+    _ = (grant(admin, "b1", "lobby"), revoke_badge(admin, "b1"), new_tablet(admin))
+    scene()
+  })
+}
+
+test "each insert, update and delete of a rule is logged" {
+  with_a_row_in_each_table(() => {
+    expect logged_for("insert into zone values ('new', 'UTC')") == ["zone new"]
+    expect logged_for("update zone set id = 'newer' where id = 'new'") == ["zone newer", "zone new"]
+    expect logged_for("update zone set time_zone = 'EST' where id = 'spare'") == ["zone spare"]
+    expect logged_for("delete from zone where id = 'spare'") == ["zone spare"]
+
+    expect logged_for("insert into schedule values ('new', '[]')") == ["schedule new"]
+    expect logged_for("update schedule set windows = '[]' where id = 'spare'") == ["schedule spare"]
+    expect logged_for("delete from schedule where id = 'spare'") == ["schedule spare"]
+
+    expect logged_for("insert into badge values ('new', 'Ada')") == ["badge new"]
+    expect logged_for("update badge set id = 'b2' where id = 'new'") == ["badge b2", "badge new"]
+    expect logged_for("delete from badge where id = 'spare'") == ["badge spare"]
+
+    expect logged_for("update zone_grant set schedule = 'new'") == ["badge b1"]
+    expect logged_for("delete from zone_grant") == ["badge b1"]
+    expect logged_for("insert into zone_grant (badge, zone) values ('b2', 'lobby')") == ["badge b2"]
+
+    expect logged_for("update revocation set note = 'stolen'") == ["badge b1"]
+    expect logged_for("delete from revocation") == ["badge b1"]
+    expect logged_for("insert into revocation (badge, note) values ('b2', 'lost')") == ["badge b2"]
+  })
+}
+
+fn logged_for(statement: sql.Statement) -> List<Text> { logged_by(() => edit_by_hand(statement)) }
+
+// ## The order of commits
+
+// Each has its own trigger.
+type Logged = zone | schedule | badge | grant | revocation | key
+
+fn change_a_row(edit tx: db.Tx, of: Logged) {
+  match of {
+    :zone => tx.must_change("delete from zone where id = 'spare'")
+    :schedule => tx.must_change("delete from schedule where id = 'spare'")
+    :badge => tx.must_change("delete from badge where id = 'spare'")
+    :grant => tx.must_change("delete from zone_grant")
+    :revocation => tx.must_change("delete from revocation")
+    :key => tx.must_change("delete from st_key")
+  }
+}
+
+// A change is numbered as it commits, which is too brief to race. So this has it numbered at once,
+// and a second later registers the badge "slow" and commits.
+fn commit_slowly(of: Logged) {
+  with db.Pool = db.new_pool(), db.Db = test_db.of_scene() {
+    db.transaction_no_retry(tx => {
+      change_a_row(edit tx, of)
+      _ = tx.execute_and_count("set constraints all immediate")
+      wait(1s)
+      tx.execute("insert into badge values ('slow', 'Ada')")
+    })
+  }
+}
+
+// A reader that had seen a higher number would never go back for a lower one.
+test "no number turns up behind one that has been seen" {
+  slow = each(Logged.all)
+  with_a_row_in_each_table(() => {
+    var heard = logged_after(0)
+    _ = tasks.all(
+      () => for _ in 0..10 {
+        wait(200ms)
+        heard = logged_after(heard[0].number) + heard
+      },
+      () => commit_slowly(slow),
+      () => {
+        wait(500ms)
+        edit_by_hand("insert into badge values ('quick', 'Bo')")
+      },
+    )
+
+    expect logged_after(0).all(change => heard.has(change))
+    expect heard.first_items(2).map(change => change.id) == ["quick", "slow"]
+  })
+}
+
+// Otherwise each connection would draw from a batch of its own, whatever the lock.
+test "numbers are drawn one at a time" {
+  with_server(() => {
+    expect test_db.rows("""
+      select seqcache from pg_sequence
+      where seqrelid = pg_get_serial_sequence('rule_change', 'number')::regclass
+      """)
+      == [["1"]]
   })
 }
