@@ -79,17 +79,34 @@ fn fill_dropped() {
 
 // The statements needn't share a snapshot, since whatever changes among them isn't kept.
 fn fill(kind: Kind, ids: [Text]) {
+  // The mark is taken once, before any row is read. A later one would hide a change to the rows.
+  claim before Cache.mark { not Cache.mark called and not read_rows called }
+
+  // The log is heard after the rows were read, or they could be newer than the rest, or torn.
+  claim before Cache.fill(given_mark, given_rows) {
+    (any Cache.mark returned taken { taken == given_mark })
+      and (any read_rows(_, _) returned found { identical(found[..], given_rows) })
+      and after read_rows(_, _) returned _ { freshness.catch_up returned _ }
+  }
+
+  claim if succeeds {
+    read_rows(kind, ids) returned _ and Cache.fill.calls.size == 1
+  }
+
   mark = Cache.mark()
-  rows = match kind {
+  rows = read_rows(kind, ids)
+  freshness.catch_up()
+  Cache.fill(mark, rows)
+  cache_changed.wake_all()
+}
+
+fn read_rows(kind: Kind, ids: [Text]) -> List<(Text, Saved)> {
+  match kind {
     :zone => read_zones(ids)
     :schedule => read_schedules(ids)
     :badge => read_badges(ids)
     :key => panic("keys aren't filled")
   }
-
-  freshness.catch_up()
-  Cache.fill(mark, rows)
-  cache_changed.wake_all()
 }
 
 fn ids_after(kind: Kind, last: Str) -> List<Text> {
