@@ -55,18 +55,43 @@ fn has_room() -> Bool {
 }
 
 fn fill_everything() {
-  mark = Cache.mark()
-  for kind in cached_kinds {
-    var ids = ids_after(kind, "")
-    while ids.last() is some(last) {
-      if not has_room() or Cache.mark().era != mark.era { return }
-      fill(kind, ids)
-      if lacks_zone_or_schedule() { fill_dropped() }
-      ids = ids_after(kind, last)
-    }
+  // An unknown badge is only denied from the cache once all the others have been filled.
+  claim before Cache.set_whole(_) { fill_all(kind: :badge) returned true }
+
+  // A badge that was deleted before it could be listed has to have been dropped by then.
+  claim before Cache.set_whole(_) {
+    after fill_all(_, _) returned _ { freshness.catch_up returned _ }
   }
 
-  Cache.set_whole(mark)
+  mark = Cache.mark()
+  if fill_all(:zone, mark.era) and fill_all(:schedule, mark.era) and fill_all(:badge, mark.era) {
+    freshness.catch_up()
+    Cache.set_whole(mark)
+  }
+}
+
+// Gives up and returns false if there's no room, or the cache has been emptied.
+fn fill_all(kind: Kind, era: Int) -> Bool {
+  // It goes on until no id is left, and fills each batch before it lists the next.
+  claim if succeeds and result { last ids_after(kind, _) returned batch and batch.is_empty() }
+  claim before ids_after(_, after_id) {
+    (after_id == "" and not ids_after called)
+      or (last ids_after(kind, _) returned batch
+        and batch.last() == after_id
+        and fill(kind, batch) returned _)
+  }
+
+  var ids = ids_after(kind, "")
+  while ids.last() is some(last) {
+    invariant last ids_after(kind, _) returned batch and batch == ids
+
+    if not has_room() or Cache.mark().era != era { return false }
+    fill(kind, ids)
+    if lacks_zone_or_schedule() { fill_dropped() }
+    ids = ids_after(kind, last)
+  }
+
+  true
 }
 
 fn fill_dropped() {
