@@ -43,6 +43,9 @@ pub type LogReads {
   // How many callers are waiting for the next read to begin.
   waiting: Int = 0,
 }
+  claim @succeeded <= @ended <= @begun
+  // A read only counts as a success once `end` has said so.
+  claim every method except [end] { @succeeded == old @succeeded }
 
 // It holds none of a badge's rows.
 pub LogReads is serving.KeepsOwnersApart
@@ -59,6 +62,8 @@ pub fn LogReads.new() -> LogReads { LogReads {} }
 // Returns the read's number. One that has already begun won't do, since it may have missed a
 // change.
 fn LogReads.join_next(edit self) -> Int {
+  claim result == @begun + 1 and @begun == old @begun and @waiting > old @waiting
+
   if @waiting == 0 { read_wanted.wake_all() }
   @waiting += 1
   @begun + 1
@@ -67,11 +72,16 @@ fn LogReads.join_next(edit self) -> Int {
 fn LogReads.waiting(self) -> Int { @waiting }
 
 fn LogReads.begin(edit self) {
+  claim @begun == old @begun + 1
+
   @begun += 1
   @waiting = 0
 }
 
 fn LogReads.end(edit self, take failure: error.Error?) {
+  claim @begun == old @begun and @ended == @begun
+  claim @succeeded == if old failure is none { @begun } else { old @succeeded }
+
   @ended = @begun
   if failure is some(e) { @failure = e } else { @succeeded = @begun }
   read_ended.derive(@ended).wake_all()
@@ -79,6 +89,9 @@ fn LogReads.end(edit self, take failure: error.Error?) {
 
 // A later read that succeeds is as good.
 fn LogReads.outcome(self, read: Int) -> Outcome {
+  claim (result is :succeeded) == (@succeeded >= read)
+  claim (result is :pending) == (@ended < read)
+
   if @succeeded >= read {
     :succeeded
   } else if @ended >= read {
@@ -93,6 +106,10 @@ fn timed_out() -> error.Error { error.unavailable("the database didn't answer in
 // Returns once the cache has dropped all that was changed before this call, by any copy of the
 // server. Fails with 503 if that can't be known.
 pub fn catch_up() {
+  claim if succeeds {
+    any Reads.join_next returned joined { Reads.outcome(joined) returned :succeeded }
+  }
+
   read = Reads.join_next()
   while read_ended.derive(read).wait() is :woke {
     match Reads.outcome(read) {
@@ -107,6 +124,13 @@ pub fn catch_up() {
 
 // This runs in the background.
 pub fn read_log_when_wanted() {
+  // Success is only reported if the log was read and heard since the latest `begin`.
+  claim before Reads.end(failure) {
+    if failure is none {
+      after Reads.begin returned _ { read_log returned _ }
+    }
+  }
+
   while read_wanted.wait_until(forever, () => Reads.waiting() > 0) and not tasks.is_canceled() {
     let_burst_gather()
     Reads.begin()
@@ -129,6 +153,15 @@ fn let_burst_gather() {
 }
 
 fn read_log() {
+  claim if succeeds { Cache.hear called }
+
+  // The cache hears all that was read, and is told if there may have been more.
+  claim before Cache.hear(heard, _) {
+    any changes.read_from(first, limit) returned rows {
+      heard.first == first and heard.changes == rows and heard.is_cut_off == (rows.size == limit)
+    }
+  }
+
   before = Cache.mark()
   found = changes.read_from(before.seen, max_changes)
   news = News { first: before.seen, is_cut_off: found.size == max_changes, changes: found }

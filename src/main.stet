@@ -24,6 +24,17 @@ import ./tablet_keys { KeyLookups }
 import ./tablets
 import ./zones
 
+// What's proved of the cache depends on these, since each function has claims about its calls.
+claim never uses Cache.hear except [freshness.read_log]
+claim never uses Cache.fill except [filling.fill]
+claim never uses Cache.set_whole except [filling.fill_everything]
+claim never uses Cache.add_key except [tablet_keys.sign_in]
+claim never uses Cache.key_id except [tablet_keys.sign_in]
+claim never uses Cache.answer except [scans.scan]
+claim never uses Reads.begin except [freshness.read_log_when_wanted]
+claim never uses Reads.end except [freshness.read_log_when_wanted]
+claim never uses filling.fill except [filling.keep_filled]
+
 fn add_routes(edit router: http.Router<Text>) {
   admins.add_routes(edit router)
   zones.add_routes(edit router)

@@ -23,6 +23,18 @@ pub fn add_routes(edit router: http.Router<Text>) {
 data Scan is http.Query { badge: Text, zone: Code }
 
 fn scan(_tablet: SignedIn<Text>, asked: Scan) -> Answer {
+  // The answer is one that was just given for this badge and this zone, and isn't altered.
+  claim if succeeds and Code.of(asked.badge) is not none {
+    (any Cache.answer(badge, zone, _) returned some(given) {
+      badge == asked.badge and zone == asked.zone and given == result
+    })
+      or any answer_from_database(badge, zone) returned given {
+        badge == asked.badge and zone == asked.zone and given == result
+      }
+  }
+
+  claim if succeeds and Code.of(asked.badge) is none { not result.allowed }
+
   // A guard may be handed any card, so one that can't be ours is a denial and not a bad request.
   id = Code.of(asked.badge) else return Answer.for_unknown_badge()
 

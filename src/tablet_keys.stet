@@ -17,6 +17,17 @@ pub const max_lookups = 4
 // No tablet is signed in until the cache has caught up. That drops its key if it has been revoked,
 // and it's also what lets its scan be answered from the cache.
 pub fn sign_in(request: http.SignInRequest) -> auth.SignIn<Text> {
+  claim if result is :known(_) { freshness.catch_up returned _ }
+  claim before Cache.key_id(_, _) { freshness.catch_up returned _ }
+
+  // A key is cached under a mark from before it was looked up. A later one would hide its
+  // revocation.
+  claim before Cache.mark { not api_keys_sql.by_api_key called }
+  claim before Cache.add_key(given, _, _, _) {
+    (any Cache.mark returned taken { taken == given })
+      and api_keys_sql.by_api_key returned :known(_)
+  }
+
   if request.bearer() is none { return :unknown }
   freshness.catch_up() catch e { return :failed(e) }
   by_cache = by_cached_key(request)
