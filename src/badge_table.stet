@@ -1,4 +1,6 @@
 // Many badges' rules, packed into one list of bytes. A badge with three grants takes about 40.
+part badge_records
+
 import leb128
 import xxh
 import ./clearance { Revocation }
@@ -13,9 +15,19 @@ pub data BadgeRules { is_registered: Bool, revocation: Revocation?, grants: List
 pub data RulesAtZone { is_registered: Bool, revocation: Revocation?, grants: List<GrantAtZone> }
 pub data GrantAtZone { id: Int, schedule: Str? }
 
-// A record is the badge's id, whether it's registered, whether it's revoked, any revocation, and
-// its grants. A replaced one is left where it is, so a table is meant to be thrown away now and
-// then.
+pub spec fn RulesAtZone.is_part_of(self, rules: BadgeRules, zone: Str) -> Bool {
+  @is_registered == rules.is_registered
+    and @revocation == rules.revocation
+    and @grants == grants_at(rules.grants, zone)
+}
+
+pub spec fn grants_at(grants: [SavedGrant], zone: Str) -> [GrantAtZone] {
+  grants
+    .filter(grant => grant.zone == zone)
+    .map(grant => GrantAtZone { id: grant.id, schedule: grant.schedule })
+}
+
+// A record that's replaced is left where it is, so a table is meant to be thrown away now and then.
 pub type BadgeTable {
   records: List<u8> = [],
 
@@ -23,8 +35,7 @@ pub type BadgeTable {
   slots: List<Int> = List.filled(16, free),
   count: Int = 0,
 
-  // Records name a zone or a schedule by its position here.
-  names: Map<Text, ()> = Map(),
+  names: Names = Map(),
 }
 
 const free = -1
@@ -38,53 +49,13 @@ pub fn BadgeTable.put(edit self, badge: Str, rules: BadgeRules) {
   slot = @slot_of(badge)
   if @slots[slot] == free { @count += 1 }
   @slots[slot] = @records.size
-
-  @add_text(badge)
-  @records.push(u8(rules.is_registered))
-  @records.push(u8(rules.revocation is not none))
-  if rules.revocation is some(revocation) {
-    @add_number(revocation.id)
-    @add_text(revocation.note)
-  }
-
-  @add_number(rules.grants.size)
-  for grant in rules.grants {
-    @add_number(grant.id)
-    @add_number(@place_of(grant.zone))
-    @add_number(if grant.schedule is some(name) { @place_of(name) } else { -1 })
-  }
+  add_record(edit @records, edit @names, badge, rules)
 }
 
 // Returns none if the badge was never put in the table.
 pub fn BadgeTable.get(self, badge: Str, zone: Str) -> RulesAtZone? {
-  var at = @slots[@slot_of(badge)]
-  if at == free { return none }
-
-  _ = read_bytes(@records, edit at)
-  (is_registered, is_revoked) = (@records[at] == 1, @records[at + 1] == 1)
-  at += 2
-
-  var rules = RulesAtZone { is_registered, revocation: none, grants: [] }
-  if is_revoked {
-    id = read_number(@records, edit at)
-    note = read_bytes(@records, edit at).utf8() else panic("a note was put as text")
-    rules.revocation = Revocation { id, note }
-  }
-
-  wanted = @names.position(zone) else return rules
-  for _ in 0..read_number(@records, edit at) {
-    id = read_number(@records, edit at)
-    is_wanted = read_number(@records, edit at) == wanted
-    place = read_number(@records, edit at)
-    if is_wanted {
-      rules.grants.push(GrantAtZone {
-        id,
-        schedule: if place < 0 { none } else { @names.key_at(place) },
-      })
-    }
-  }
-
-  rules
+  start = @slots[@slot_of(badge)]
+  if start == free { none } else { read_record(@records, @names, start, zone) }
 }
 
 // Returns the badge's slot, or else the free one where it would go.
@@ -109,23 +80,4 @@ fn BadgeTable.double_slots(edit self) {
     slot = @slot_of(@badge_at(start))
     @slots[slot] = start
   }
-}
-
-fn BadgeTable.place_of(edit self, name: Str) -> Int { @names.position_or_insert(name, ()) }
-
-fn BadgeTable.add_number(edit self, number: Int) { leb128.put_zigzag(edit @records, number) }
-
-fn BadgeTable.add_text(edit self, text: Str) {
-  @add_number(text.size)
-  @records.extend(text)
-}
-
-fn read_number(records: [u8], edit at: Int) -> Int {
-  leb128.from_zigzag(leb128.read(records, edit at) else panic("`put` wrote a number here"))
-}
-
-fn read_bytes(records: [u8], edit at: Int) -> [u8] {
-  size = read_number(records, edit at)
-  at += size
-  records[at - size..at]
 }
