@@ -232,3 +232,58 @@ fn read_record(records: [u8], names: Names, start: Int, zone: Str) -> RulesAtZon
   revocation = read_revocation(records, edit at)
   RulesAtZone { is_registered, revocation, grants: read_grants(records, names, at, zone) }
 }
+
+// ## A record's id
+
+spec fn id_at(records: [u8], start: Int) -> [u8] {
+  opaque
+
+  if not 0 <= start <= records.size { return [] }
+  from = start + leb128.end(records[start..], 0)
+  to = from + leb128.from_zigzag(leb128.first(records[start..]))
+  if from <= to <= records.size { records[from..to] } else { [] }
+}
+
+fn badge_at(records: [u8], start: Int) -> [u8] {
+  claim result == id_at(records, start)
+
+  var at = start
+  read_bytes(records, edit at)
+}
+
+proof fn a_record_starts_with_its_id(
+  records: [u8],
+  names: Names,
+  start: Int,
+  badge: Str,
+  rules: BadgeRules,
+) {
+  about is_record(records, names, start, badge, rules)
+  claim if is_record(records, names, start, badge, rules) {
+    start >= 0 and id_at(records, start) == badge.bytes
+  }
+
+  if is_record(records, names, start, badge, rules) {
+    prove appears_at(records, text_bytes(badge), start)
+    prove appears_at(records, number_bytes(badge.size), start)
+    leb128.reads_back(records[start..], leb128.zigzag(badge.size))
+  }
+}
+
+proof fn a_record_outlasts_additions(
+  records: [u8],
+  names: Names,
+  longer: [u8],
+  more: Names,
+  start: Int,
+  badge: Str,
+  rules: BadgeRules,
+) {
+  require records.is_prefix_of(longer),
+    keeps_places(more, names),
+    is_record(records, names, start, badge, rules)
+
+  claim is_record(longer, more, start, badge, rules)
+
+  more_names_change_no_grant(more, names, rules.grants)
+}
