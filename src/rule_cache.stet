@@ -2,10 +2,12 @@
 //
 // All that it holds is as it was in the database just after change number `seen`. A change drops
 // what it touches, and for a scan that needs something which isn't held, there's no answer.
+part rule_history
+
 import serving
 import tzdata
 import zone
-import ./badge_table { BadgeRules, BadgeTable }
+import ./badge_table { BadgeRules, BadgeTable, GrantAtZone }
 import ./changes { Change, Kind }
 import ./clearance { Answer, Grant, Rules, Schedule }
 import ./week { WeekTime, Window }
@@ -36,6 +38,13 @@ table kind_of(saved: Saved) -> Kind {
 // An answer from `changes.read_from(first, limit)`.
 pub data News { first: Int, changes: List<Change>, is_cut_off: Bool }
 
+fn News.newest(self) -> Int { @changes.first()?.number else 0 }
+
+// No change with this number or a higher one is left out.
+fn News.complete_from(self) -> Int {
+  if @is_cut_off { @changes.last()?.number else 0 } else { @first }
+}
+
 data KnownKey { id: Text, looked_up_at: MonotonicTime }
 
 pub type RuleCache {
@@ -61,7 +70,20 @@ pub type RuleCache {
   // For each kind, the ids that have been dropped and not filled again, with the change that did
   // it.
   dropped: List<Map<Text, Int>> = List.filled(Kind.all.size, Map()),
+
+  past: ProofOnly<Past> = proof_only(Past.from(0)),
 }
+  claim @dropped.size == Kind.all.size
+  claim every name, time_zone in @time_zones { identical(tzdata.load(name), some(time_zone)) }
+  claim every history: History {
+    if @past.is_true_of(history) { @is_current(history) }
+  }
+  claim every history: History {
+    if @past.is_true_of(history) { @remembers_changes(history) }
+  }
+  claim every history: History {
+    if @past.is_true_of(history) { @loses_no_badge(history) }
+  }
 
 // A badge's rows are only found by its id.
 pub RuleCache is serving.KeepsOwnersApart
@@ -79,13 +101,27 @@ pub fn RuleCache.answer(self, badge: Str, zone_id: Str, now: Moment) -> Answer? 
 }
 
 fn RuleCache.rules(self, badge: Str, zone_id: Str) -> Rules? {
+  claim every history: History {
+    if @past.is_true_of(history) and result is some(found) {
+      history.has_rules(@seen, badge, zone_id, found)
+    }
+  }
+
   if @dropped[Int(Kind.badge)].has(badge) { return none }
 
   var rules = Rules { is_registered: false, revocations: [], grants: [] }
   held = @badges.get(badge, zone_id) else return if @is_whole { rules } else { none }
   rules.is_registered = held.is_registered
   if held.revocation is some(oldest) { rules.revocations.push(oldest) }
-  for grant in held.grants {
+  for i, grant in held.grants {
+    invariant rules.grants.size == i and rules.is_registered == held.is_registered
+    invariant rules.revocations.size <= 1 and rules.revocations.first() == held.revocation
+    invariant every history: History {
+      if @past.is_true_of(history) {
+        every j, done in rules.grants { history.has_grant(@seen, held.grants[j], done) }
+      }
+    }
+
     schedule: Schedule? = if grant.schedule is some(id) {
       Schedule { id, windows: try @schedules.get(id) }
     } else {
@@ -102,28 +138,45 @@ fn RuleCache.rules(self, badge: Str, zone_id: Str) -> Rules? {
 
 // Drops all that the news touches. Old news does no harm.
 pub fn RuleCache.hear(edit self, news: News, now: MonotonicTime) {
-  newest = news.changes.first()?.number else 0
-  is_complete_from = if news.is_cut_off { news.changes.last()?.number else 0 } else { news.first }
+  // It has then seen the newest change, and it only goes back if the log has.
+  claim if news.changes.first() is some(latest) { @seen >= latest.number }
+  claim if news.newest() >= news.first { @seen >= old @seen }
+
+  newest = news.newest()
 
   // A read includes the last change that was seen, so if that has gone, the database was restored.
   if newest < news.first { return @empty(newest, now) }
-  if is_complete_from > @seen or now - @emptied_at >= lifetime {
+  if news.complete_from() > @seen or now - @emptied_at >= lifetime {
     return @empty(max(newest, @seen), now)
   }
 
-  for change in news.changes {
+  for i, change in news.changes {
+    invariant @seen == old @seen and identical(@past, old @past)
+    invariant every heard in news.changes[..i] {
+      if heard.number > @seen and heard.kind is not :key {
+        @has_dropped(heard.kind, heard.id) and any same in news.changes {
+          same.kind == heard.kind
+            and same.id == heard.id
+            and @dropped[Int(heard.kind)].get(heard.id) == same.number
+        }
+      }
+    }
+
     if change.number > @seen { @drop(change) }
   }
 
   @seen = max(newest, @seen)
+  @past = proof_only(@past.and_then(:news(news)))
   if @dropped.sum(ids => ids.size) > max_dropped { @empty(@seen, now) }
 }
 
 fn RuleCache.empty(edit self, seen: Int, now: MonotonicTime) {
-  self = RuleCache { era: @era + 1, seen, emptied_at: now }
+  self = RuleCache { era: @era + 1, seen, emptied_at: now, past: proof_only(Past.from(seen)) }
 }
 
 fn RuleCache.drop(edit self, change: Change) {
+  proved require change.number > @seen
+
   match change.kind {
     :badge => {}  // `rules` doesn't look at a dropped badge's record.
     :zone => @time_zone_of.swap_remove(change.id)
@@ -147,35 +200,40 @@ pub fn RuleCache.dropped_ids(self, kind: Kind) -> List<Text> { @dropped[Int(kind
 // rest. Only one task may fill a cache, or its rows could replace another's newer ones.
 pub fn RuleCache.fill(edit self, mark: Mark, rows: [(Text, Saved)]) {
   if mark.era != @era { return }
-  for (id, saved) in rows {
-    edit dropped = @dropped[Int(kind_of(saved))]
-    if dropped.get(id) is some(number) and number > mark.seen { continue }
-    dropped.swap_remove(id)
+  for (id, saved) in rows { @fill_row(mark, id, saved) }
+}
 
-    match saved {
-      :badge(rules) => @badges.put(id, rules)
-      :zone(some(name)) => @put_zone(id, name)
-      :schedule(some(windows)) => @put_schedule(id, windows)
-      :zone(none) | :schedule(none) => {}
+fn RuleCache.fill_row(edit self, mark: Mark, id: Text, saved: Saved) {
+  @past = proof_only(@past.and_row(mark.seen, @seen, id, saved))
+  edit dropped = @dropped[Int(kind_of(saved))]
+  if dropped.get(id) is some(number) and number > mark.seen { return }
+  dropped.swap_remove(id)
+
+  match saved {
+    :badge(rules) => @badges.put(id, rules)
+    :zone(some(name)) => {
+      // Only an edit by hand can save an unknown one, and then just that zone's scans should fail.
+      if not @time_zones.has(name) { @time_zones[name] = tzdata.load(name) else return }
+      @time_zone_of[id] = name
+      @other_bytes += 128
     }
+    :schedule(some(windows)) => {
+      @schedules[id] = windows
+      @other_bytes += 128 + 64 * windows.size
+    }
+    :zone(none) | :schedule(none) => {}
   }
-}
-
-fn RuleCache.put_zone(edit self, id: Str, time_zone: Str) {
-  // Only an edit by hand can save an unknown one, and then just that zone's scans should fail.
-  if not @time_zones.has(time_zone) { @time_zones[time_zone] = tzdata.load(time_zone) else return }
-  @time_zone_of[id] = time_zone
-  @other_bytes += 128
-}
-
-fn RuleCache.put_schedule(edit self, id: Str, windows: [Window]) {
-  @schedules[id] = copy windows
-  @other_bytes += 128 + 64 * windows.size
 }
 
 // Says that every id which was in the database has been filled since `mark`.
 pub fn RuleCache.set_whole(edit self, mark: Mark) {
-  if mark.era == @era { @is_whole = true }
+  if mark.era != @era { return }
+  @is_whole = true
+  @past = proof_only(
+    @past.and_then(
+      :whole(Reading { floor: @past.start, mark: mark.seen, seen: @seen }, @past.filled_badges)
+    )
+  )
 }
 
 // ## Tablets' keys
