@@ -75,6 +75,9 @@ pub type RuleCache {
 }
   claim @dropped.size == Kind.all.size
   claim every name, time_zone in @time_zones { identical(tzdata.load(name), some(time_zone)) }
+  // Only news moves it on to another change.
+  claim every method except [hear, empty] { @mark() == (old self).mark() }
+  // If what it has been told is true, it holds nothing from before a change that it has heard.
   claim every history: History {
     if @past.is_true_of(history) { @is_current(history) }
   }
@@ -96,6 +99,29 @@ pub fn RuleCache.mark(self) -> Mark { Mark { era: @era, seen: @seen } }
 
 // Returns none if the database has to be asked.
 pub fn RuleCache.answer(self, badge: Str, zone_id: Str, now: Moment) -> Answer? {
+  // It's the answer that the database's rules gave after change number `seen`, by the door's clock.
+  claim every history: History {
+    if @past.is_true_of(history) and result is some(answer) {
+      history.time_zone(@seen, zone_id) is some(name)
+        and tzdata.load(name) is some(at_door)
+        and any saved: Rules {
+          history.has_rules(@seen, badge, zone_id, saved)
+            and answer == saved.answer_at(WeekTime.at(now, at_door))
+        }
+    }
+  }
+
+  // Nobody gets in by a badge that had been revoked or deleted by then, or by a deleted grant.
+  claim every history: History {
+    if @past.is_true_of(history) and result is some(answer) and answer.allowed {
+      saved = history.badge(@seen, badge)
+      saved.is_registered
+        and saved.revocation is none
+        and answer.rule is :grant(named)
+        and any grant in saved.grants { grant.id == named.id and grant.zone == zone_id }
+    }
+  }
+
   time_zone = try @time_zones.get(try @time_zone_of.get(zone_id))
   (try @rules(badge, zone_id)).answer_at(WeekTime.at(now, time_zone))
 }

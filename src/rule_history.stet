@@ -203,3 +203,21 @@ spec fn RuleCache.loses_no_badge(self, history: History) -> Bool {
         and every number in @past.start..=@seen { not history.differs(:badge, id, number, @seen) })
   }
 }
+
+// So what's proved of the oldest grant holds for the cache's answers too.
+pub proof fn grants_keep_their_order(
+  history: History,
+  number: Int,
+  badge: Text,
+  zone_id: Text,
+  rules: Rules,
+) {
+  spec saved = history.badge(number, badge).grants
+
+  require history.has_rules(number, badge, zone_id, rules)
+  require every later in 0..saved.size {
+    every earlier in 0..later { saved[earlier].id < saved[later].id }
+  }
+
+  claim clearance.has_oldest_first(rules.grants)
+}
