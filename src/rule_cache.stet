@@ -87,6 +87,9 @@ pub type RuleCache {
   claim every history: History {
     if @past.is_true_of(history) { @loses_no_badge(history) }
   }
+  claim every history: History {
+    if @past.is_true_of(history) { @has_live_keys(history) }
+  }
 
 // A badge's rows are only found by its id.
 pub RuleCache is serving.KeepsOwnersApart
@@ -168,6 +171,9 @@ pub fn RuleCache.hear(edit self, news: News, now: MonotonicTime) {
   claim if news.changes.first() is some(latest) { @seen >= latest.number }
   claim if news.newest() >= news.first { @seen >= old @seen }
 
+  // So the marks of one era are in order.
+  claim @era > old @era or (@era == old @era and @seen >= old @seen)
+
   newest = news.newest()
 
   // A read includes the last change that was seen, so if that has gone, the database was restored.
@@ -185,6 +191,12 @@ pub fn RuleCache.hear(edit self, news: News, now: MonotonicTime) {
             and same.id == heard.id
             and @dropped[Int(heard.kind)].get(heard.id) == same.number
         }
+      }
+    }
+
+    invariant every heard in news.changes[..i] {
+      if heard.number > @seen and heard.kind is :key {
+        @last_key_change >= heard.number and every _, key in @keys { key.id != heard.id }
       }
     }
 
@@ -255,17 +267,21 @@ fn RuleCache.fill_row(edit self, mark: Mark, id: Text, saved: Saved) {
 pub fn RuleCache.set_whole(edit self, mark: Mark) {
   if mark.era != @era { return }
   @is_whole = true
-  @past = proof_only(
-    @past.and_then(
-      :whole(Reading { floor: @past.start, mark: mark.seen, seen: @seen }, @past.filled_badges)
-    )
-  )
+  @past =
+    proof_only(@past.and_then(:whole(@past.since_start(mark.seen, @seen), @past.filled_badges)))
 }
 
 // ## Tablets' keys
 
 // Returns the key's id, or none if it has to be looked up.
 pub fn RuleCache.key_id(self, hash: [u8; 32], now: MonotonicTime) -> Text? {
+  // It's that key's own id, and the key hadn't been revoked by change number `seen`.
+  claim every history: History {
+    if @past.is_true_of(history) and result is some(id) {
+      history.key_ids.get(hash) == id and not history.is_revoked(@seen, id)
+    }
+  }
+
   key = try @keys.get(hash)
   if now - key.looked_up_at < key_lifetime { key.id } else { none }
 }
@@ -274,6 +290,7 @@ pub fn RuleCache.key_id(self, hash: [u8; 32], now: MonotonicTime) -> Text? {
 pub fn RuleCache.add_key(edit self, mark: Mark, hash: [u8; 32], id: Str, now: MonotonicTime) {
   if mark.era == @era and @last_key_change <= mark.seen {
     @keys[hash] = KnownKey { id, looked_up_at: now }
+    @past = proof_only(@past.and_then(:key(@past.since_start(mark.seen, @seen), hash, id)))
   }
 }
 

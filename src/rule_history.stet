@@ -12,6 +12,10 @@ pub spec data History {
   badges: SpecMap<(Int, Text), BadgeRules>,
   zones: SpecMap<(Int, Text), Text>,
   schedules: SpecMap<(Int, Text), List<Window>>,
+  revoked_keys: SpecSet<(Int, Text)>,
+
+  // Each key's id by its hash, which never changes.
+  key_ids: SpecMap<[u8; 32], Text>,
 }
 
 spec fn unknown_badge() -> BadgeRules {
@@ -36,6 +40,12 @@ spec fn History.windows(self, number: Int, id: Text) -> List<Window>? {
   @schedules.get((number, id))
 }
 
+spec fn History.is_revoked(self, number: Int, key_id: Text) -> Bool {
+  opaque
+
+  @revoked_keys.has((number, key_id))
+}
+
 spec fn History.has(self, number: Int, id: Text, saved: Saved) -> Bool {
   match saved {
     :badge(rules) => @badge(number, id) == rules
@@ -49,7 +59,7 @@ spec fn History.differs(self, kind: Kind, id: Text, earlier: Int, later: Int) ->
     :badge => @badge(earlier, id) != @badge(later, id)
     :zone => @time_zone(earlier, id) != @time_zone(later, id)
     :schedule => @windows(earlier, id) != @windows(later, id)
-    :key => false
+    :key => @is_revoked(earlier, id) != @is_revoked(later, id)
   }
 }
 
@@ -81,6 +91,7 @@ spec type Input =
   | news(News)
   | row(Reading, id: Text, saved: Saved)
   | whole(Reading, filled_badges: SpecSet<Text>)
+  | key(Reading, hash: [u8; 32], id: Text)
 
 // The changes between which something was read: its mark, and the last that had been heard when it
 // was handed over. `floor` is the lowest that its mark may be.
@@ -100,6 +111,10 @@ spec fn Past.from(start: Int) -> Past {
 }
 
 spec fn Past.and_then(self, input: Input) -> Past { Past { ..self, inputs: @inputs + [input] } }
+
+spec fn Past.since_start(self, mark: Int, seen: Int) -> Reading {
+  Reading { floor: @start, mark, seen }
+}
 
 spec fn Past.and_row(self, mark: Int, seen: Int, id: Text, saved: Saved) -> Past {
   Past {
@@ -136,6 +151,11 @@ spec fn Input.is_true_of(self, history: History) -> Bool {
         filled_badges.has(id)
       }
     }
+
+    // A key that was found after its mark hadn't been revoked by then.
+    :key(reading, hash, id) => reading.is_in_order()
+      and history.key_ids.get(hash) == id
+      and not history.is_revoked(reading.mark, id)
   }
 }
 
@@ -186,7 +206,7 @@ spec fn RuleCache.remembers_changes(self, history: History) -> Bool {
   every kind: Kind {
     every id: Text {
       every number in @past.fill_mark..=@seen {
-        if history.differs(kind, id, number, @seen) {
+        if kind is not :key and history.differs(kind, id, number, @seen) {
           @dropped.get(Int(kind)) is some(ids) and ids.get(id) is some(latest) and latest > number
         }
       }
@@ -202,6 +222,17 @@ spec fn RuleCache.loses_no_badge(self, history: History) -> Bool {
       or (not @past.filled_badges.has(id)
         and every number in @past.start..=@seen { not history.differs(:badge, id, number, @seen) })
   }
+}
+
+spec fn RuleCache.has_live_keys(self, history: History) -> Bool {
+  (every hash, key in @keys {
+    history.key_ids.get(hash) == key.id and not history.is_revoked(@seen, key.id)
+  })
+    and every id: Text {
+      every number in @past.start..=@seen {
+        if history.differs(:key, id, number, @seen) { @last_key_change > number }
+      }
+    }
 }
 
 // So what's proved of the oldest grant holds for the cache's answers too.
