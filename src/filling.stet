@@ -58,6 +58,11 @@ fn fill_everything() {
   // An unknown badge is only denied from the cache once all the others have been filled.
   claim before Cache.set_whole(_) { fill_all(kind: :badge) returned true }
 
+  // The mark is from the era in which they were filled.
+  claim before Cache.set_whole(given) {
+    every fill_all(_, era) returned _ { era == given.era }
+  }
+
   // A badge that was deleted before it could be listed has to have been dropped by then.
   claim before Cache.set_whole(_) {
     after fill_all(_, _) returned _ { freshness.catch_up returned _ }

@@ -38,13 +38,6 @@ table kind_of(saved: Saved) -> Kind {
 // An answer from `changes.read_from(first, limit)`.
 pub data News { first: Int, changes: List<Change>, is_cut_off: Bool }
 
-fn News.newest(self) -> Int { @changes.first()?.number else 0 }
-
-// No change with this number or a higher one is left out.
-fn News.complete_from(self) -> Int {
-  if @is_cut_off { @changes.last()?.number else 0 } else { @first }
-}
-
 data KnownKey { id: Text, looked_up_at: MonotonicTime }
 
 pub type RuleCache {
@@ -168,17 +161,18 @@ fn RuleCache.rules(self, badge: Str, zone_id: Str) -> Rules? {
 // Drops all that the news touches. Old news does no harm.
 pub fn RuleCache.hear(edit self, news: News, now: MonotonicTime) {
   // It has then seen the newest change, and it only goes back if the log has.
-  claim if news.changes.first() is some(latest) { @seen >= latest.number }
-  claim if news.newest() >= news.first { @seen >= old @seen }
+  claim @seen >= news.read_at()
+  claim if news.read_at() >= news.first { @seen >= old @seen }
 
   // So the marks of one era are in order.
   claim @era > old @era or (@era == old @era and @seen >= old @seen)
 
-  newest = news.newest()
+  newest = news.changes.first()?.number else 0
+  is_complete_from = if news.is_cut_off { news.changes.last()?.number else 0 } else { news.first }
 
   // A read includes the last change that was seen, so if that has gone, the database was restored.
   if newest < news.first { return @empty(newest, now) }
-  if news.complete_from() > @seen or now - @emptied_at >= lifetime {
+  if is_complete_from > @seen or now - @emptied_at >= lifetime {
     return @empty(max(newest, @seen), now)
   }
 
@@ -237,6 +231,9 @@ pub fn RuleCache.dropped_ids(self, kind: Kind) -> List<Text> { @dropped[Int(kind
 // and the log has to have been heard after them, so that they're neither older nor newer than the
 // rest. Only one task may fill a cache, or its rows could replace another's newer ones.
 pub fn RuleCache.fill(edit self, mark: Mark, rows: [(Text, Saved)]) {
+  // What changed before the cache was emptied has been forgotten, so an older mark tells nothing.
+  claim if mark.era != old @era { identical(self, old self) }
+
   if mark.era != @era { return }
   for (id, saved) in rows { @fill_row(mark, id, saved) }
 }
@@ -265,6 +262,8 @@ fn RuleCache.fill_row(edit self, mark: Mark, id: Text, saved: Saved) {
 
 // Says that every id which was in the database has been filled since `mark`.
 pub fn RuleCache.set_whole(edit self, mark: Mark) {
+  claim if mark.era != old @era { identical(self, old self) }
+
   if mark.era != @era { return }
   @is_whole = true
   @past =
@@ -288,6 +287,8 @@ pub fn RuleCache.key_id(self, hash: [u8; 32], now: MonotonicTime) -> Text? {
 
 // Keeps a key that was found after `mark`, unless it may have been revoked since.
 pub fn RuleCache.add_key(edit self, mark: Mark, hash: [u8; 32], id: Str, now: MonotonicTime) {
+  claim if mark.era != old @era { identical(self, old self) }
+
   if mark.era == @era and @last_key_change <= mark.seen {
     @keys[hash] = KnownKey { id, looked_up_at: now }
     @past = proof_only(@past.and_then(:key(@past.since_start(mark.seen, @seen), hash, id)))

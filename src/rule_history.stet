@@ -134,8 +134,10 @@ spec fn Input.is_true_of(self, history: History) -> Bool {
     // That takes the triggers, and numbers that are committed in order.
     :news(news) => every kind: Kind {
       every id: Text {
-        every number in news.complete_from()..=news.newest() {
-          if history.differs(kind, id, number, news.newest()) { news.lists_after(number, kind, id) }
+        every number in news.reaches_back_to()..=news.read_at() {
+          if history.differs(kind, id, number, news.read_at()) {
+            news.lists_after(number, kind, id)
+          }
         }
       }
     }
@@ -159,6 +161,22 @@ spec fn Input.is_true_of(self, history: History) -> Bool {
   }
 }
 
+// The claims' own account of a read of the log, which has its newest change first. They share
+// nothing with `hear`, so that a slip there fails the proof.
+spec fn News.read_at(self) -> Int {
+  if @changes.is_empty() { 0 } else { @changes[0].number }
+}
+
+spec fn News.reaches_back_to(self) -> Int {
+  if @is_cut_off and not @changes.is_empty() {
+    @changes[@changes.size - 1].number
+  } else if @is_cut_off {
+    0
+  } else {
+    @first
+  }
+}
+
 // The log has one row for each thing.
 spec fn News.lists_after(self, number: Int, kind: Kind, id: Text) -> Bool {
   (any change in @changes { change.kind == kind and change.id == id })
@@ -167,7 +185,8 @@ spec fn News.lists_after(self, number: Int, kind: Kind, id: Text) -> Bool {
     }
 }
 
-// This holds if the marks are the cache's own, and only one task fills it.
+// This holds if the marks are the cache's own, and only one task fills it. One from an earlier era
+// is claimed to change nothing.
 spec fn Reading.is_in_order(self) -> Bool { @floor <= @mark <= @seen }
 
 spec fn Reading.is_quiet(self, history: History, kind: Kind, id: Text) -> Bool {
