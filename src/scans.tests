@@ -314,28 +314,46 @@ test "the oldest rule is named, even if it was stored last" {
   })
 }
 
+// Each of these shuts out a badge that gets in by its one grant, until 16:00.
+table Shutout   | decided_by: Str {
+  revocation    | "revocation"
+  new_schedule  | "outside_schedule"
+  deleted_grant | "no_grant"
+  deleted_badge | "unknown_badge"
+  new_time_zone | "outside_schedule"
+}
+
+fn Shutout.make(self, admin: TestClient) {
+  match self {
+    :revocation => _ = revoke_badge(admin, "b1")
+    :new_schedule => set_schedule(admin, "shift", [])
+    :deleted_grant => expect admin.delete("/badges/b1/grants/1").status() == 204
+    :deleted_badge => expect admin.delete("/badges/b1").status() == 204
+    :new_time_zone => set_zone(admin, "lobby", "Asia/Tokyo")
+  }
+}
+
 // The danger is a scan that reads the old rules, and fills the cache after the change commits.
 test "scans that race with a change leave no old answer behind" {
   set_time_limit(120s)
-  (is_revocation, is_cached) = (each(true, false), each(true, false))
+  (change, is_cached) = (each(Shutout.all), each(true, false))
   at_the_door((admin, tablet) => {
     set_schedule(admin, "shift", [window([:mon], "08:00", "16:00")])
     _ = grant(admin, "b1", "lobby", "shift")
     if is_cached { expect decided_twice(tablet) == "grant" }
-    expected = if is_revocation { "revocation" } else { "outside_schedule" }
     simulate(only: [], () => {
       _ = tasks.map_index(4, i => {
         if i > 0 {
-          for _ in 0..2 { expect ["grant", expected].has(decided_by(tablet)) }
+          for _ in 0..2 { expect ["grant", change.decided_by].has(decided_by(tablet)) }
           return
         }
 
-        if is_revocation { _ = revoke_badge(admin, "b1") } else { set_schedule(admin, "shift", []) }
-        expect decided_by(tablet) == expected
+        change.make(admin)
+        expect decided_by(tablet) == change.decided_by
       })
     })
 
-    expect decided_twice(tablet) == expected
+    expect decided_twice(tablet) == change.decided_by
   })
 }
 
