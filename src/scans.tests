@@ -158,6 +158,78 @@ test "scans that race with their tablet's deletion leave no key behind" {
   })
 }
 
+// A simulation of a whole server tries few orders, so this goes through them by the clock. Each
+// statement takes 10 ms, and each round deletes a new tablet a little later in its first scan.
+test "wherever a deletion falls in a tablet's first scan, it leaves no key behind" {
+  set_time_limit(120s)
+  at_the_door((admin, other) => {
+    path = "/clearance?badge=b1&zone=lobby"
+    var statuses = Set<Int>()
+    for round in 0..40 {
+      (id, lost) = new_tablet(admin)
+      scenarios.set_peer("sql", :slow(10ms))
+      _ = tasks.all(
+        () => statuses.add(lost.get(path).status()),
+        () => {
+          wait(2ms * round)
+          expect admin.delete("/tablets/{id}").status() == 204
+          expect lost.get(path).status() == 401
+        },
+        // This keeps the server reading the log.
+        () => for _ in 0..15 { expect other.get(path).status() == 200 },
+      )
+
+      scenarios.set_peer("sql", :ok)
+      expect lost.get(path).status() == 401
+    }
+
+    // The deletion came first in some rounds, and last in others.
+    expect statuses == Set.of([200, 401])
+  })
+}
+
+// The library records a key's use once it has found the key. This trigger holds it up there, for as
+// long as the table "gate" is locked.
+fn gate_key_lookups() {
+  edit_by_hand("create table gate ()")
+  edit_by_hand("""
+    create function pass_gate() returns trigger language plpgsql
+    as $$ begin perform from gate; return null; end $$
+    """)
+  edit_by_hand("create trigger gate before update on st_key execute function pass_gate()")
+}
+
+test "a key that's deleted just after it was found isn't kept" {
+  is_heard = each(true, false)
+  at_the_door((admin, other) => {
+    (id, lost) = new_tablet(admin)
+    expect decided_by(other) == "no_grant"
+    gate_key_lookups()
+    _ = tasks.all(
+      () => with_locked_gate(() => {
+        wait(200ms)
+        expect admin.delete("/tablets/{id}").status() == 204
+        if is_heard { expect decided_by(other) == "no_grant" }
+      }),
+      () => {
+        wait(100ms)
+        expect decided_by(lost) == "no_grant"  // It came before the deletion.
+      },
+    )
+
+    expect lost.get("/clearance?badge=b1&zone=lobby").status() == 401
+  })
+}
+
+fn with_locked_gate(meanwhile: fn()) {
+  with db.Pool = db.new_pool(), db.Db = test_db.of_scene() {
+    db.transaction_no_retry(tx => {
+      _ = tx.execute_and_count("lock table gate")
+      meanwhile()
+    })
+  }
+}
+
 test "a key's last use is still recorded while it's cached" {
   at_the_door((_, tablet) => {
     for _ in 0..10 {
