@@ -1,9 +1,165 @@
 // A scene runs the real server beside an empty database, on a simulated network and clock. The
 // clock starts on Monday 2027-03-01, just after 09:00 UTC.
+import json
 import server/db { Schema }
+import server/scenarios { TestClient }
 import server/test_db
+import ./admins { chief }
+import ./badges { grant, register, revoke_badge }
+import ./schedules { set_schedule }
+import ./tablets { new_tablet }
+import ./week { Day, window }
+import ./zones { set_zone }
 
 pub fn with_server(scene: fn()) {
   settings: [Str] = ["ADMIN_NAME=chief", "ADMIN_PASSWORD=chief's password"]
   test_db.run(main, database.Migrations.steps, settings: settings, scene)
+}
+
+// ## The server against a plain list of rules
+
+type Who = ada | bo
+type Door = lobby | vault
+type Shift = early | late
+
+// A scene begins within each of these hours in its own time zone, and in neither of the others.
+table Hours | time_zone: Str     | day: Day | start: Str | end: Str {
+  days      | "UTC"              | :mon     | "08:00"    | "16:00"
+  evenings  | "Asia/Tokyo"       | :mon     | "16:00"    | "24:00"
+  nights    | "America/New_York" | :sun     | "22:00"    | "06:00"
+}
+
+type Action =
+  | register(Who)
+  | delete_badge(Who)
+  | grant(Who, Door, Shift?)
+  | delete_grant(Who, is_oldest: Bool)
+  | revoke(Who)
+  | lift(Who, is_oldest: Bool)
+  | set_shift(Shift, Hours)
+  | move_door(Door, Hours)
+  | crash
+
+type Actions = List<Action> where it.size <= 12
+
+data PlainGrant { id: Int, door: Door, shift: Shift? }
+data PlainBadge { grants: List<PlainGrant> = [], revocations: List<Int> = [] }
+
+type PlainSite {
+  badges: Map<Who, PlainBadge> = Map(),
+  shifts: Map<Shift, Hours> = Map(),
+  doors: Map<Door, Hours> = Map(),
+}
+
+// Takes the action in both the server and the plain site, unless there's nothing for it to change.
+fn PlainSite.act(edit self, admin: TestClient, action: Action) {
+  match action {
+    :register(who) => {
+      register(admin, who.name)
+      _ = @badges.get_or_insert(who, PlainBadge {})
+    }
+    :delete_badge(who) => if @badges.swap_remove(who) is not none { delete(admin, "/badges/{who}") }
+    :grant(who, door, shift) => {
+      edit badge = @badges.get(who) else return
+      if badge.grants.any(held => held.door == door and held.shift == shift) { return }
+      id = grant(admin, who.name, door.name, shift?.name)
+      badge.grants.push(PlainGrant { id, door, shift })
+    }
+    :delete_grant(who, is_oldest) => {
+      edit badge = @badges.get(who) else return
+      deleted = take_from_an_end(edit badge.grants, is_oldest) else return
+      delete(admin, "/badges/{who}/grants/{deleted.id}")
+    }
+    :revoke(who) => {
+      edit badge = @badges.get(who) else return
+      badge.revocations.push(revoke_badge(admin, who.name))
+    }
+    :lift(who, is_oldest) => {
+      edit badge = @badges.get(who) else return
+      id = take_from_an_end(edit badge.revocations, is_oldest) else return
+      delete(admin, "/badges/{who}/revocations/{id}")
+    }
+    :set_shift(shift, hours) => {
+      set_schedule(admin, shift.name, [window([hours.day], hours.start, hours.end)])
+      @shifts[shift] = hours
+    }
+    :move_door(door, hours) => {
+      set_zone(admin, door.name, hours.time_zone)
+      @doors[door] = hours
+    }
+    :crash => {
+      scenarios.kill()
+      scenarios.start([])
+    }
+  }
+}
+
+fn delete(admin: TestClient, path: Str) { expect admin.delete(path).status() == 204 }
+
+fn take_from_an_end<T>(edit items: List<T>, is_oldest: Bool) -> T? {
+  if is_oldest and not items.is_empty() { items.remove(0) } else { items.pop() }
+}
+
+// Returns the JSON of the rule that should decide a scan.
+fn PlainSite.rule(self, who: Who, door: Door) -> Text {
+  badge = @badges.get(who) else return `{"kind":"unknown_badge"}`
+  if badge.revocations.min() is some(id) {
+    return json.object().put("kind", "revocation").put("id", id).put("note", "lost").finish()
+  }
+
+  grants = badge.grants.filter(held => held.door == door)
+  for held in grants {
+    if held.shift is some(shift) and @shifts[shift] != @doors[door] { continue }
+    return json.object().put("kind", "grant").put("id", held.id).finish()
+  }
+
+  oldest = grants.first() else return `{"kind":"no_grant"}`
+  json.object()
+    .put("kind", "outside_schedule")
+    .put("grant", oldest.id)
+    .put("schedule", oldest.shift?.name)
+    .finish()
+}
+
+fn PlainSite.expect_answers(self, tablet: TestClient) {
+  for who in Who.all {
+    for door in Door.all {
+      reply = tablet.get("/clearance?badge={who}&zone={door}")
+      expect reply.json_at("rule") == @rule(who, door)
+      expect reply.json_at("allowed") == "{reply.text_at("rule.kind") == "grant"}"
+    }
+  }
+}
+
+const first_actions: [Action] = [
+  :move_door(:lobby, :days),
+  :move_door(:vault, :nights),
+  :set_shift(:early, :days),
+  :set_shift(:late, :nights),
+  :register(:ada),
+  :register(:bo),
+  :grant(:ada, :lobby, :late),
+  :grant(:ada, :lobby, :early),
+  :grant(:ada, :vault, :late),
+  :grant(:bo, :vault, :early),
+]
+
+test "whatever administrators do, each scan gets the answer of a plain list of rules" (
+  actions: Actions,
+) with scenarios {
+  set_time_limit(300s)
+  with_server(() => {
+    admin = chief()
+    (_, tablet) = new_tablet(admin)
+    var site = PlainSite {}
+    for action in first_actions { site.act(admin, action) }
+    for action in actions {
+      site.act(admin, action)
+
+      // A badge that has just changed is read from the database, and soon after from the cache.
+      site.expect_answers(tablet)
+      scenarios.wait(200ms)
+      site.expect_answers(tablet)
+    }
+  })
 }
