@@ -35,7 +35,15 @@ claim never uses Reads.begin except [freshness.read_log_when_wanted]
 claim never uses Reads.end except [freshness.read_log_when_wanted]
 claim never uses filling.fill except [filling.keep_filled]
 
+// Every other route is for administrators alone. So is the last of these, by `access.KeyIssuer`.
+spec fn has_own_check(route: Str) -> Bool {
+  route is "GET /clearance" | "GET /healthz" | "POST /login" | "POST /logout" | "PUT /password"
+    | "POST /tablets"
+}
+
 fn add_routes(edit router: http.Router<Text>) {
+  claim before http.Router.adds(_, route, _) { route.entry is :staff or has_own_check(route.text) }
+
   admins.add_routes(edit router)
   zones.add_routes(edit router)
   schedules.add_routes(edit router)

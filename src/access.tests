@@ -1,0 +1,47 @@
+import server/scenarios { anonymous, checkpoint, count_writes_containing }
+import server/two_worlds
+import ./admins { chief }
+import ./badges { try_grant }
+import ./main { with_server }
+import ./schedules { try_schedule }
+import ./tablets { new_tablet, try_tablet }
+import ./zones { set_zone }
+
+with scenarios
+
+test "only administrators can tell who holds a badge" {
+  set_time_limit(120s)
+  two_worlds.run(with_server, worlds => {
+    admin = chief()
+    (_, tablet) = new_tablet(admin)
+    set_zone(admin, "lobby")
+    _ = worlds.secretly_either(
+      owner: admin,
+      outsiders: [tablet, anonymous()],
+      () => admin.put("/badges/b1", `{"holder":"Ada Lovelace"}`),
+      () => admin.put("/badges/b1", `{"holder":"Bo"}`),
+    )
+    for outsider in [tablet, anonymous()] {
+      _ = (try_grant(outsider, "b1", "lobby"), try_schedule(outsider, "nights", []))
+    }
+
+    worlds.also_get(["/clearance?badge=b1&zone=lobby", "/clearance?badge=b1&zone=attic"])
+  })
+}
+
+test "a tablet's key and a password are never logged or saved" {
+  with_server(() => {
+    since = checkpoint()
+    admin = chief()
+    added = try_tablet(admin, "chief's password")
+    key = added.text_at("key")
+    tablet = anonymous().with_header("authorization", "Bearer {key}")
+    expect tablet.get("/clearance?badge=b1&zone=attic").status() == 404
+    expect admin.delete("/tablets/{added.int_at("id")}").status() == 204
+    expect tablet.get("/clearance?badge=b1&zone=attic").status() == 401
+    scenarios.wait(10s)
+
+    for secret in [key, "chief's password"] { expect since.places_reached(secret).is_empty() }
+    expect since.places_reached("front door") == [:peer("sql")]
+  })
+}
