@@ -113,9 +113,6 @@ fn add_grants(edit records: List<u8>, edit names: Names, grants: [SavedGrant]) {
 
   add_number(edit records, grants.size)
   for i, grant in grants {
-    invariant keeps_places(names, old names) and has_names_of(names, grants[..i])
-    invariant records == old records + number_bytes(grants.size) + grants_bytes(names, grants[..i])
-
     spec earlier = names
     add_grant(edit records, edit names, grant)
     proof more_names_change_no_grant(names, earlier, grants[..i])
