@@ -44,6 +44,7 @@ pub type LogReads {
   waiting: Int = 0,
 }
   claim @succeeded <= @ended <= @begun
+  claim every method except [begin] { @begun == old @begun }
   // A read only counts as a success once `end` has said so.
   claim every method except [end] { @succeeded == old @succeeded }
 
