@@ -42,6 +42,8 @@ SPEC.md is silent on these. Each says what the program does until the owner deci
 - The cache takes about a 32nd of the memory limit at most. Badges that don't fit are read at each scan.
 - An edit that's made directly in the database shows in the next scan, unless it skips the triggers,
   as a `truncate` or a restore does. That can take an hour to show, so restart the servers after one.
+- Deleting a tablet's key in the database shows in the next scan too, but any other edit to a key can
+  take a minute.
 - Changes commit one at a time. A bulk import by SQL holds up administrators' changes, but not scans,
   for about 3 s for each 100,000 rows, so make a large one in pieces.
 - While the database is down, a scan gets 503, and never a cached answer.

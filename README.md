@@ -61,14 +61,36 @@ Each copy of the server loads the rules into memory in the background (src/filli
 bench/large_site.go times a shift change: 20,000 badges, and 100,000 scans from 200 tablets in bursts of 500, while administrators make changes. On four cores that also run Postgres and the tablets, that takes about 1.3 s, or 6 ms for a burst, and the server peaks at 35 MB. The first burst takes about 0.1 s, since it has to look up every tablet's key.
 
 ## What's proved, and what's tested
-**Proved,** for any rules that were read for a badge and a zone, at any minute of the week (src/clearance.stet, src/week.stet):
+The proofs are about calls that return, and none can see what a SQL statement does.
+
+**Proved of an answer,** for any rules that were read for a badge and a zone, at any minute of the week (src/clearance.stet, src/week.stet):
 - A revoked badge is denied, whatever its grants.
 - Any other registered badge is let in exactly when one of its grants is in force.
 - A window covers the time from its start on each of its days up to its end, across midnight if it starts later than it ends. A time on its end is outside it.
-- An answer names one rule, and that rule applies to the badge at that time.
+- An answer names one rule, and that rule applies to the badge at that time. It's the first kind in the table above that does.
+- If the rules were read oldest first, it names the oldest revocation or grant that the table says.
+
+**Proved of the cache,** for any order of changes, reads of the log and fills (src/rule_cache.stet):
+- Any answer that it gives is the one that the database's rules gave just after the last change that it has heard. So it lets in no badge that had been revoked or deleted by then, and none by a grant that had been deleted.
+- It knows no tablet's key that had been revoked by then.
+- Once it has heard a read of the log, it has heard the newest change in that read.
+- Its packed table gives back the last rules that were put for each badge, in their order (src/badge_table.stet).
+
+The first two assume that what the cache is told is true, as src/rule_history.stet spells out: the log lists every change, a row that didn't change while it was read is right, a full load lists every badge, a key that's found hadn't been revoked, and only one task fills the cache. Those are only tested.
+
+**Proved of the steps around the cache,** each by itself. That they add up to "no answer from before a change is returned after it" is tested, and isn't one proof.
+- A tablet is only signed in after a read of the log has succeeded that began after it asked for one, given that one task does the reading. The cache hears all that such a read returns (src/tablet_keys.stet, src/freshness.stet).
+- A fill takes its mark before it reads its rows, and has the log read after them. A key's mark is taken before the key is looked up. The cache is only told that it has every badge once all that were listed have been filled (src/filling.stet).
+- A scan returns, unaltered, an answer that the cache or the database has just given for its own badge and zone. A card that can't be a badge's is denied (src/scans.stet).
+- No other code fills the cache, tells it of changes or answers from it (src/main.stet).
+- Every route asks for an administrator, apart from a scan, `/healthz`, logging in and out, changing a password and adding a tablet. That trusts the HTTP library.
 
 **Only tested:**
-- Reading the right rules from the database or the cache, finding the time at the door, naming the oldest of several rules, and the words and JSON of an answer.
-- That no answer from before a change is returned after it: for each kind of change, with scans that race it, with crashes and lost replies, and across two real copies of the server. The cache's answers are also compared with a plain version's, under generated orders of changes and reads.
-- Who may call each route, and that a deleted tablet gets no answer, even if its key was cached.
+- That the triggers log every insert, update and delete of a rule, and that no change's number is committed behind a higher one (src/changes.tests).
+- That the statements read the right rules, oldest first. The whole server is compared with a plain list of rules, under generated changes and crashes (src/main.tests).
+- Finding the time at the door, and the words and JSON of an answer.
+- That the cache answers at all, and keeps what no change has touched.
+- That no answer from before a change is returned after it: for each kind of change, with a change in the middle of a fill, with crashes and lost replies, and across two real copies of the server. Scans race a revocation, a new schedule, a new time zone, and a grant's and a badge's deletion, in about a dozen orders each.
+- Who may call the routes that the proof leaves out, and that a scan's tablet is signed in by the code that's proved. A deleted tablet gets no answer, wherever the deletion falls in its first scan.
+- That only administrators can tell who holds a badge, and that a tablet's key or a password is never logged or sent to the database (src/access.tests).
 - Speed: that 600 scans at once are answered within seconds, and that a site too large for the cache still gets its answers (test/shift_change.py).

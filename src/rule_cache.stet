@@ -64,6 +64,7 @@ pub type RuleCache {
   // it.
   dropped: List<Map<Text, Int>> = List.filled(Kind.all.size, Map()),
 
+  // What it has been told since it was emptied. See rule_history.stet.
   past: ProofOnly<Past> = proof_only(Past.from(0)),
 }
   claim @dropped.size == Kind.all.size
@@ -260,7 +261,8 @@ fn RuleCache.fill_row(edit self, mark: Mark, id: Text, saved: Saved) {
   }
 }
 
-// Says that every id which was in the database has been filled since `mark`.
+// Says that every id which was in the database has been filled since `mark`. The log has to have
+// been heard after they were listed.
 pub fn RuleCache.set_whole(edit self, mark: Mark) {
   claim if mark.era != old @era { identical(self, old self) }
 
