@@ -252,6 +252,31 @@ test "a tablet outlasts the administrator who added it" {
   })
 }
 
+// Sends a request's headers, and only after `meanwhile` its body. Returns all that comes back.
+fn hold_open(client: TestClient, method: Str, path: Str, meanwhile: fn()) -> Text {
+  head = ["{method} {path} HTTP/1.1", "host: 127.0.0.1", "content-type: application/json"]
+    + client.headers.map(((name, value)) => "{name}: {value}")
+    + ["content-length: 2", "", ""]
+  early = scenarios.write_bytes("held", head.join("\r\n"), 500ms)
+  meanwhile()
+  reply = if early.body.is_empty() { scenarios.write_bytes("held", `{}`, 1s) } else { early }
+  scenarios.close("held")
+  reply.body
+}
+
+// The library signs a caller in before it waits for the body, even on a route that takes none.
+test "a scan that's held open by its body gets no answer from before a revocation" {
+  at_the_door((admin, tablet) => {
+    _ = grant(admin, "b1", "lobby")
+    expect decided_twice(tablet) == "grant"
+    reply = hold_open(tablet, "GET", "/clearance?badge=b1&zone=lobby", () => {
+      _ = revoke_badge(admin, "b1")
+    })
+
+    expect reply.starts_with("HTTP/1.1 ") and not reply.contains(`"allowed":true`)
+  })
+}
+
 // This finds the routes by itself, including any that are added later.
 test "only tablets get answers, and only administrators do anything else" {
   at_the_door((admin, tablet) => {
