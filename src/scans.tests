@@ -278,12 +278,48 @@ test "a scan that's held open by its body gets no answer from before a revocatio
 }
 
 // This finds the routes by itself, including any that are added later.
+fn guarded_routes() -> List<(Text, Text)> {
+  routes = served_routes().filter(((_, pattern)) => pattern is not "/login" | "/healthz")
+  expect routes.has(("GET", "/clearance")) and routes.has(("PUT", "/badges/:id"))
+  routes
+}
+
+// Returns the path that deletes the caller, and their client.
+fn new_caller(pattern: Str, name: Str) -> (Text, TestClient) {
+  if pattern == "/clearance" {
+    (id, tablet) = new_tablet(chief())
+    return ("/tablets/{id}", tablet)
+  }
+
+  (id, admin) = new_admin(name)
+  ("/admins/{id}", admin)
+}
+
+test "whoever loses access before they finish sending a request is refused, on every route" {
+  set_time_limit(120s)
+  at_the_door((_, _) => {
+    var served = List<Text>()
+    for i, (method, pattern) in guarded_routes() {
+      // Ending a session that has ended tells nobody anything.
+      if pattern == "/logout" { continue }
+
+      (account, client) = new_caller(pattern, "admin{i}")
+      path = "{scenarios.fill_in_path(pattern, ["1"])[0]}?badge=b1&zone=lobby"
+      reply =
+        hold_open(client, method, path, () => { expect chief().delete(account).status() == 204 })
+
+      status = reply.words().get(1) else "nothing"
+      if status is not "400" | "401" | "403" { served.push("{method} {pattern}: {status}") }
+    }
+
+    expect served == []
+  })
+}
+
 test "only tablets get answers, and only administrators do anything else" {
   at_the_door((admin, tablet) => {
     forger = anonymous().with_header("authorization", "Bearer tablet_{"0".repeat(32)}")
-    routes = served_routes().filter(((_, pattern)) => pattern is not "/login" | "/healthz")
-    expect routes.has(("GET", "/clearance")) and routes.has(("PUT", "/badges/:id"))
-    for (method, pattern) in routes {
+    for (method, pattern) in guarded_routes() {
       wrong_kind = if pattern == "/clearance" { admin } else { tablet }
       for path in scenarios.fill_in_path(pattern, ["1"]) {
         for client in [anonymous(), forger, wrong_kind] {
