@@ -35,6 +35,7 @@ SPEC.md is silent on these. Each says what the program does until the owner deci
   grants and revocations.
 - A zone or a schedule can't be deleted while a grant names it.
 - Any tablet may ask about any zone.
+- A GET or a HEAD that has a body gets 400.
 - What's cached for a badge covers every zone for the whole week. The clock is read at every scan, so
   the cache never holds a window open.
 - After a change to a zone or a schedule, no scan that needs it is answered from the cache until it

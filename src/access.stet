@@ -1,5 +1,6 @@
 // Who is calling, and which rows they may reach. A statement takes each table from one of these
 // functions, so a handler can't change a rule without an administrator.
+import error
 import sql
 import server/auth
 import server/db { Tx }
@@ -55,6 +56,20 @@ pub fn sign_in(request: http.SignInRequest) -> auth.SignIn<Text> {
     members_sql.identify_caller(request, accounts)
   } else {
     tablet_keys.sign_in(request)
+  }
+}
+
+// A caller is signed in before their body is read, and only a write checks them again. So by
+// holding back a body, a read could outlast its caller's access, and a scan could miss a change.
+pub data NoBodyInReads {}
+
+pub NoBodyInReads is http.Order<Text> {
+  fn answer(self, edit arrived: http.Arrived<Text>, steps: http.OrderSteps<Text>) -> http.Response {
+    if arrived.request().method is "GET" | "HEAD" and arrived.request().has_body() {
+      fail error.bad_request("A GET or a HEAD can't have a body.")
+    }
+
+    http.UsualOrder {}.answer(edit arrived, steps)
   }
 }
 

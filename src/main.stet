@@ -86,7 +86,15 @@ fn main() {
       KeyLookups = semaphore.Semaphore.new(tablet_keys.max_lookups) {
     cores.each(config.core_count(port), _ => {
       with Db = opened, Sessions = session_sql.in_db() {
-        http.serve(host, port, http_config, access.sign_in, http.json_errors, add_routes)
+        http.serve(
+          host,
+          port,
+          http_config,
+          access.sign_in,
+          http.json_errors,
+          add_routes,
+          order: access.NoBodyInReads {},
+        )
       }
     })
   }

@@ -273,7 +273,7 @@ test "a scan that's held open by its body gets no answer from before a revocatio
       _ = revoke_badge(admin, "b1")
     })
 
-    expect reply.starts_with("HTTP/1.1 ") and not reply.contains(`"allowed":true`)
+    expect reply.starts_with("HTTP/1.1 400") and not reply.contains(`"allowed":true`)
   })
 }
 
