@@ -206,7 +206,7 @@ test "a key that's deleted just after it was found isn't kept" {
     expect decided_by(other) == "no_grant"
     gate_key_lookups()
     _ = tasks.all(
-      () => with_locked_gate(() => {
+      () => with_locks_of("lock table gate", () => {
         wait(200ms)
         expect admin.delete("/tablets/{id}").status() == 204
         if is_heard { expect decided_by(other) == "no_grant" }
@@ -219,15 +219,6 @@ test "a key that's deleted just after it was found isn't kept" {
 
     expect lost.get("/clearance?badge=b1&zone=lobby").status() == 401
   })
-}
-
-fn with_locked_gate(meanwhile: fn()) {
-  with db.Pool = db.new_pool(), db.Db = test_db.of_scene() {
-    db.transaction_no_retry(tx => {
-      _ = tx.execute_and_count("lock table gate")
-      meanwhile()
-    })
-  }
 }
 
 test "a key's last use is still recorded while it's cached" {
@@ -523,5 +514,44 @@ test "without the database, a scan gets an error and not a cached answer" {
     scenarios.set_peer("sql", :ok)
     wait(1m)
     expect decided_by(tablet) == "grant"
+  })
+}
+
+// ## Scans while administrators wait
+
+// Runs `meanwhile` while another transaction keeps the locks that `statement` takes.
+fn with_locks_of(statement: sql.Statement, meanwhile: fn()) {
+  with db.Pool = db.new_pool(), db.Db = test_db.of_scene() {
+    db.transaction_no_retry(tx => {
+      _ = tx.execute_and_count("set local idle_in_transaction_session_timeout = 0")
+      _ = tx.execute_and_count("set constraints all immediate")
+      _ = tx.execute_and_count(statement)
+      meanwhile()
+    })
+  }
+}
+
+// More than the pool has connections.
+const crowd = 20
+
+fn expect_prompt_answer(tablet: TestClient) {
+  began = Clock.monotonic()
+  expect decided_by(tablet) == "no_grant"
+  expect Clock.monotonic() - began < 500ms
+}
+
+test "a tablet's first scan isn't held up by changes that wait for an import" {
+  at_the_door((admin, tablet) => {
+    _ = tasks.all(
+      () => with_locks_of("insert into badge values ('imported', 'Ada')", () => wait(5s)),
+      () => {
+        wait(500ms)
+        tasks.each_index(crowd, i => register(admin, "n{i}"))
+      },
+      () => {
+        wait(1s)
+        expect_prompt_answer(tablet)
+      },
+    )
   })
 }
