@@ -519,7 +519,8 @@ test "without the database, a scan gets an error and not a cached answer" {
 
 // ## Scans while administrators wait
 
-// Runs `meanwhile` while another transaction keeps the locks that `statement` takes.
+// Runs `meanwhile`, for under 3 s, while another transaction keeps the locks that `statement`
+// takes.
 fn with_locks_of(statement: sql.Statement, meanwhile: fn()) {
   with db.Pool = db.new_pool(), db.Db = test_db.of_scene() {
     db.transaction_no_retry(tx => {
@@ -543,10 +544,37 @@ fn expect_prompt_answer(tablet: TestClient) {
 test "a tablet's first scan isn't held up by changes that wait for an import" {
   at_the_door((admin, tablet) => {
     _ = tasks.all(
-      () => with_locks_of("insert into badge values ('imported', 'Ada')", () => wait(5s)),
+      () => with_locks_of("insert into badge values ('imported', 'Ada')", () => wait(2500ms)),
       () => {
         wait(500ms)
         tasks.each_index(crowd, i => register(admin, "n{i}"))
+      },
+      () => {
+        wait(1s)
+        expect_prompt_answer(tablet)
+      },
+    )
+  })
+}
+
+// Each of these waits for as long as the table of badges is locked.
+type Waiter = change | listing | uncached_scan
+
+test "a cached answer is prompt, whoever is waiting for the database" {
+  set_time_limit(120s)
+  (waiter, is_key_cached) = (each(Waiter.all), each(true, false))
+  at_the_door((admin, other) => {
+    (_, tablet) = new_tablet(admin)
+    expect decided_twice(if is_key_cached { tablet } else { other }) == "no_grant"
+    _ = tasks.all(
+      () => with_locks_of("lock table badge", () => wait(2500ms)),
+      () => {
+        wait(500ms)
+        tasks.each_index(crowd, i => match waiter {
+          :change => register(admin, "n{i}")
+          :listing => expect admin.get("/badges").status() == 200
+          :uncached_scan => expect other.get("/clearance?badge=b1&zone=attic").status() == 404
+        })
       },
       () => {
         wait(1s)
