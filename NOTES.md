@@ -47,6 +47,7 @@ SPEC.md is silent on these. Each says what the program does until the owner deci
   take a minute.
 - Changes commit one at a time. A bulk import by SQL holds up administrators' changes, but not scans,
   for about 3 s for each 100,000 rows, so make a large one in pieces.
+- Requests that are waiting for a lock in the database never hold up a cached answer.
 - While the database is down, a scan gets 503, and never a cached answer.
 - The chief is the administrator from `ADMIN_NAME`. Starting with a new name adds another chief, but
   no chief can be removed, so change the password when that job changes hands.

@@ -8,7 +8,7 @@ With Postgres 14 or later installed, this builds it and serves http://127.0.0.1:
     stet build
     ADMIN_NAME=chief ADMIN_PASSWORD='choose a long one' kit/bin/with-database tmp/main
 
-Those two settings add the first administrator. In production, build it with `stet release`, and set `DATABASE_URL`, and `HOST`, `PORT` and `HOSTS` (the names that it answers to). Put it behind a proxy that ends TLS, and set `STET_BEHIND_PROXY=https`.
+Those two settings add the first administrator. In production, build it with `stet release`, and set `DATABASE_URL`, and `HOST`, `PORT` and `HOSTS` (the names that it answers to). Put it behind a proxy that ends TLS, and set `STET_BEHIND_PROXY=https`. Each copy opens up to 21 connections to the database: `SQL_POOL`, which is 16 by default, and 5 for signing tablets in.
 
 Log in, let a night cleaner into the lobby, and scan their badge:
 

@@ -15,7 +15,6 @@ import ./filling { BadgeId, GrantOfBadge, RevocationOfBadge }
 import ./names { Code }
 import ./older_builds
 import ./schedules { SavedSchedule }
-import ./tablet_keys
 import ./zones { Zone }
 
 // Each role includes those below it. The chief also manages the other administrators' accounts.
@@ -43,20 +42,15 @@ pub KeyIssuer is verbs.Caller<Text> {
 }
 
 // A token is a session's or a tablet's, so the path only decides which is tried first.
-pub fn sign_in(request: http.SignInRequest) -> auth.SignIn<Text> {
+pub fn sign_in(
+  request: http.SignInRequest,
+  as_tablet: fn(http.SignInRequest) -> auth.SignIn<Text>,
+) -> auth.SignIn<Text> {
   is_scan = request.without_body().path == "/clearance"
-  first = if is_scan {
-    tablet_keys.sign_in(request)
-  } else {
-    members_sql.identify_caller(request, accounts)
-  }
+  first = if is_scan { as_tablet(request) } else { members_sql.identify_caller(request, accounts) }
 
   if first is not :unknown { return first }
-  if is_scan {
-    members_sql.identify_caller(request, accounts)
-  } else {
-    tablet_keys.sign_in(request)
-  }
+  if is_scan { members_sql.identify_caller(request, accounts) } else { as_tablet(request) }
 }
 
 // A caller is signed in before their body is read, and only a write checks them again. So by

@@ -2,9 +2,11 @@
 // database. NOTES.md lists the rules that must always hold, and README.md says what checks each.
 
 import cores
+import net
 import semaphore
 import settings
 import system
+import server/auth
 import server/config
 import server/db { Db }
 import server/http
@@ -41,7 +43,9 @@ spec fn has_own_check(route: Str) -> Bool {
     | "POST /tablets"
 }
 
-fn add_routes(edit router: http.Router<Text>) {
+fn add_routes(edit router: http.Router<Text>, reserved: db.Database) {
+  from reserved
+
   claim before http.Router.adds(_, route, _) { route.entry is :staff or has_own_check(route.text) }
 
   admins.add_routes(edit router)
@@ -51,7 +55,7 @@ fn add_routes(edit router: http.Router<Text>) {
   tablets.add_routes(edit router)
   scans.add_routes(edit router)
   router.health("/healthz", () => true)
-  router.background(freshness.read_log_when_wanted)
+  router.background(() => with Db = reserved { freshness.read_log_when_wanted() })
   router.background(filling.keep_filled)
 }
 
@@ -59,6 +63,7 @@ fn main() {
   system.private_file_modes()  // so that this machine's other users can't read what it saves
   host = settings.host("HOST") else "127.0.0.1"
   port = settings.port("PORT") else 8080
+  pool_size = settings.int("SQL_POOL", 1, 1000) else 16
   http_config = http.Config {
     max_body: 65_536,
     staff_role: access.admin_role,
@@ -75,27 +80,49 @@ fn main() {
   // Transactions behave as if they ran one at a time, across all copies of the server. So what a
   // handler has checked is still true when it commits.
   var opened = db.open_from_settings(db.all_serializable())
+  opened.set_max_connections(pool_size)
   opened.track_changes()  // See older_builds.stet.
   opened.migrate<database.Migrations>()
   with Db = opened {
     members.add_admin_from_env("ADMIN_NAME", "ADMIN_PASSWORD", database.accounts, access.chief_role)
   }
 
+  // Signing a tablet in has connections of its own, so that a cached answer never waits behind
+  // requests that a lock is holding up. There's one for each lookup of a key, and one for the log.
+  // Each `Database` counts the other's calls too, so they have to be on top of the pool's.
+  var reserved = db.open_from_settings(db.all_serializable())
+  reserved.set_max_connections(pool_size + tablet_keys.max_lookups + 1)
+
   with Cache = RuleCache.new(Clock.monotonic()),
       Reads = LogReads.new(),
       KeyLookups = semaphore.Semaphore.new(tablet_keys.max_lookups) {
     cores.each(config.core_count(port), _ => {
-      with Db = opened, Sessions = session_sql.in_db() {
-        http.serve(
-          host,
-          port,
-          http_config,
-          access.sign_in,
-          http.json_errors,
-          add_routes,
-          order: access.NoBodyInReads {},
-        )
+      with Db = reserved {
+        // allow(unused-provider): a tablet's sign-in is meant to keep this `Db`.
+        serve(host, port, http_config, opened, reserved, tablet_keys.sign_in)
       }
     })
+  }
+}
+
+// All but `sign_in_tablet` and the read of the log use `opened`.
+inline fn serve(
+  host: net.Host,
+  port: net.Port,
+  http_config: http.Config,
+  opened: db.Database,
+  reserved: db.Database,
+  sign_in_tablet: fn(http.SignInRequest) -> auth.SignIn<Text>,
+) {
+  with Db = opened, Sessions = session_sql.in_db() {
+    http.serve(
+      host,
+      port,
+      http_config,
+      request => access.sign_in(request, sign_in_tablet),
+      http.json_errors,
+      router => add_routes(edit router, reserved),
+      order: access.NoBodyInReads {},
+    )
   }
 }
