@@ -379,6 +379,15 @@ test "an edit by hand shows in the very next scan" {
   })
 }
 
+test "a truncate shows in the very next scan" {
+  at_the_door((admin, tablet) => {
+    _ = grant(admin, "b1", "lobby")
+    expect decided_twice(tablet) == "grant"
+    edit_by_hand("truncate zone_grant")
+    expect decided_by(tablet) == "no_grant"
+  })
+}
+
 // The first import is read from the log. The second is too long for that, and empties the cache.
 test "every badge of an import is cached, however many there are" {
   set_time_limit(120s)

@@ -95,6 +95,23 @@ def psql(statements):
     subprocess.run(["psql", "-q", "-v", "ON_ERROR_STOP=1", os.environ["DATABASE_URL"], "-c", statements], check=True)
 
 
+async def revocation_after_a_restore(admin, tablets):
+    """A restore takes the log back, so later changes get numbers that the copies have seen."""
+    url = os.environ["DATABASE_URL"]
+    await admin.register("stolen", [None])
+    subprocess.run(["pg_dump", "--format=custom", "--file=backup", url], check=True)
+    await admin.register("lost", [None])
+    await asyncio.sleep(1)
+    assert [await tablet.scan("stolen") for tablet in tablets] == ["grant"] * 2
+    await asyncio.sleep(1)
+
+    subprocess.run(["pg_restore", "--clean", "--single-transaction", "--dbname", url, "backup"], check=True)
+    await admin.call("POST", "/badges/stolen/revocations", {"note": "stolen"}, 201)
+    await admin.register("new", [None])
+    assert [await tablet.scan("stolen") for tablet in tablets] == ["revocation"] * 2
+    assert [await tablet.scan("lost") for tablet in tablets] == ["unknown_badge"] * 2
+
+
 async def site_too_large_to_cache(tablets):
     """Imports more badges than the second copy has room for."""
     count = 70_000
@@ -129,6 +146,7 @@ async def main():
     await admin.call("PUT", "/schedules/shift", {"windows": []}, 204)
     await burst("after the other copy changed the schedule", tablets[1], BADGES, "outside_schedule")
     await largest_badge(admin, tablets[1])
+    await revocation_after_a_restore(admin, tablets)
     await site_too_large_to_cache(tablets)
 
     await admin.call("DELETE", f"/tablets/{added['id']}", status=204)
