@@ -388,6 +388,70 @@ test "a truncate shows in the very next scan" {
   })
 }
 
+// Each of these changes what a scan is told, and leaves no number in the log above those before it.
+type Unlogged =
+  | truncated_zones
+  | truncated_schedules
+  | truncated_badges
+  | truncated_grants
+  | truncated_revocations
+  | truncated_keys
+  | trigger_off
+  | trigger_remade
+  | log_taken_back
+
+fn Unlogged.make(self, admin: TestClient) {
+  match self {
+    :truncated_zones => edit_by_hand("truncate zone cascade")
+    :truncated_schedules => edit_by_hand("truncate schedule cascade")
+    :truncated_badges => edit_by_hand("truncate badge cascade")
+    :truncated_grants => edit_by_hand("truncate zone_grant")
+    :truncated_revocations => edit_by_hand("truncate revocation")
+    :truncated_keys => edit_by_hand("truncate st_key")
+    :trigger_off => {
+      edit_by_hand("alter table revocation disable trigger note_change")
+      _ = revoke_badge(admin, "b1")
+      edit_by_hand("alter table revocation enable trigger note_change")
+    }
+    :trigger_remade => {
+      edit_by_hand("drop trigger note_change on revocation")
+      _ = revoke_badge(admin, "b1")
+      edit_by_hand("""
+        create constraint trigger note_change after insert or update or delete on revocation
+        initially deferred for each row execute function note_change('badge', 'badge')
+        """)
+    }
+    :log_taken_back => {
+      edit_by_hand("truncate rule_change restart identity")
+      _ = revoke_badge(admin, "b1")
+      for _ in 0..10 { register(admin, "b3") }
+    }
+  }
+}
+
+fn replies_to(tablet: TestClient) -> List<Text> {
+  ["b1", "b2"].map(badge => tablet.get("/clearance?badge={badge}&zone=lobby").body)
+}
+
+test "after an edit that the log misses, a scan is told what a new server would tell it" {
+  set_time_limit(120s)
+  unlogged = each(Unlogged.all)
+  at_the_door((admin, tablet) => {
+    set_schedule(admin, "shift", [window([:mon], "08:00", "16:00")])
+    register(admin, "b2")
+    _ = (grant(admin, "b1", "lobby", "shift"), revoke_badge(admin, "b2"))
+    wait(2s)
+    before = replies_to(tablet)
+    wait(2s)
+
+    unlogged.make(admin)
+    after = replies_to(tablet)
+    scenarios.kill()
+    scenarios.start([])
+    expect after == replies_to(tablet) and after != before
+  })
+}
+
 // The first import is read from the log. The second is too long for that, and empties the cache.
 test "every badge of an import is cached, however many there are" {
   set_time_limit(120s)
