@@ -323,6 +323,18 @@ test "only tablets get answers, and only administrators do anything else" {
 
 // ## The cache
 
+// This puts the log back as it was, so it shows which answers come from the cache.
+fn delete_grants_unheard() {
+  edit_by_hand("""
+    do $$ declare kept rule_change[] := array(select c from rule_change c); begin
+      delete from zone_grant;
+      set constraints all immediate;
+      delete from rule_change;
+      insert into rule_change select * from unnest(kept);
+    end $$
+    """)
+}
+
 test "answers are cached, and a change to a badge drops all of its own and no other's" {
   at_the_door((admin, tablet) => {
     set_zone(admin, "vault")
@@ -331,8 +343,7 @@ test "answers are cached, and a change to a badge drops all of its own and no ot
     for (badge, zone) in scans { _ = grant(admin, badge, zone) }
     expect scans.all(((badge, zone)) => decided_twice(tablet, badge, zone) == "grant")
 
-    // The server isn't told of this, so it shows which answers come from the cache.
-    edit_by_hand("truncate zone_grant")
+    delete_grants_unheard()
     expect scans.all(((badge, zone)) => decided_by(tablet, badge, zone) == "grant")
 
     register(admin, "b1")
@@ -465,7 +476,7 @@ test "every badge of an import is cached, however many there are" {
       """)
 
     expect decided_twice(tablet, "n1") == "grant"
-    edit_by_hand("truncate zone_grant")
+    delete_grants_unheard()
     for n in [1, 500, 501, 99, count] { expect decided_by(tablet, "n{n}") == "grant" }
     expect decided_by(tablet, "n0") == "unknown_badge"
   })

@@ -95,6 +95,16 @@ def psql(statements):
     subprocess.run(["psql", "-q", "-v", "ON_ERROR_STOP=1", os.environ["DATABASE_URL"], "-c", statements], check=True)
 
 
+def delete_grants_unheard(badges):
+    """Puts the log back as it was, so it shows which answers the servers have cached."""
+    listed = ", ".join(f"'{badge}'" for badge in badges)
+    psql(f"""create temporary table kept as select * from rule_change where id in ({listed});
+             delete from zone_grant where badge in ({listed});
+             set constraints all immediate;
+             delete from rule_change where id in ({listed});
+             insert into rule_change select * from kept""")
+
+
 async def revocation_after_a_restore(admin, tablets):
     """A restore takes the log back, so later changes get numbers that the copies have seen."""
     url = os.environ["DATABASE_URL"]
@@ -124,8 +134,7 @@ async def site_too_large_to_cache(tablets):
         await asyncio.sleep(1)
     assert [await tablet.scan("0" * 64) for tablet in tablets] == ["unknown_badge"] * 2
 
-    # The servers aren't told of this, so it shows which answers they have cached.
-    psql("truncate zone_grant")
+    delete_grants_unheard([sample[-1], sample[0]])
     assert [await tablets[1].scan(badge) for badge in (sample[-1], sample[0])] == ["grant", "no_grant"]
 
 
