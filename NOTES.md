@@ -41,8 +41,9 @@ SPEC.md is silent on these. Each says what the program does until the owner deci
 - After a change to a zone or a schedule, no scan that needs it is answered from the cache until it
   has been read again.
 - The cache takes about a 32nd of the memory limit at most. Badges that don't fit are read at each scan.
-- An edit that's made directly in the database shows in the next scan, unless it skips the triggers,
-  as a `truncate` or a restore does. That can take an hour to show, so restart the servers after one.
+- An edit that's made directly in the database shows in the next scan, and so does a `truncate`, a
+  restore or a failover. One that's made while a trigger is off shows once it's on again. But one
+  under `session_replication_role = replica` can take an hour, so restart the servers after that.
 - Deleting a tablet's key in the database shows in the next scan too, but any other edit to a key can
   take a minute.
 - Changes commit one at a time. A bulk import by SQL holds up administrators' changes, but not scans,

@@ -6,6 +6,6 @@ limits src/main.stet
   may connect to $DATABASE_URL
 
   // One file says which rows a statement can reach. Plain SQL can reach any.
-  only src/access may use server/tables, owned.any_tenant, owned.Whole.any_owner_read
+  only src/access may use server/tables, owned.any_tenant, owned.Whole.any_owner_read, tables.any_views_and_functions
   only src/tablets may use api_keys_sql.device_key_rights, api_keys_sql.revoke_device_keys
   nobody may use db.unchecked

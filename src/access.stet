@@ -171,4 +171,10 @@ Changes is tables.Unowned {
   Public = Change
 }
 
-pub fn changes() -> sql.Rows<Change> { Changes.readable() }
+// It reads only Postgres's catalog.
+pub const functions = tables.views_and_functions(["log_edition"])
+
+pub fn changes() -> sql.Rows<Change> {
+  tables.any_views_and_functions()
+  Changes.readable()
+}

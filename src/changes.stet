@@ -12,9 +12,27 @@ pub type Kind = badge | zone | schedule | key
 pub Kind is Row
 pub data Change is Row { number: Int, kind: Kind, id: Text }
 
+// Numbers can only be compared within one edition of the log. A new one begins whenever the log
+// may have missed a change or lost some: when Postgres is restarted or replaced, as in a failover,
+// when a table is truncated or restored, and when a trigger is turned off or on, or made again.
+pub data Excerpt { edition: Text, changes: List<Change> }
+
+// There's one for each change, or one with only the edition if there's none.
+data ExcerptRow is Row { edition: Text, number: Int?, kind: Kind?, id: Text? }
+
+fn ExcerptRow.change(self) -> Change? {
+  Change { number: try @number, kind: try @kind, id: try @id }
+}
+
 // Returns the latest `limit` of the changes numbered `first` or higher, newest first.
-pub fn read_from(first: Int, limit: Int) -> List<Change> {
-  db.all<Change>(
-    "select * from {access.changes()} where number >= {first} order by number desc limit {limit}"
-  )
+pub fn read_from(first: Int, limit: Int) -> Excerpt {
+  rows = db.all<ExcerptRow>("""
+    select (select log_edition()) as edition, number, kind, id from (select 1) always
+    left join (
+      select * from {access.changes()} where number >= {first} order by number desc limit {limit}
+    ) latest on true
+    order by number desc
+    """)
+
+  Excerpt { edition: rows[0].edition, changes: rows.filter_map(row => row.change()) }
 }

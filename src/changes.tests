@@ -11,7 +11,7 @@ import ./zones { set_zone }
 with scenarios
 
 fn logged_after(number: Int) -> List<Change> {
-  with db.Pool = db.new_pool(), db.Db = test_db.of_scene() { read_from(number + 1, 100) }
+  with db.Pool = db.new_pool(), db.Db = test_db.of_scene() { read_from(number + 1, 100).changes }
 }
 
 // Returns what `act` adds to the log, newest first.

@@ -7,6 +7,7 @@ import server/members
 import server/members_sql
 import server/owned
 import server/session_sql
+import ./access
 
 // The administrators' accounts. A session ends after 12 hours without a request.
 pub const accounts: members_sql.Accounts = members_sql.Accounts {
@@ -21,6 +22,7 @@ pub type Migrations {}
 // At startup the server runs any of these that it hasn't run before. To change a table, add a step
 // at the end, and never edit one that has run.
 pub Migrations is db.Schema {
+  plain = access.functions
   steps = [
     // Another app has another id, so neither starts on the other's database.
     db.app_id("44021b0e3d60aa00"),
@@ -134,6 +136,20 @@ pub Migrations is db.Schema {
       """
         create constraint trigger note_change after delete on st_key
         initially deferred for each row execute function note_change('key', 'id')
+        """,
+    ).ignorable(),
+
+    // See `changes.Excerpt`. A truncate gives a table another file, and `xmin` is the transaction
+    // that last made or altered a trigger.
+    db.step(
+      "create_log_edition",
+      """
+        create function log_edition() returns text language plpgsql stable set search_path from current as $$
+        begin
+          return md5(concat(extract(epoch from pg_postmaster_start_time()), pg_relation_filenode('rule_change'), array(
+            select (xmin, pg_relation_filenode(tgrelid)) from pg_trigger
+            where tgname = 'note_change' order by oid)));
+        end $$
         """,
     ).ignorable(),
   ]

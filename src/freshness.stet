@@ -158,14 +158,23 @@ fn read_log() {
 
   // The cache hears all that was read, and is told if there may have been more.
   claim before Cache.hear(heard, _) {
-    any changes.read_from(first, limit) returned rows {
-      heard.first == first and heard.changes == rows and heard.is_cut_off == (rows.size == limit)
+    any changes.read_from(first, limit) returned read {
+      heard.edition == read.edition
+        and heard.first == first
+        and heard.changes == read.changes
+        and heard.is_cut_off == (read.changes.size == limit)
     }
   }
 
   before = Cache.mark()
   found = changes.read_from(before.seen, max_changes)
-  news = News { first: before.seen, is_cut_off: found.size == max_changes, changes: found }
+  news = News {
+    edition: found.edition,
+    first: before.seen,
+    is_cut_off: found.changes.size == max_changes,
+    changes: found.changes,
+  }
+
   Cache.hear(news, Clock.monotonic())
   if Cache.mark() != before { cache_changed.wake_all() }
 }

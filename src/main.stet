@@ -77,9 +77,7 @@ fn main() {
   http_config.validate(host)
   session.bearer_only()
 
-  // Transactions behave as if they ran one at a time, across all copies of the server. So what a
-  // handler has checked is still true when it commits.
-  var opened = db.open_from_settings(db.all_serializable())
+  var opened = open_database()
   opened.set_max_connections(pool_size)
   opened.track_changes()  // See older_builds.stet.
   opened.migrate<database.Migrations>()
@@ -90,7 +88,7 @@ fn main() {
   // Signing a tablet in has connections of its own, so that a cached answer never waits behind
   // requests that a lock is holding up. There's one for each lookup of a key, and one for the log.
   // Each `Database` counts the other's calls too, so they have to be on top of the pool's.
-  var reserved = db.open_from_settings(db.all_serializable())
+  var reserved = open_database()
   reserved.set_max_connections(pool_size + tablet_keys.max_lookups + 1)
 
   with Cache = RuleCache.new(Clock.monotonic()),
@@ -125,4 +123,10 @@ inline fn serve(
       order: access.NoBodyInReads {},
     )
   }
+}
+
+// Transactions behave as if they ran one at a time, across all copies of the server. So what a
+// handler has checked is still true when it commits.
+fn open_database() -> db.Database {
+  db.open_from_settings(db.all_serializable(), plain: db.plain_of<database.Migrations>)
 }

@@ -12,8 +12,8 @@ import ./changes { Change, Kind }
 import ./clearance { Answer, Grant, Rules, Schedule }
 import ./week { WeekTime, Window }
 
-// This only matters after a `truncate` or a restore, which the log doesn't show. It also frees the
-// records that have been replaced.
+// This frees the records that have been replaced, and ends what was cached before an edit by a
+// session that fires no triggers.
 const lifetime = 1h
 
 // api_keys_sql records when each key was last used, to within this long, but only as it looks one
@@ -36,12 +36,13 @@ table kind_of(saved: Saved) -> Kind {
 }
 
 // An answer from `changes.read_from(first, limit)`.
-pub data News { first: Int, changes: List<Change>, is_cut_off: Bool }
+pub data News { edition: Text, first: Int, changes: List<Change>, is_cut_off: Bool }
 
 data KnownKey { id: Text, looked_up_at: MonotonicTime }
 
 pub type RuleCache {
   era: Int = 0,
+  edition: Text = "",
   seen: Int = 0,
   emptied_at: MonotonicTime,
 
@@ -70,7 +71,9 @@ pub type RuleCache {
   claim @dropped.size == Kind.all.size
   claim every name, time_zone in @time_zones { identical(tzdata.load(name), some(time_zone)) }
   // Only news moves it on to another change.
-  claim every method except [hear, empty] { @mark() == (old self).mark() }
+  claim every method except [hear, empty] {
+    @mark() == (old self).mark() and @edition == old @edition
+  }
   // If what it has been told is true, it holds nothing from before a change that it has heard.
   claim every history: History {
     if @past.is_true_of(history) { @is_current(history) }
@@ -163,7 +166,11 @@ fn RuleCache.rules(self, badge: Str, zone_id: Str) -> Rules? {
 pub fn RuleCache.hear(edit self, news: News, now: MonotonicTime) {
   // It has then seen the newest change, and it only goes back if the log has.
   claim @seen >= news.read_at()
-  claim if news.read_at() >= news.first { @seen >= old @seen }
+  claim if news.edition == old @edition and news.read_at() >= news.first { @seen >= old @seen }
+
+  // Nothing outlasts the edition of the log in which it was read.
+  claim @edition == news.edition
+  claim if news.edition != old @edition { @era > old @era and @is_blank() }
 
   // So the marks of one era are in order.
   claim @era > old @era or (@era == old @era and @seen >= old @seen)
@@ -171,8 +178,12 @@ pub fn RuleCache.hear(edit self, news: News, now: MonotonicTime) {
   newest = news.changes.first()?.number else 0
   is_complete_from = if news.is_cut_off { news.changes.last()?.number else 0 } else { news.first }
 
-  // A read includes the last change that was seen, so if that has gone, the database was restored.
-  if newest < news.first { return @empty(newest, now) }
+  // A read includes the last change that was seen, so if that has gone, the log has been cut short.
+  if news.edition != @edition or newest < news.first {
+    @edition = news.edition
+    return @empty(newest, now)
+  }
+
   if is_complete_from > @seen or now - @emptied_at >= lifetime {
     return @empty(max(newest, @seen), now)
   }
@@ -204,7 +215,13 @@ pub fn RuleCache.hear(edit self, news: News, now: MonotonicTime) {
 }
 
 fn RuleCache.empty(edit self, seen: Int, now: MonotonicTime) {
-  self = RuleCache { era: @era + 1, seen, emptied_at: now, past: proof_only(Past.from(seen)) }
+  self = RuleCache {
+    era: @era + 1,
+    edition: @edition,
+    seen,
+    emptied_at: now,
+    past: proof_only(Past.from(seen)),
+  }
 }
 
 fn RuleCache.drop(edit self, change: Change) {

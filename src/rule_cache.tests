@@ -16,7 +16,12 @@ fn Database.newest(self) -> Int { @log.first()?.number else 0 }
 
 fn Database.news(self, first: Int, limit: Int = 100) -> News {
   found = @log.filter(change => change.number >= first)
-  News { first, changes: copy found.first_items(limit), is_cut_off: found.size >= limit }
+  News {
+    edition: "first",
+    first,
+    changes: copy found.first_items(limit),
+    is_cut_off: found.size >= limit,
+  }
 }
 
 fn Database.read_all(self) -> List<(Text, Saved)> { @rows.map((key, saved) => (key.1, saved)) }
@@ -106,12 +111,13 @@ test "a change drops what it touches, and nothing else" {
   expect cache.answered() == expected
 }
 
-test "a cache is emptied if the log goes back, if it has too much to read, and after an hour" {
+test "a cache is emptied if the log goes back, is new or has too much to read, and after an hour" {
   var database = small_site(), cache = filled_from(database)
   for n in 5..8 { database.save("b{n}", holding([])) }
   now = Clock.monotonic()
   (news, heard_at) = each(
     (Database {}.news(cache.seen), now),
+    (News { ..database.news(cache.seen), edition: "second" }, now),
     (database.news(cache.seen, limit: 2), now),
     (database.news(cache.seen), now + 1h),
   )
@@ -124,7 +130,10 @@ test "a cache that isn't being filled forgets its dropped ids, and all else with
   for n in 0..=max_dropped {
     expect cache.answered() == [true, true, true]
     change = Change { number: cache.seen + 1, kind: :badge, id: "n{n}" }
-    cache.hear(News { first: cache.seen, changes: [change], is_cut_off: false }, Clock.monotonic())
+    cache.hear(
+      News { edition: "first", first: cache.seen, changes: [change], is_cut_off: false },
+      Clock.monotonic(),
+    )
   }
 
   expect cache.dropped_count(:badge) == 0 and cache.answered() == [false, false, false]
@@ -139,7 +148,10 @@ test "a key is kept for a minute, unless it's revoked, even while it's being loo
 
   revoked = Change { number: mark.seen + 1, kind: :key, id: "lost" }
   is_emptied = each(false, true)
-  cache.hear(News { first: mark.seen, changes: [revoked], is_cut_off: is_emptied }, now)
+  cache.hear(
+    News { edition: "first", first: mark.seen, changes: [revoked], is_cut_off: is_emptied },
+    now,
+  )
   cache.add_key(mark, lost, "lost", now)
   expect cache.key_id(lost, now) is none
   expect (cache.key_id(other, now) is none) == is_emptied

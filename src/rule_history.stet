@@ -7,7 +7,8 @@ part of rule_cache
 
 // ## The database's history
 
-// What the database had under each id, just after the change with each number.
+// What the database had under each id, just after the change with each number. A
+// history is of one edition of the log, since the cache is emptied when another begins.
 pub spec data History {
   badges: SpecMap<(Int, Text), BadgeRules>,
   zones: SpecMap<(Int, Text), Text>,
@@ -194,6 +195,11 @@ spec fn Reading.is_quiet(self, history: History, kind: Kind, id: Text) -> Bool {
 }
 
 // ## What a cache keeps true
+
+// It can't answer a scan or sign a tablet in, and its claims assume nothing of what came before.
+spec fn RuleCache.is_blank(self) -> Bool {
+  @time_zone_of.is_empty() and @keys.is_empty() and @past.inputs.is_empty()
+}
 
 // All that can go into an answer is as it was just after change number `seen`.
 spec fn RuleCache.is_current(self, history: History) -> Bool {
