@@ -221,6 +221,14 @@ test "a key that's deleted just after it was found isn't kept" {
   })
 }
 
+test "a key that's expired by hand gets no answer" {
+  at_the_door((_, tablet) => {
+    expect decided_twice(tablet) == "no_grant"
+    edit_by_hand("update st_key set until = now()")
+    expect tablet.get("/clearance?badge=b1&zone=lobby").status() == 401
+  })
+}
+
 test "a key's last use is still recorded while it's cached" {
   at_the_door((_, tablet) => {
     for _ in 0..10 {
