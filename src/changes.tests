@@ -98,6 +98,19 @@ test "each insert, update and delete of a rule is logged" {
   })
 }
 
+// A key's use is recorded during a scan, which mustn't wait for the log's lock.
+test "each edit to a key is logged, but not its use" {
+  with_a_row_in_each_table(() => {
+    edit_by_hand("update st_key set id = 'k'")
+    expect logged_for("update st_key set sum = 'another'") == ["key k"]
+    expect logged_for("update st_key set until = now()") == ["key k"]
+    expect logged_for("update st_key set kind = 'member'") == ["key k"]
+    expect logged_for("update st_key set holder = 'another', used = now()") == ["key k"]
+    expect logged_for("update st_key set id = 'k2'") == ["key k2", "key k"]
+    expect logged_for("update st_key set used = now() + interval '1 minute'") == []
+  })
+}
+
 fn logged_for(statement: sql.Statement) -> List<Text> { logged_by(() => edit_by_hand(statement)) }
 
 // ## The order of commits
