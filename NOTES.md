@@ -44,8 +44,8 @@ SPEC.md is silent on these. Each says what the program does until the owner deci
 - An edit that's made directly in the database shows in the next scan, and so does a `truncate`, a
   restore or a failover. One that's made while a trigger is off shows once it's on again. But one
   under `session_replication_role = replica` can take an hour, so restart the servers after that.
-- Deleting a tablet's key in the database shows in the next scan too, but any other edit to a key can
-  take a minute.
+- An edit to a tablet's key in the database shows in the next scan too. But a key that's given a
+  later expiry there can work for a minute past it.
 - Changes commit one at a time. A bulk import by SQL holds up administrators' changes, but not scans,
   for about 3 s for each 100,000 rows, so make a large one in pieces.
 - Requests that are waiting for a lock in the database never hold up a cached answer.

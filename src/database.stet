@@ -148,8 +148,18 @@ pub Migrations is db.Schema {
         begin
           return md5(concat(extract(epoch from pg_postmaster_start_time()), pg_relation_filenode('rule_change'), array(
             select (xmin, pg_relation_filenode(tgrelid)) from pg_trigger
-            where tgname = 'note_change' order by oid)));
+            where tgfoid = 'note_change'::regproc order by oid)));
         end $$
+        """,
+    ).ignorable(),
+
+    // A key's use is recorded during a scan, and is no change to it.
+    db.step(
+      "note_key_edits",
+      """
+        create constraint trigger note_edit after update on st_key initially deferred
+        for each row when (to_jsonb(old) - 'used' <> to_jsonb(new) - 'used')
+        execute function note_change('key', 'id')
         """,
     ).ignorable(),
   ]
