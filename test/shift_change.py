@@ -33,8 +33,8 @@ class Client:
         assert int(reply_head.split()[1]) == status, (method, path, reply_head, reply)
         return json.loads(reply) if reply.startswith(b"{") else None
 
-    async def scan(self, badge):
-        answer = await self.call("GET", f"/clearance?badge={badge}&zone=lobby")
+    async def scan(self, badge, zone="lobby"):
+        answer = await self.call("GET", f"/clearance?badge={badge}&zone={zone}")
         assert answer["allowed"] == (answer["rule"]["kind"] == "grant"), answer
         return answer["rule"]["kind"]
 
@@ -122,6 +122,34 @@ async def revocation_after_a_restore(admin, tablets):
     assert [await tablet.scan("lost") for tablet in tablets] == ["unknown_badge"] * 2
 
 
+async def wait_until_cached(tablet, badges, zone):
+    """Each look uses up a badge, so this takes a list of them from its end."""
+    for _ in range(30):
+        await asyncio.sleep(1)
+        badge = badges.pop()
+        delete_grants_unheard([badge])
+        if await tablet.scan(badge, zone) == "grant":
+            return
+    raise TimeoutError("the badges weren't cached")
+
+
+async def badges_for_every_door(tablet):
+    """These fit in the second copy's cache, but their rows don't fit in its memory all at once."""
+    psql("""alter table zone_grant disable trigger note_change;
+            insert into zone select 'w' || lpad(n::text, 63, '0'), 'UTC' from generate_series(1, 500) n;
+            insert into badge select id, 'Guard' from zone where id like 'w%';
+            insert into zone_grant (badge, zone)
+            select badge.id, zone.id from badge, zone where holder = 'Guard' and zone.id like 'w%';
+            alter table zone_grant enable trigger note_change""")
+    ids = [f"w{n:063}" for n in range(1, 501)]
+    await wait_until_cached(tablet, ids, zone=ids[0])
+
+    # That was a whole load. This drops them, so that they're filled again.
+    psql("update badge set holder = 'Senior guard' where holder = 'Guard'")
+    assert await tablet.scan(ids[0], ids[0]) == "grant"
+    await wait_until_cached(tablet, ids, zone=ids[0])
+
+
 async def site_too_large_to_cache(tablets):
     """Imports more badges than the second copy has room for."""
     count = 70_000
@@ -156,6 +184,7 @@ async def main():
     await burst("after the other copy changed the schedule", tablets[1], BADGES, "outside_schedule")
     await largest_badge(admin, tablets[1])
     await revocation_after_a_restore(admin, tablets)
+    await badges_for_every_door(tablets[1])
     await site_too_large_to_cache(tablets)
 
     await admin.call("DELETE", f"/tablets/{added['id']}", status=204)
