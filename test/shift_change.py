@@ -193,7 +193,8 @@ async def main():
 
 
 settings = {**os.environ, "ADMIN_NAME": LOGIN["name"], "ADMIN_PASSWORD": LOGIN["password"]}
-servers = [subprocess.Popen([os.environ["PROGRAM"]], env={**settings, "PORT": str(port), "STET_MEMORY": memory})
+servers = [subprocess.Popen([os.environ["PROGRAM"]], env={**settings, "PORT": str(port), "STET_MEMORY": memory},
+                            stderr=open(f"{port}.log", "w"))
            for port, memory in zip(PORTS, ["1G", "128M"])]
 try:
     asyncio.run(asyncio.wait_for(main(), 240))
@@ -202,3 +203,9 @@ finally:
         server.terminate()
     for server in servers:
         server.wait()
+
+    # The library logs any statement whose rows take too much memory, and any task that it stops.
+    log = [line for port in PORTS for line in open(f"{port}.log")]
+    print("".join(line for line in log if "audit:" not in line and " caller " not in line))
+    warnings = [line[:150] for line in log if "rows took" in line or "was stopped" in line]
+    assert not warnings, warnings[:2]
