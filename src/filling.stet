@@ -15,6 +15,9 @@ import ./zones { Zone }
 
 const batch_size = 500
 
+// A badge can have grants for any number of zones, so a batch of badges also ends at this many.
+const grants_per_batch = 5000
+
 // Zones and schedules come first, since many badges' scans need each of them.
 const cached_kinds: [Kind] = [:zone, :schedule, :badge]
 
@@ -99,10 +102,13 @@ fn fill_all(kind: Kind, era: Int) -> Bool {
   true
 }
 
+// What doesn't fit in its batch stays dropped until the next call.
 fn fill_dropped() {
   for kind in cached_kinds {
     for ids in Cache.dropped_ids(kind).chunks(batch_size) {
-      if has_room() { fill(kind, ids) }
+      if has_room() {
+        fill(kind, if kind is :badge { first_batch(ids) } else { copy ids })
+      }
     }
   }
 }
@@ -147,11 +153,24 @@ fn ids_after(kind: Kind, last: Str) -> List<Text> {
     :schedule => db.all<Text>(
       "select id from {access.schedules()} where id > {last} order by id limit {batch_size}"
     )
-    :badge => db.all<Text>(
-      "select id from {access.badges_to_cache()} where id > {last} order by id limit {batch_size}"
+    :badge => first_batch(
+      db.all<Text>(
+        "select id from {access.badges_to_cache()} where id > {last} order by id limit {batch_size}"
+      )
     )
     :key => panic("keys aren't filled")
   }
+}
+
+// Returns these badges in order, up to the one whose grants take them past `grants_per_batch`.
+fn first_batch(badges: [Text]) -> List<Text> {
+  db.all<Text>("""
+    select id from unnest({badges}::text[]) id
+    where id <= all (
+      select badge from {access.grants_to_cache()} where badge = any({badges})
+      order by badge offset {grants_per_batch} limit 1)
+    order by id
+    """)
 }
 
 fn read_zones(ids: [Text]) -> List<(Text, Saved)> {

@@ -74,3 +74,18 @@ test "a fill doesn't bring back what a change has dropped" {
 test "a fill doesn't mix rows from before and after a change" {
   expect rule_after_slow_fill(:revoked_and_granted) is none
 }
+
+test "a batch ends with the badge that has too many grants, and leaves out none before it" {
+  with_server(() => {
+    edit_by_hand("""
+      insert into zone select n, 'UTC' from generate_series(1, {grants_per_batch}::int / 2) n
+      """)
+    edit_by_hand("insert into badge values ('a', 'Ada'), ('c', 'Cy'), ('e', 'Eve')")
+    edit_by_hand("insert into zone_grant (badge, zone) select badge.id, zone.id from badge, zone")
+    with db.Pool = db.new_pool(), db.Db = test_db.of_scene() {
+      expect first_batch(["f", "e", "d", "c", "b", "a"]) == ["a", "b", "c", "d", "e"]
+      expect first_batch(["f", "c", "a"]) == ["a", "c", "f"]
+      expect first_batch([]) == []
+    }
+  })
+}
