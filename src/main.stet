@@ -43,8 +43,8 @@ spec fn has_own_check(route: Str) -> Bool {
     | "POST /tablets"
 }
 
-fn add_routes(edit router: http.Router<Text>, reserved: db.Database) {
-  from reserved
+fn add_routes(edit router: http.Router<Text>, read_log: concurrent fn()) {
+  from read_log
 
   claim before http.Router.adds(_, route, _) { route.entry is :staff or has_own_check(route.text) }
 
@@ -55,7 +55,7 @@ fn add_routes(edit router: http.Router<Text>, reserved: db.Database) {
   tablets.add_routes(edit router)
   scans.add_routes(edit router)
   router.health("/healthz", () => true)
-  router.background(() => with Db = reserved { freshness.read_log_when_wanted() })
+  router.background(read_log)
   router.background(filling.keep_filled)
 }
 
@@ -63,7 +63,6 @@ fn main() {
   system.private_file_modes()  // so that this machine's other users can't read what it saves
   host = settings.host("HOST") else "127.0.0.1"
   port = settings.port("PORT") else 8080
-  pool_size = settings.int("SQL_POOL", 1, 1000) else 16
   http_config = http.Config {
     max_body: 65_536,
     staff_role: access.admin_role,
@@ -77,40 +76,33 @@ fn main() {
   http_config.validate(host)
   session.bearer_only()
 
-  var opened = open_database()
-  opened.set_max_connections(pool_size)
-  opened.track_changes()  // See older_builds.stet.
-  opened.migrate<database.Migrations>()
-  with Db = opened {
-    members.add_admin_from_env("ADMIN_NAME", "ADMIN_PASSWORD", database.accounts, access.chief_role)
-  }
+  // Signing a tablet in has a pool of its own, so that a cached answer never waits behind requests
+  // that a lock is holding up. It has a connection for each lookup of a key, and one for the log.
+  var for_tablets = open_database()
+  for_tablets.set_max_connections(tablet_keys.max_lookups + 1)
 
-  // Signing a tablet in has connections of its own, so that a cached answer never waits behind
-  // requests that a lock is holding up. There's one for each lookup of a key, and one for the log.
-  // Each `Database` counts the other's calls too, so they have to be on top of the pool's.
-  var reserved = open_database()
-  reserved.set_max_connections(pool_size + tablet_keys.max_lookups + 1)
-
-  with Cache = RuleCache.new(Clock.monotonic()),
+  // allow(unused-provider): `for_tablets` is meant to keep the default pool.
+  with Db = for_tablets,
+      db.Pool = db.new_pool(),
+      Cache = RuleCache.new(Clock.monotonic()),
       Reads = LogReads.new(),
       KeyLookups = semaphore.Semaphore.new(tablet_keys.max_lookups) {
+    opened = prepare_database()
     cores.each(config.core_count(port), _ => {
-      with Db = reserved {
-        // allow(unused-provider): a tablet's sign-in is meant to keep this `Db`.
-        serve(host, port, http_config, opened, reserved, tablet_keys.sign_in)
-      }
+      // allow(unused-provider): these two functions are meant to keep `for_tablets`.
+      serve(host, port, http_config, opened, tablet_keys.sign_in, freshness.read_log_when_wanted)
     })
   }
 }
 
-// All but `sign_in_tablet` and the read of the log use `opened`.
+// All but `sign_in_tablet` and `read_log` use `opened`.
 inline fn serve(
   host: net.Host,
   port: net.Port,
   http_config: http.Config,
   opened: db.Database,
-  reserved: db.Database,
   sign_in_tablet: fn(http.SignInRequest) -> auth.SignIn<Text>,
+  read_log: concurrent fn(),
 ) {
   with Db = opened, Sessions = session_sql.in_db() {
     http.serve(
@@ -119,10 +111,21 @@ inline fn serve(
       http_config,
       request => access.sign_in(request, sign_in_tablet),
       http.json_errors,
-      router => add_routes(edit router, reserved),
+      router => add_routes(edit router, read_log),
       order: access.NoBodyInReads {},
     )
   }
+}
+
+fn prepare_database() -> db.Database {
+  var opened = open_database()
+  opened.track_changes()  // See older_builds.stet.
+  opened.migrate<database.Migrations>()
+  with Db = opened {
+    members.add_admin_from_env("ADMIN_NAME", "ADMIN_PASSWORD", database.accounts, access.chief_role)
+  }
+
+  opened
 }
 
 // Transactions behave as if they ran one at a time, across all copies of the server. So what a

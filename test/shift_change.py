@@ -3,6 +3,7 @@
 import asyncio
 import json
 import os
+import re
 import subprocess
 import time
 
@@ -204,8 +205,8 @@ finally:
     for server in servers:
         server.wait()
 
-    # The library logs any statement whose rows take too much memory, and any task that it stops.
+    # The library logs rows that take too much memory, a task that it stops, and a pool that churns.
     log = [line for port in PORTS for line in open(f"{port}.log")]
     print("".join(line for line in log if "audit:" not in line and " caller " not in line))
-    warnings = [line[:150] for line in log if "rows took" in line or "was stopped" in line]
+    warnings = [line[:150] for line in log if re.search("rows took|was stopped|opened more than once", line)]
     assert not warnings, warnings[:2]
