@@ -222,6 +222,9 @@ func changer(token string, granted [][]int, total int) func() {
 
 func main() {
 	flag.Parse()
+	if *inTurns && flag.NArg()**runs > 1 {
+		panic("-in-turns takes one run of one build, since a run's changes stay in the database")
+	}
 	if *setUpWith == "" {
 		*setUpWith = flag.Arg(0)
 	}
