@@ -58,7 +58,7 @@ A tablet's key is shown once. If the tablet is lost, delete it. Lists other than
 ## How a scan is answered
 Each copy of the server loads the rules into memory in the background (src/filling.stet). Triggers in the database log every change (src/changes.stet). A scan waits for a read of that log that began after it arrived, and all the scans that are waiting share one (src/freshness.stet). That drops whatever has changed, including a tablet's key, and it drops everything after a truncate, a restore or a restart of Postgres, which begin a new edition of the log. If the scan's badge, zone and schedules are still cached, it's answered from them, and otherwise it reads them itself.
 
-bench/large_site.go times a shift change: 20,000 badges, and 100,000 scans from 200 tablets in bursts of 500, while administrators make changes. On four cores that also run Postgres and the tablets, that takes about 1.3 s, or 6 ms for a burst, and the server peaks at 35 MB. The first burst takes about 0.1 s, since it has to look up every tablet's key.
+bench/large_site.go times a shift change: 20,000 badges, and 100,000 scans from 200 tablets in bursts of 500, while administrators make changes. On four cores that also run Postgres and the tablets, that takes about 2 s, or 10 ms for a burst, and the server peaks at 37 MB. The first burst takes about 0.15 s, since it has to look up every tablet's key.
 
 ## What's proved, and what's tested
 The proofs are about calls that return, and none can see what a SQL statement does.
@@ -76,7 +76,7 @@ The proofs are about calls that return, and none can see what a SQL statement do
 - Once it has heard a read of the log, it has heard the newest change in that read. If that read is of a new edition, it's left with no zone to answer for, and no key.
 - Its packed table gives back the last rules that were put for each badge, in their order (src/badge_table.stet).
 
-The first two assume that what the cache is told is true, as src/rule_history.stet spells out: within one edition the log lists every change, a row that didn't change while it was read is right, a full load lists every badge, a key that's found hadn't been revoked, and only one task fills the cache. Those are only tested.
+The first two assume that what the cache is told is true, as src/rule_history.stet spells out: within one edition the log lists every change, a row that didn't change while it was read is right, a full load lists every badge, a key that's found hadn't been revoked and is given with its own id, and only one task fills the cache. Those are only tested.
 
 **Proved of the steps around the cache,** each by itself. That they add up to "no answer from before a change is returned after it" is tested, and isn't one proof.
 - A tablet is only signed in after a read of the log has succeeded that began after it asked for one, given that one task does the reading. The cache hears all that such a read returns (src/tablet_keys.stet, src/freshness.stet).
@@ -86,7 +86,7 @@ The first two assume that what the cache is told is true, as src/rule_history.st
 - Every route asks for an administrator, apart from a scan, `/healthz`, logging in and out, changing a password and adding a tablet. That trusts the HTTP library.
 
 **Only tested:**
-- That the triggers log every insert, update and delete of a rule, and that no change's number is committed behind a higher one (src/changes.tests).
+- That the triggers log every insert, update and delete of a rule and each edit to a key, and that no change's number is committed behind a higher one (src/changes.tests).
 - That a truncate, a restore by pg_restore, and turning a trigger off and on each begin a new edition. A restart of Postgres has only been tried by hand, and a failover hasn't been tried.
 - That the statements read the right rules, oldest first. The whole server is compared with a plain list of rules, under generated changes and crashes (src/main.tests).
 - Finding the time at the door, and the words and JSON of an answer.
@@ -94,5 +94,5 @@ The first two assume that what the cache is told is true, as src/rule_history.st
 - That no answer from before a change is returned after it: for each kind of change, with a change in the middle of a fill, with crashes and lost replies, and across two real copies of the server. Scans race a revocation, a new schedule, a new time zone, and a grant's and a badge's deletion, in about a dozen orders each.
 - Who may call the routes that the proof leaves out, and that a scan's tablet is signed in by the code that's proved. A deleted tablet gets no answer, wherever the deletion falls in its first scan.
 - That only administrators can tell who holds a badge, and that a tablet's key or a password is never logged or sent to the database (src/access.tests).
-- That a caller who loses access while sending a request is refused, on each route.
-- Speed: that a cached answer doesn't wait for requests that a lock is holding up, that 600 scans at once are answered within seconds, and that a site too large for the cache still gets its answers (test/shift_change.py).
+- That a caller who loses access while sending a request is refused, on each route but logging out.
+- Speed: that a cached answer doesn't wait for requests that a lock is holding up, that 600 scans at once are answered within seconds, that a site too large for the cache still gets its answers, and that badges with hundreds of grants are cached in a small server (test/shift_change.py).
