@@ -1,26 +1,18 @@
 # Notes
 
 ## Open questions
-SPEC.md is silent on these. Each says what the program does until the owner decides otherwise.
+The ticket on grants' dates is silent on these. Each says what the program does until the owner
+decides otherwise.
 
-- **Is a revocation for one zone, or for the whole badge?** The whole badge, since it "beats every
-  grant for the same badge". That includes grants made later. To take away one zone, delete its grant.
-- **Which day does a window across midnight belong to?** The day that it starts. Weekdays from 22:00
-  to 06:00 covers Saturday at 03:00, and not Monday at 03:00.
-- **Whose clock do schedules follow?** The clock at the door, so each zone has a time zone. When the
-  clocks change, a night's window is an hour longer or shorter.
-- **What does a window mean if it starts and ends at the same time?** It could be no time or all
-  day, so it's refused. A whole day is 00:00 to 24:00.
-- **Should a visitor's grant run out by itself?** It doesn't. It lasts until an administrator deletes
-  it or revokes the badge.
-- **Should `/healthz` fail while the database is down?** It doesn't, though every scan does. If it
-  did, a balancer could avoid a copy that's cut off, but would drop all of them in an outage.
-- **Should deleting a tablet's row by SQL end its key?** It doesn't, and the API can then no longer
-  find the key to revoke it. Use `DELETE /tablets/:id`.
+- **Is a PATCH of a grant with neither `from` nor `until` a mistake?** It gets 204, and the grant
+  stays as it is.
+- **Should a reason give a date's seconds?** It doesn't, so a grant from 09:00:30 "starts at 09:00".
+  The rule's `from` or `until` has them.
 
 ## Rules that must always hold
 1. A revoked badge gets in nowhere, whatever it has been granted.
-2. Any other badge gets in exactly when one of its grants for that zone is in force.
+2. Any other badge gets in exactly when one of its grants for that zone is in force, which is while
+   it's current and its schedule allows.
 3. A window that starts later than it ends runs across midnight, and a time on its end is outside it.
 4. Every denial names exactly one rule, and that rule really does keep the badge out.
 5. Once a change to a badge's grants, revocations or schedules is saved, no scan that arrives later
@@ -28,21 +20,40 @@ SPEC.md is silent on these. Each says what the program does until the owner deci
 6. Only administrators change the rules, and only tablets get answers. A lost tablet gets none once
    its key is revoked.
 7. A guard gets an answer within a moment, even when hundreds of scans arrive together.
+8. No grant lets anyone in before its `from`, or from its `until` on, even if nothing has changed
+   since the last scan.
+9. A badge never has two overlapping grants with the same zone and schedule, even if administrators
+   act at once.
 
 ## Other rules
+- A revocation is of the whole badge, including grants that are made later. To take away one zone,
+  delete its grant.
+- Schedules follow the clock at the door, so each zone has a time zone. When the clocks change, a
+  night's window is an hour longer or shorter.
+- A window across midnight belongs to the day that it starts. Weekdays from 22:00 to 06:00 covers
+  Saturday at 03:00, and not Monday at 03:00.
+- A window that starts and ends at the same time is refused. A whole day is 00:00 to 24:00.
 - The id of a badge, a zone or a schedule is 1 to 64 ASCII letters, digits, `-`, `_` or `:`, and its
   case matters. A scan of any other card is denied as an unknown badge, even at a zone that doesn't
   exist. But a card that isn't UTF-8 gets 400, and so does a zone whose id isn't valid.
 - A holder's name, a tablet's name and a revocation's note have 1 to 200 characters.
 - A schedule has up to 100 windows. One with none lets nobody in.
-- A badge can have 20 grants for one zone, each with a different schedule.
+- A date's year is checked as it's written, before its offset is applied. `T` and `Z` are capitals,
+  an offset is at most 23:59, and there's no 24:00, leap second or fraction of a second.
+- If `until` isn't later than `from`, the 400 names `until`, unless only `from` was sent.
+- A badge can have 20 grants for one zone, counting expired ones. A new grant at that limit deletes
+  the expired one that ended first, or the oldest of those, and is refused if none has expired.
+  Nothing else deletes a grant for having expired.
+- An expired grant still counts as an overlap, even if it's the one that the new grant would delete.
+- A grant's `state` goes by its dates alone, whatever its schedule and its badge's revocations. An
+  empty `?state=` keeps every state.
 - A badge stays revoked until each of its revocations is deleted. Deleting the badge deletes its
   grants and revocations.
-- A zone or a schedule can't be deleted while a grant names it.
+- A zone or a schedule can't be deleted while a grant names it, even an expired one.
 - Any tablet may ask about any zone.
 - A GET or a HEAD that has a body gets 400.
-- What's cached for a badge covers every zone for the whole week. The clock is read at every scan, so
-  the cache never holds a window open.
+- What's cached for a badge covers every zone at all times. The clock is read at every scan, so the
+  cache never holds a window or a grant open. Each copy goes by its own machine's clock.
 - After a change to a zone or a schedule, no scan that needs it is answered from the cache until it
   has been read again.
 - The cache takes about a 32nd of the memory limit at most. Badges that don't fit are read at each scan.
@@ -56,10 +67,12 @@ SPEC.md is silent on these. Each says what the program does until the owner deci
   for about 3 s for each 100,000 rows, so make a large one in pieces.
 - A cached answer has its own connections, so it doesn't wait behind requests that a lock on the
   rules is holding up.
-- While the database is down, a scan gets 503, and never a cached answer.
+- While the database is down, a scan gets 503, and never a cached answer. `/healthz` doesn't fail.
 - The chief is the administrator from `ADMIN_NAME`. Starting with a new name adds another chief, but
   no chief can be removed, so change the password when that job changes hands.
 - An administrator's session ends after 12 hours without a request, or 30 days after it began. Each
   has at most 20, and another login ends the one that was used least recently.
 - A tablet keeps working after the administrator who added it is removed. Its `added_by` says who
   that was.
+- A tablet is removed only by `DELETE /tablets/:id`. Deleting its row by SQL doesn't end its key, and
+  the API can then no longer find the key to revoke it.
