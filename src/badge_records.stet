@@ -63,6 +63,54 @@ fn read_bytes(records: [u8], edit at: Int) -> [u8] {
   records[at - size..at]
 }
 
+// ## A period
+
+spec fn date_bytes(date: Moment?) -> [u8] {
+  if date is some(it) { number_bytes(it.micros()) } else { [] }
+}
+
+// The first byte says which dates follow.
+spec fn period_bytes(period: Period) -> [u8] {
+  opaque
+
+  [u8(period.from is not none) + 2 * u8(period.until is not none)]
+    + date_bytes(period.from)
+    + date_bytes(period.until)
+}
+
+fn add_period(edit records: List<u8>, period: Period) {
+  claim records == old records + period_bytes(period)
+
+  records.push(u8(period.from is not none) + 2 * u8(period.until is not none))
+  if period.from is some(from) { add_number(edit records, from.micros()) }
+  if period.until is some(until) { add_number(edit records, until.micros()) }
+}
+
+fn read_date(records: [u8], edit at: Int) -> Moment {
+  claim every date: Moment {
+    if appears_at(records, date_bytes(date), old at) {
+      result == date and at == old at + date_bytes(date).size
+    }
+  }
+
+  Moment.checked_from_micros(read_number(records, edit at)) else panic("`put` wrote a date here")
+}
+
+fn read_period(records: [u8], edit at: Int) -> Period {
+  claim every period: Period {
+    if appears_at(records, period_bytes(period), old at) {
+      result == period and at == old at + period_bytes(period).size
+    }
+  }
+
+  which = records[at]
+  at += 1
+  Period {
+    from: if which is 1 | 3 { read_date(records, edit at) } else { none },
+    until: if which is 2 | 3 { read_date(records, edit at) } else { none },
+  }
+}
+
 // ## Grants
 
 spec fn place_in(names: Names, name: Str) -> Int { names.position(name) else -1 }
@@ -71,6 +119,7 @@ spec fn grant_bytes(names: Names, grant: SavedGrant) -> [u8] {
   number_bytes(grant.id)
     + number_bytes(place_in(names, grant.zone))
     + number_bytes(if grant.schedule is some(name) { place_in(names, name) } else { -1 })
+    + period_bytes(grant.period)
 }
 
 spec fn grants_bytes(names: Names, grants: [SavedGrant]) -> [u8] {
@@ -105,6 +154,7 @@ fn add_grant(edit records: List<u8>, edit names: Names, grant: SavedGrant) {
     edit records,
     if grant.schedule is some(name) { names.position_or_insert(name, ()) } else { -1 },
   )
+  add_period(edit records, grant.period)
 }
 
 fn add_grants(edit records: List<u8>, edit names: Names, grants: [SavedGrant]) {
@@ -125,15 +175,18 @@ inline fn read_grant(records: [u8], names: Names, edit at: Int, wanted: Int) -> 
     if appears_at(records, grant_bytes(names, grant), old at) and has_names_of(names, [grant]) {
       at == old at + grant_bytes(names, grant).size
         and (result is not none) == (place_in(names, grant.zone) == wanted)
-        and if result is some(found) { found.id == grant.id and found.schedule == grant.schedule }
+        and if result is some(found) {
+          found.id == grant.id and found.schedule == grant.schedule and found.period == grant.period
+        }
     }
   }
 
   id = read_number(records, edit at)
   is_wanted = read_number(records, edit at) == wanted
   place = read_number(records, edit at)
+  period = read_period(records, edit at)
   if not is_wanted { return none }
-  GrantAtZone { id, schedule: if place < 0 { none } else { names.key_at(place) } }
+  GrantAtZone { id, schedule: if place < 0 { none } else { names.key_at(place) }, period }
 }
 
 fn read_grants(records: [u8], names: Names, start: Int, zone: Str) -> List<GrantAtZone> {

@@ -1,19 +1,21 @@
-// Many badges' rules, packed into one list of bytes. A badge with three grants takes about 40.
+// Many badges' rules, packed into one list of bytes. A badge with three grants takes about 43, and
+// each date takes 8 more.
 part badge_records, badge_slots
 
 import leb128
 import xxh
 import ./clearance { Revocation }
+import ./dates { Period }
 
 // A grant as it's saved, which only names its schedule.
-pub data SavedGrant { id: Int, zone: Text, schedule: Text? }
+pub data SavedGrant { id: Int, zone: Text, schedule: Text?, period: Period }
 
 // One badge's rows. `revocation` is its oldest, and `grants` has the oldest first.
 pub data BadgeRules { is_registered: Bool, revocation: Revocation?, grants: List<SavedGrant> }
 
 // The same for one zone.
 pub data RulesAtZone { is_registered: Bool, revocation: Revocation?, grants: List<GrantAtZone> }
-pub data GrantAtZone { id: Int, schedule: Str? }
+pub data GrantAtZone { id: Int, schedule: Str?, period: Period }
 
 pub spec fn RulesAtZone.is_part_of(self, rules: BadgeRules, zone: Str) -> Bool {
   @is_registered == rules.is_registered
@@ -24,7 +26,7 @@ pub spec fn RulesAtZone.is_part_of(self, rules: BadgeRules, zone: Str) -> Bool {
 pub spec fn grants_at(grants: [SavedGrant], zone: Str) -> [GrantAtZone] {
   grants
     .filter(grant => grant.zone == zone)
-    .map(grant => GrantAtZone { id: grant.id, schedule: grant.schedule })
+    .map(grant => GrantAtZone { id: grant.id, schedule: grant.schedule, period: grant.period })
 }
 
 // A record that's replaced is left where it is, so a table is meant to be thrown away now and then.

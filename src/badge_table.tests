@@ -1,11 +1,17 @@
+import ./dates { hours }
+
 // The plain version of a BadgeTable is a Map.
 fn expect_same(table: BadgeTable, plain: Map<Text, BadgeRules>, badge: Str, zone: Str) {
   found = table.get(badge, zone)
   expect (found is none) == not plain.has(badge)
   (packed, rules) = (found else return, plain.get(badge) else return)
   expect packed.is_registered == rules.is_registered and packed.revocation == rules.revocation
-  expect packed.grants.map(grant => SavedGrant { id: grant.id, zone, schedule: grant.schedule })
-    == rules.grants.filter(grant => grant.zone == zone)
+  expect packed.grants.map(grant => SavedGrant {
+    id: grant.id,
+    zone,
+    schedule: grant.schedule,
+    period: grant.period,
+  }) == rules.grants.filter(grant => grant.zone == zone)
 }
 
 test "a table gives back the last rules that were put for a badge" (
@@ -34,6 +40,7 @@ fn numbered_rules(n: Int) -> BadgeRules {
       id: n * 1000 + i,
       zone: "name{(n + i / 2) % 5}",
       schedule: if i == 3 { none } else { "name{(n + i) % 200}" },
+      period: hours(if i % 2 == 0 { none } else { -n }, if n % 4 < 2 { none } else { n }),
     }),
   }
 }

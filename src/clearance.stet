@@ -1,6 +1,8 @@
 // Decides whether a badge may enter a zone, and which rule says so.
 import json { Json }
 import sql { Row }
+import zone
+import ./dates { Period }
 import ./week { WeekTime, Window }
 
 pub data Revocation is Row { id: Int, note: Text }
@@ -8,23 +10,28 @@ pub data Revocation is Row { id: Int, note: Text }
 // This borrows from the cache, since copying the windows would take longer than testing them.
 pub data Schedule { id: Str, windows: [Window] }
 
-// A grant with no schedule is in force at all times.
-pub data Grant { id: Int, schedule: Schedule? }
+// A grant with no schedule is in force throughout its period.
+pub data Grant { id: Int, schedule: Schedule?, period: Period }
 
 // All that bears on one badge at one zone. Each list has its oldest first.
 pub data Rules { is_registered: Bool, revocations: List<Revocation>, grants: List<Grant> }
 
 // The rule that decides a scan. A denial names the first of these that applies, and if it has a
-// choice of revocations or of grants, the oldest.
+// choice of revocations or of grants, the oldest. But a grant that starts first or ended last comes
+// before an older one.
 pub type DecidingRule =
   | unknown_badge
   | revocation(Revocation)
   | no_grant
   | outside_schedule(ScheduleOfGrant)
+  | not_started(StartOfGrant)
+  | expired(EndOfGrant)
   | grant(GrantInForce)
 
 pub DecidingRule is Json { tag = :member("kind") }
 pub data ScheduleOfGrant { grant: Int, schedule: Text }
+pub data StartOfGrant { grant: Int, from: Text }
+pub data EndOfGrant { grant: Int, until: Text }
 pub data GrantInForce { id: Int }
 
 // What a tablet is told.
@@ -36,6 +43,8 @@ fn Answer.by(take rule: DecidingRule) -> Answer {
     :revocation(revocation) => "This badge is revoked: {revocation.note}"
     :no_grant => "This badge has no grant for this zone."
     :outside_schedule(named) => "It's outside this badge's schedule, {named.schedule}."
+    :not_started(named) => "This badge's grant starts on {dates.in_words(named.from)}."
+    :expired(named) => "This badge's grant ended on {dates.in_words(named.until)}."
     :grant(_) => "This badge has a grant for this zone."
   }
 
@@ -44,33 +53,68 @@ fn Answer.by(take rule: DecidingRule) -> Answer {
 
 pub fn Answer.for_unknown_badge() -> Answer { Answer.by(:unknown_badge) }
 
-pub fn Rules.answer_at(self, time: WeekTime) -> Answer {
+pub fn Rules.answer_at(self, now: Moment, at_door: zone.Zone) -> Answer {
   claim never panics
 
   if not @is_registered { return Answer.by(:unknown_badge) }
   if @revocations.first() is some(first) { return Answer.by(:revocation(first)) }
-  if @grants.first_where(each => each.covers(time)) is some(grant) {
+
+  time = WeekTime.at(now, at_door)
+  if @grants.first_where(each => each.is_current(now) and each.covers(time)) is some(grant) {
     return Answer.by(:grant(GrantInForce { id: grant.id }))
   }
 
-  oldest = @grants.first() else return Answer.by(:no_grant)
-  schedule = oldest.schedule else panic("a grant with no schedule is in force")
-  Answer.by(:outside_schedule(ScheduleOfGrant { grant: oldest.id, schedule: schedule.id }))
+  if @grants.first_where(each => each.is_current(now)) is some(oldest) {
+    schedule = oldest.schedule else panic("a current grant with no schedule is in force")
+    return Answer.by(:outside_schedule(ScheduleOfGrant { grant: oldest.id, schedule: schedule.id }))
+  }
+
+  if first_to_start(@grants, now) is some((grant, from)) {
+    return Answer.by(:not_started(StartOfGrant { grant, from: dates.written(from, at_door) }))
+  }
+
+  (grant, until) = last_to_end(@grants) else return Answer.by(:no_grant)
+  Answer.by(:expired(EndOfGrant { grant, until: dates.written(until, at_door) }))
 }
+
+fn Grant.is_current(self, now: Moment) -> Bool { @period.state_at(now) is :current }
 
 fn Grant.covers(self, time: WeekTime) -> Bool {
   schedule = @schedule else return true
   schedule.windows.any(window => window.covers(time))
 }
 
+// These two return a grant's id and its date. A tie goes to the first in the list.
+fn first_to_start(grants: [Grant], now: Moment) -> (Int, Moment)? {
+  var first: (Int, Moment)? = none
+  for grant in grants {
+    from = grant.period.from else continue
+    if from > now and dates.is_before(from, first?.1) { first = (grant.id, from) }
+  }
+
+  first
+}
+
+fn last_to_end(grants: [Grant]) -> (Int, Moment)? {
+  var last: (Int, Moment)? = none
+  for grant in grants {
+    until = grant.period.until else continue
+    if dates.is_before(last?.1, until) { last = (grant.id, until) }
+  }
+
+  last
+}
+
 // ## What's proved of every answer
 
-spec fn is_in_force(grant: Grant, time: WeekTime) -> Bool {
+// `time` is what the clock at the door shows at `now`.
+spec fn is_in_force(grant: Grant, now: Moment, time: WeekTime) -> Bool {
+  if not dates.is_current(grant.period, now) { return false }
   schedule = grant.schedule else return true
   any window in schedule.windows { week.is_inside(window, time) }
 }
 
-spec fn applies(rule: DecidingRule, rules: Rules, time: WeekTime) -> Bool {
+spec fn applies(rule: DecidingRule, rules: Rules, now: Moment, time: WeekTime) -> Bool {
   match rule {
     :unknown_badge => not rules.is_registered
     :revocation(named) => rules.revocations.has(named)
@@ -79,31 +123,41 @@ spec fn applies(rule: DecidingRule, rules: Rules, time: WeekTime) -> Bool {
       grant.id == named.grant
         and grant.schedule is some(schedule)
         and schedule.id == named.schedule
-        and not is_in_force(grant, time)
+        and dates.is_current(grant.period, now)
+        and not is_in_force(grant, now, time)
     }
-    :grant(named) => any grant in rules.grants { grant.id == named.id and is_in_force(grant, time) }
+    :not_started(named) => any grant in rules.grants {
+      grant.id == named.grant and dates.is_upcoming(grant.period, now)
+    }
+    :expired(named) => any grant in rules.grants {
+      grant.id == named.grant and dates.has_ended(grant.period, now)
+    }
+    :grant(named) => any grant in rules.grants {
+      grant.id == named.id and is_in_force(grant, now, time)
+    }
   }
 }
 
-pub proof fn a_revocation_beats_every_grant(rules: Rules, time: WeekTime) {
+pub proof fn a_revocation_beats_every_grant(rules: Rules, now: Moment, at_door: zone.Zone) {
   require not rules.revocations.is_empty()
 
-  spec answer = rules.answer_at(time)
+  spec answer = rules.answer_at(now, at_door)
   claim not answer.allowed
   claim if rules.is_registered { answer.rule is :revocation(_) }
 }
 
 // Nobody gets in without a grant, and nobody who has one is left at the door.
-pub proof fn entry_takes_a_grant_in_force(rules: Rules, time: WeekTime) {
+pub proof fn entry_takes_a_grant_in_force(rules: Rules, now: Moment, at_door: zone.Zone) {
   require rules.revocations.is_empty()
 
-  claim rules.answer_at(time).allowed
-    == (rules.is_registered and any grant in rules.grants { is_in_force(grant, time) })
+  spec time = WeekTime.at(now, at_door)
+  claim rules.answer_at(now, at_door).allowed
+    == (rules.is_registered and any grant in rules.grants { is_in_force(grant, now, time) })
 }
 
-pub proof fn the_named_rule_decides(rules: Rules, time: WeekTime) {
-  spec answer = rules.answer_at(time)
-  claim applies(answer.rule, rules, time)
+pub proof fn the_named_rule_decides(rules: Rules, now: Moment, at_door: zone.Zone) {
+  spec answer = rules.answer_at(now, at_door)
+  claim applies(answer.rule, rules, now, WeekTime.at(now, at_door))
   claim answer.allowed == (answer.rule is :grant(_))
 }
 
@@ -114,34 +168,48 @@ pub spec fn has_oldest_first(grants: [Grant]) -> Bool {
   }
 }
 
-pub proof fn the_oldest_revocation_is_named(rules: Rules, time: WeekTime) {
+pub proof fn the_oldest_revocation_is_named(rules: Rules, now: Moment, at_door: zone.Zone) {
   require every later in rules.revocations { rules.revocations[0].id <= later.id }
 
-  claim if rules.answer_at(time).rule is :revocation(named) {
+  claim if rules.answer_at(now, at_door).rule is :revocation(named) {
     every other in rules.revocations { named.id <= other.id }
   }
 }
 
-pub proof fn the_oldest_grant_is_named(rules: Rules, time: WeekTime) {
+pub proof fn the_oldest_grant_is_named(rules: Rules, now: Moment, at_door: zone.Zone) {
   require has_oldest_first(rules.grants)
 
-  spec rule = rules.answer_at(time).rule
+  spec rule = rules.answer_at(now, at_door).rule
+  spec time = WeekTime.at(now, at_door)
   claim if rule is :outside_schedule(named) {
-    every other in rules.grants { named.grant <= other.id }
+    every other in rules.grants {
+      if dates.is_current(other.period, now) { named.grant <= other.id }
+    }
   }
 
   claim if rule is :grant(named) {
     every other in rules.grants {
-      if is_in_force(other, time) { named.id <= other.id }
+      if is_in_force(other, now, time) { named.id <= other.id }
     }
   }
 }
 
-// A guard isn't told of a grant that's missing or out of hours, when mending that wouldn't help.
-pub proof fn the_first_rule_that_applies_is_named(rules: Rules, time: WeekTime) {
-  spec rule = rules.answer_at(time).rule
+// A guard isn't told of a grant that's missing, out of hours or out of date, when mending that
+// wouldn't help.
+pub proof fn the_first_rule_that_applies_is_named(rules: Rules, now: Moment, at_door: zone.Zone) {
+  spec rule = rules.answer_at(now, at_door).rule
+  spec time = WeekTime.at(now, at_door)
   claim (rule is :unknown_badge) == not rules.is_registered
-  claim if rule is :no_grant | :outside_schedule(_) {
-    rules.revocations.is_empty() and every grant in rules.grants { not is_in_force(grant, time) }
+  claim if rule is :no_grant | :outside_schedule(_) | :not_started(_) | :expired(_) {
+    rules.revocations.is_empty()
+      and every grant in rules.grants { not is_in_force(grant, now, time) }
+  }
+
+  claim if rule is :not_started(_) {
+    every grant in rules.grants { not dates.is_current(grant.period, now) }
+  }
+
+  claim if rule is :expired(_) {
+    every grant in rules.grants { dates.has_ended(grant.period, now) }
   }
 }

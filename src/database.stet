@@ -162,5 +162,20 @@ pub Migrations is db.Schema {
         execute function note_change('key', 'id')
         """,
     ).ignorable(),
+
+    // An older build would ignore the dates, and let every visitor in. The second check keeps out
+    // what no server could read, such as 'infinity', and leaves room for a date's offset.
+    db.step(
+      "add_grant_dates",
+      """
+        alter table zone_grant
+          add column valid_from timestamptz,
+          add column valid_until timestamptz,
+          add constraint ends_after_start check (valid_from < valid_until),
+          add constraint dates_in_range check (
+            least(valid_from, valid_until) >= '1999-12-30 00:00Z'
+              and greatest(valid_from, valid_until) < '2100-01-03 00:00Z')
+        """,
+    ).block_rollback(),
   ]
 }

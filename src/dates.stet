@@ -1,10 +1,16 @@
 // A grant's start and end, and how they're written.
 import json { Json }
+import sql { Row }
 import time
 import zone
 
 // The time from `from` up to `until`. None sets no bound.
 pub data Period { from: Moment?, until: Moment? } where is_before(from, until)
+
+pub Period is Row {
+  from as "valid_from"
+  until as "valid_until"
+}
 
 // True if there's some time from `start` up to `end`.
 pub fn is_before(start: Moment?, end: Moment?) -> Bool {

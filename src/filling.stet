@@ -8,6 +8,7 @@ import ./access
 import ./badge_table { BadgeRules, SavedGrant }
 import ./changes { Kind }
 import ./clearance { Revocation }
+import ./dates { Period }
 import ./freshness { Cache, cache_changed }
 import ./rule_cache { Saved }
 import ./schedules { SavedSchedule }
@@ -186,7 +187,7 @@ fn read_schedules(ids: [Text]) -> List<(Text, Saved)> {
 }
 
 pub data BadgeId is Row { id: Text }
-pub data GrantOfBadge is Row { badge: Text, id: Int, zone: Text, schedule: Text? }
+pub data GrantOfBadge is Row { badge: Text, id: Int, zone: Text, schedule: Text?, period: Period }
 pub data RevocationOfBadge is Row { badge: Text, id: Int, note: Text }
 
 fn read_badges(ids: [Text]) -> List<(Text, Saved)> {
@@ -206,7 +207,12 @@ fn read_badges(ids: [Text]) -> List<(Text, Saved)> {
   for row in db.all<GrantOfBadge>(
     "select * from {access.grants_to_cache()} where badge = any({ids}) order by id"
   ) {
-    by_id[row.badge].grants.push(SavedGrant { id: row.id, zone: row.zone, schedule: row.schedule })
+    by_id[row.badge].grants.push(SavedGrant {
+      id: row.id,
+      zone: row.zone,
+      schedule: row.schedule,
+      period: row.period,
+    })
   }
 
   by_id.map((id, rules) => (id, Saved.badge(rules)))

@@ -10,7 +10,7 @@ import zone
 import ./badge_table { BadgeRules, BadgeTable, GrantAtZone }
 import ./changes { Change, Kind }
 import ./clearance { Answer, Grant, Rules, Schedule }
-import ./week { WeekTime, Window }
+import ./week { Window }
 
 // This frees the records that have been replaced, and ends what was cached before an edit by a
 // session that fires no triggers.
@@ -106,7 +106,7 @@ pub fn RuleCache.answer(self, badge: Str, zone_id: Str, now: Moment) -> Answer? 
         and tzdata.load(name) is some(at_door)
         and any saved: Rules {
           history.has_rules(@seen, badge, zone_id, saved)
-            and answer == saved.answer_at(WeekTime.at(now, at_door))
+            and answer == saved.answer_at(now, at_door)
         }
     }
   }
@@ -123,7 +123,7 @@ pub fn RuleCache.answer(self, badge: Str, zone_id: Str, now: Moment) -> Answer? 
   }
 
   time_zone = try @time_zones.get(try @time_zone_of.get(zone_id))
-  (try @rules(badge, zone_id)).answer_at(WeekTime.at(now, time_zone))
+  (try @rules(badge, zone_id)).answer_at(now, time_zone)
 }
 
 fn RuleCache.rules(self, badge: Str, zone_id: Str) -> Rules? {
@@ -154,7 +154,7 @@ fn RuleCache.rules(self, badge: Str, zone_id: Str) -> Rules? {
       none
     }
 
-    rules.grants.push(Grant { id: grant.id, schedule })
+    rules.grants.push(Grant { id: grant.id, schedule, period: grant.period })
   }
 
   rules

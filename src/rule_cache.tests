@@ -1,5 +1,6 @@
 import ./badge_table { SavedGrant }
 import ./clearance { Revocation, plain_answer }
+import ./dates { Period, State, unbounded }
 import ./week { window }
 
 // The plain version: a database in memory, with the scan as it was before there was a RuleCache.
@@ -35,11 +36,11 @@ fn Database.answer(self, badge: Str, zone_id: Str) -> Answer? {
     for grant in saved.grants {
       if grant.zone != zone_id { continue }
       schedule: Schedule? = if grant.schedule is some(id) { @schedule(id) } else { none }
-      rules.grants.push(Grant { id: grant.id, schedule })
+      rules.grants.push(Grant { id: grant.id, schedule, period: grant.period })
     }
   }
 
-  plain_answer(rules, WeekTime.at(noon, try tzdata.load(name)))
+  plain_answer(rules, noon, try tzdata.load(name))
 }
 
 fn Database.schedule(self, id: Str) -> Schedule {
@@ -68,7 +69,9 @@ fn small_site() -> Database {
   for n in 0..2 {
     database.save("z{n}", :zone("UTC"))
     database.save("s{n}", hours(is_day: true))
-    database.save("b{n}", holding([SavedGrant { id: n, zone: "z0", schedule: "s{n}" }]))
+    database.save("b{n}", holding([
+      SavedGrant { id: n, zone: "z0", schedule: "s{n}", period: unbounded },
+    ]))
   }
 
   database
@@ -157,11 +160,17 @@ test "a key is kept for a minute, unless it's revoked, even while it's being loo
   expect (cache.key_id(other, now) is none) == is_emptied
 }
 
+table period_at_noon(state: State) -> Period {
+  :upcoming => Period { from: noon + 1us, until: none }
+  :current  => Period { from: noon, until: noon + 1us }
+  :expired  => Period { from: none, until: noon }
+}
+
 type Few = Int where 0 <= it <= 2
 
 // Reading and using what was read are separate steps, so that others can come between them.
 type Step =
-  | set_badge(badge: Few, is_registered: Bool, is_revoked: Bool, grants: List<(Bool, Bool?)>)
+  | set_badge(badge: Few, is_registered: Bool, is_revoked: Bool, grants: List<(Bool, Bool?, State)>)
   | set_zone(Bool, is_in_tokyo: Bool?)
   | set_schedule(Bool, is_day: Bool)
   | read_log(limit: Few)
@@ -180,10 +189,11 @@ test "whatever the order of changes, reads and fills, an answer is the database'
       :set_badge(n, is_registered, is_revoked, grants) => database.save("b{n}", :badge(BadgeRules {
         is_registered,
         revocation: if is_revoked { Revocation { id: number, note: "lost" } } else { none },
-        grants: grants.map(((at, during)) => SavedGrant {
+        grants: grants.map(((at, during, state)) => SavedGrant {
           id: number,
           zone: "z{Int(at)}",
           schedule: during.map(which => "s{Int(which)}"),
+          period: period_at_noon(state),
         }),
       }))
       :set_zone(which, is_in_tokyo) => database.save(

@@ -77,6 +77,7 @@ spec fn History.has_rules(self, number: Int, badge: Text, zone_id: Text, rules: 
 
 spec fn History.has_grant(self, number: Int, saved: GrantAtZone, grant: Grant) -> Bool {
   grant.id == saved.id
+    and grant.period == saved.period
     and if grant.schedule is some(schedule) {
       saved.schedule == schedule.id
         and @windows(number, schedule.id) is some(windows)

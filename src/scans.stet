@@ -8,10 +8,11 @@ import server/http { SignedIn }
 import server/verbs { Verbs }
 import ./access
 import ./clearance { Answer, Grant, Revocation, Rules, Schedule }
+import ./dates { Period }
 import ./filling
 import ./freshness { Cache }
 import ./names { Code }
-import ./week { WeekTime, Window }
+import ./week { Window }
 
 pub fn add_routes(edit router: http.Router<Text>) {
   router.with(
@@ -55,6 +56,7 @@ data RulesRow is Row {
   grant_id: Int?,
   schedule: Text?,
   windows: json.AsText<List<Window>>?,
+  period: Period,
 }
 
 fn RulesRow.revocation(self) -> Revocation? {
@@ -63,9 +65,9 @@ fn RulesRow.revocation(self) -> Revocation? {
 
 fn RulesRow.grant(self) -> Grant? {
   id = try @grant_id
-  name = @schedule else return Grant { id, schedule: none }
+  name = @schedule else return Grant { id, schedule: none, period: @period }
   windows = @windows else panic("a foreign key keeps each grant's schedule")
-  Grant { id, schedule: Schedule { id: name, windows: windows.value } }
+  Grant { id, schedule: Schedule { id: name, windows: windows.value }, period: @period }
 }
 
 fn answer_from_database(id: Code, zone_id: Code) -> Answer {
@@ -74,7 +76,7 @@ fn answer_from_database(id: Code, zone_id: Code) -> Answer {
   // A badge can have any number of revocations, and only the oldest is ever named.
   rows = db.all<RulesRow>("""
     select z.time_zone, exists (select 1 from {access.registration(badge)}) as is_registered,
-      r.id as revocation_id, r.note, g.id as grant_id, g.schedule, s.windows
+      r.id as revocation_id, r.note, g.id as grant_id, g.schedule, s.windows, g.valid_from, g.valid_until
     from {access.zones()} z
     left join (select id, note from {access.revocations(badge)} order by id limit 1) r on true
     left join {access.grants(badge)} g on g.zone = z.id
@@ -91,5 +93,5 @@ fn answer_from_database(id: Code, zone_id: Code) -> Answer {
     grants: rows.filter_map(row => row.grant()),
   }
 
-  rules.answer_at(WeekTime.at(Clock.now(), time_zone))
+  rules.answer_at(Clock.now(), time_zone)
 }

@@ -398,6 +398,28 @@ test "an edit by hand shows in the very next scan" {
   })
 }
 
+test "dates that are set by hand show in the very next scan, and the cache keeps to them" {
+  at_the_door((admin, tablet) => {
+    _ = grant(admin, "b1", "lobby")
+    expect decided_twice(tablet) == "grant"
+    edit_by_hand("""
+      update zone_grant set valid_from = '2027-03-01 09:01Z', valid_until = '2027-03-01 09:02Z'
+      """)
+    expect decided_twice(tablet) == "not_started"
+
+    delete_grants_unheard()
+    for (utc, expected) in [
+      ("09:00:59.9", "not_started"),
+      ("09:01:00", "grant"),
+      ("09:01:59.9", "grant"),
+      ("09:02:00", "expired"),
+    ] {
+      wait_until("2027-03-01T{utc}Z")
+      expect decided_by(tablet) == expected
+    }
+  })
+}
+
 test "a truncate shows in the very next scan" {
   at_the_door((admin, tablet) => {
     _ = grant(admin, "b1", "lobby")
