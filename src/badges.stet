@@ -2,12 +2,14 @@
 import error
 import json { Json }
 import sql { Row }
+import zone
 import server/db { Page, Tx }
 import server/http { Created }
 import server/row
 import server/verbs { Verbs }
 import ./access { Admin }
 import ./database { Paging }
+import ./dates { Period, State }
 import ./names { Code, Label }
 import ./schedules { SavedSchedule }
 import ./zones { Zone }
@@ -29,14 +31,17 @@ fn list_badges(admin: Admin, paging: Paging) -> Page<Listed> {
   db.page<Listed>(access.all_badges(admin), "id", paging.page())
 }
 
-data GrantRow is Row { id: Int, zone: Text, schedule: Text? }
-GrantRow is Json { writes_null = true }
+data GrantRow is Row { id: Int, zone: Text, time_zone: Text, schedule: Text?, period: Period }
+
+data ShownGrant { id: Int, zone: Text, schedule: Text?, from: Text?, until: Text?, state: State }
+ShownGrant is Json { writes_null = true }
+
 data RevocationRow is Json, Row { id: Int, note: Text, created_at: Moment }
 
 data BadgeWithRules is Json {
   id: Text,
   holder: Text,
-  grants: List<GrantRow>,
+  grants: List<ShownGrant>,
   revocations: List<RevocationRow>,
 }
 
@@ -46,9 +51,32 @@ fn show_badge(_: Admin, edit tx: Tx, id: Code) -> BadgeWithRules {
   BadgeWithRules {
     id: found.id,
     holder: found.holder,
-    grants: tx.all<GrantRow>("select * from {access.grants(badge)} order by id"),
+    grants: shown_grants(edit tx, badge),
     revocations: tx.all<RevocationRow>("select * from {access.revocations(badge)} order by id"),
   }
+}
+
+fn shown_grants(edit tx: Tx, badge: access.Badge) -> List<ShownGrant> {
+  rows = tx.all<GrantRow>("""
+    select g.*, z.time_zone from {access.grants(badge)} g join {access.zones()} z on z.id = g.zone
+    order by g.id
+    """)
+
+  // A badge can have thousands of dates, so each time zone is loaded once.
+  var clocks = Map<Text, zone.Zone>()
+  now = Clock.now()
+  rows.map(row => ShownGrant {
+    id: row.id,
+    zone: row.zone,
+    schedule: row.schedule,
+    from: row.period.from.map(date => written(date, row.time_zone, edit clocks)),
+    until: row.period.until.map(date => written(date, row.time_zone, edit clocks)),
+    state: row.period.state_at(now),
+  })
+}
+
+fn written(date: Moment, time_zone: Str, edit clocks: Map<Text, zone.Zone>) -> Text {
+  dates.written(date, clocks.get_or_insert_by(time_zone, () => zones.clock_of(time_zone)))
 }
 
 data NewBadge is Json { holder: Label }
@@ -76,7 +104,7 @@ fn registered_badge(edit tx: Tx, id: Code) -> access.Badge {
 data Added is Json, Row { id: Int }
 
 // `schedule` has to be sent, so that nobody is let in at all hours because it was forgotten.
-data NewGrant is Json { zone: Code, schedule: Code?? }
+data NewGrant is Json { zone: Code, schedule: Code??, from: Text?, until: Text? }
 
 // This bounds the work of one scan.
 const max_grants_per_zone = 20
@@ -84,7 +112,7 @@ const max_grants_per_zone = 20
 fn add_grant(admin: Admin, edit tx: Tx, id: Code, new: NewGrant) -> Created<Added> {
   badge = registered_badge(edit tx, id)
   schedule = error.check_field("schedule", new.schedule, "is needed, or null for all hours")
-  _ = error.check_field("zone", tx.find<Zone>(access.zones(), new.zone), "doesn't exist")
+  door = error.check_field("zone", tx.find<Zone>(access.zones(), new.zone), "doesn't exist")
   if schedule is some(name) {
     _ = error.check_field(
       "schedule",
@@ -92,6 +120,11 @@ fn add_grant(admin: Admin, edit tx: Tx, id: Code, new: NewGrant) -> Created<Adde
       "doesn't exist",
     )
   }
+
+  period = checked_period(
+    checked_date("from", new.from, door.time_zone),
+    checked_date("until", new.until, door.time_zone),
+  )
 
   grants = access.grants_to_change(admin, badge)
   held = tx.all<Text?>("select schedule from {grants} where zone = {new.zone}")
@@ -106,13 +139,20 @@ fn add_grant(admin: Admin, edit tx: Tx, id: Code, new: NewGrant) -> Created<Adde
     )
   }
 
-  Created(
-    row.required(
-      tx.execute_one<Added>(
-        "insert into {grants} (zone, schedule) values ({new.zone}, {schedule}) returning id"
-      )
-    )
-  )
+  Created(row.required(tx.execute_one<Added>("""
+    insert into {grants} (zone, schedule, valid_from, valid_until)
+    values ({new.zone}, {schedule}, {period.from}, {period.until}) returning id
+    """)))
+}
+
+fn checked_date(field: Str, text: Str?, time_zone: Str) -> Moment? {
+  dates.read(try text, zones.clock_of(time_zone)) catch bad {
+    error.check_field<Moment>(field, none, bad.message)
+  }
+}
+
+fn checked_period(from: Moment?, until: Moment?) -> Period {
+  error.check_field("until", Period.between(from, until), "must be later than from")
 }
 
 fn delete_grant(admin: Admin, edit tx: Tx, id: Code, grant_id: Int) {

@@ -1,4 +1,4 @@
-import json
+import json { Json }
 import tasks
 import server/scenarios { Reply, TestClient }
 import ./admins { chief }
@@ -12,9 +12,19 @@ pub fn register(admin: TestClient, badge: Str) {
   expect admin.put("/badges/{badge}", `{"holder":"Ada"}`).status() == 204
 }
 
-pub fn try_grant(admin: TestClient, badge: Str, zone: Str, schedule: Str? = none) -> Reply {
-  named: Text = if schedule is some(name) { json.quote(name) } else { "null" }
-  admin.post("/badges/{badge}/grants", "\{\"zone\":{json.quote(zone)},\"schedule\":{named}}")
+// A null schedule is sent, and a missing date isn't.
+data Booking is Json { zone: Text, schedule: Text??, from: Text?, until: Text? }
+
+pub fn try_grant(
+  admin: TestClient,
+  badge: Str,
+  zone: Str,
+  schedule: Str? = none,
+  from: Str? = none,
+  until: Str? = none,
+) -> Reply {
+  body = Booking { zone, schedule: some(schedule), from, until }
+  admin.post("/badges/{badge}/grants", json.encode(body))
 }
 
 // These two return the new rule's id.
@@ -46,7 +56,8 @@ test "a badge is shown with its rules, and deleted with them" {
     )
     shown = admin.get("/badges/b1")
     expect shown.json_at("grants")
-      == `[{"id":1,"zone":"lobby","schedule":null},{"id":2,"zone":"lobby","schedule":"nights"}]`
+      == `[{"id":1,"zone":"lobby","schedule":null,"from":null,"until":null,"state":"current"},`
+        + `{"id":2,"zone":"lobby","schedule":"nights","from":null,"until":null,"state":"current"}]`
     expect shown.text_at("revocations.0.note") == "lost"
     expect admin.get("/badges").json_at("items") == `[{"id":"b1","holder":"Ada"}]`
 

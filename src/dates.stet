@@ -17,6 +17,10 @@ pub fn is_before(start: Moment?, end: Moment?) -> Bool {
   (start else return true) < (end else return true)
 }
 
+pub fn Period.between(from: Moment?, until: Moment?) -> Period? {
+  if is_before(from, until) { Period { from, until } } else { none }
+}
+
 pub const unbounded = Period { from: none, until: none }
 
 pub type State = upcoming | current | expired
@@ -34,7 +38,11 @@ pub fn Period.overlaps(self, other: Period) -> Bool {
 
 // ## Dates as text
 
-pub type BadDate = malformed | skipped | repeated
+pub table BadDate | message: Literal {
+  malformed       | "must be a date and a time from 2000 to 2099, such as 2027-03-01T09:00"
+  skipped         | "is a time that the clock at the door skips"
+  repeated        | "is a time that the clock at the door shows twice, so it needs an offset"
+}
 
 // Reads YYYY-MM-DDTHH:MM, optionally with :SS, and optionally ending in Z or an offset. Without
 // that ending, it's a time on the clock at the door.

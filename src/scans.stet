@@ -2,7 +2,6 @@
 import error
 import json
 import sql { Row }
-import tzdata
 import server/db
 import server/http { SignedIn }
 import server/verbs { Verbs }
@@ -13,6 +12,7 @@ import ./filling
 import ./freshness { Cache }
 import ./names { Code }
 import ./week { Window }
+import ./zones
 
 pub fn add_routes(edit router: http.Router<Text>) {
   router.with(
@@ -85,13 +85,11 @@ fn answer_from_database(id: Code, zone_id: Code) -> Answer {
     """)
 
   first = rows.first() else fail error.new(404, "There's no such zone.", code: "unknown_zone")
-  time_zone =
-    tzdata.load(first.time_zone) else panic("a zone's time zone was checked when it was saved")
   rules = Rules {
     is_registered: first.is_registered,
     revocations: if first.revocation() is some(oldest) { [oldest] } else { [] },
     grants: rows.filter_map(row => row.grant()),
   }
 
-  rules.answer_at(Clock.now(), time_zone)
+  rules.answer_at(Clock.now(), zones.clock_of(first.time_zone))
 }

@@ -32,7 +32,7 @@ fn decided_by(tablet: TestClient, badge: Str = "b1", zone: Str = "lobby") -> Tex
 }
 
 // Like `decided_by`, but scans again once the cache has been filled, and expects the same answer.
-fn decided_twice(tablet: TestClient, badge: Str = "b1", zone: Str = "lobby") -> Text {
+pub fn decided_twice(tablet: TestClient, badge: Str = "b1", zone: Str = "lobby") -> Text {
   path = "/clearance?badge={badge}&zone={zone}"
   first = tablet.get(path).body
   wait(2s)

@@ -3,6 +3,7 @@ import error
 import json { Json }
 import sql { Row }
 import tzdata
+import zone
 import server/db { Page, Tx }
 import server/http
 import server/verbs { Verbs }
@@ -17,6 +18,10 @@ pub fn add_routes(edit router: http.Router<Text>) {
 }
 
 pub data Zone is Json, Row { id: Text, time_zone: Text }
+
+pub fn clock_of(time_zone: Str) -> zone.Zone {
+  tzdata.load(time_zone) else panic("a zone's time zone was checked when it was saved")
+}
 
 fn list_zones(_: Admin, paging: Paging) -> Page<Zone> {
   db.page<Zone>(access.zones(), "id", paging.page())

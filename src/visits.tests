@@ -1,0 +1,136 @@
+// Booking, extending and reviewing visits, through the whole server.
+import server/scenarios { Reply, TestClient, move_clock, wait }
+import ./admins { chief }
+import ./badges { register, try_grant }
+import ./dates { clock_of }
+import ./main { with_server }
+import ./scans { decided_twice }
+import ./schedules { set_schedule }
+import ./tablets { new_tablet }
+import ./week { window }
+import ./zones { set_zone }
+
+with scenarios
+
+// Runs a scene with an administrator and a tablet. The zone "lobby" is in Berlin, the schedule
+// "nights" is Monday to Friday from 22:00 to 06:00, and the badge "b1" exists.
+fn in_berlin(scene: fn(TestClient, TestClient)) {
+  with_server(() => {
+    admin = chief()
+    set_zone(admin, "lobby", "Europe/Berlin")
+    set_schedule(admin, "nights", [window([:mon, :tue, :wed, :thu, :fri], "22:00", "06:00")])
+    register(admin, "b1")
+    scene(admin, new_tablet(admin).1)
+  })
+}
+
+// The cache's lifetime goes by another clock, so it's kept. An administrator's session may end.
+fn set_clock(date: Str) {
+  move_clock(dates.read(date, clock_of("Europe/Berlin")) - Clock.now())
+}
+
+fn scan_at(date: Str, tablet: TestClient, zone: Str = "lobby") -> Reply {
+  set_clock(date)
+  tablet.get("/clearance?badge=b1&zone={zone}")
+}
+
+fn kind_at(date: Str, tablet: TestClient, zone: Str = "lobby") -> Text {
+  reply = scan_at(date, tablet, zone)
+  expect reply.json_at("allowed") == "{reply.text_at("rule.kind") == "grant"}"
+  reply.text_at("rule.kind")
+}
+
+fn book(admin: TestClient, from: Str?, until: Str?, schedule: Str? = none) -> Reply {
+  try_grant(admin, "b1", "lobby", schedule, from, until)
+}
+
+// Books 09:00 to 17:00 on a day of March 2027.
+fn book_day(admin: TestClient, day: Int) -> Reply {
+  book(admin, "2027-03-{day.zero_pad(2)}T09:00", "2027-03-{day.zero_pad(2)}T17:00")
+}
+
+// ## Booking
+
+test "a visitor gets in from the start until the end, with no change between the scans" {
+  in_berlin((admin, tablet) => {
+    expect book_day(admin, 1).status() == 201
+    expect decided_twice(tablet) == "grant"
+    expect scan_at("2027-03-01T08:59:59", tablet).body
+      == `{"allowed":false,"rule":{"kind":"not_started","grant":1,"from":"2027-03-01T09:00:00+01:00"},`
+        + `"reason":"This badge's grant starts on 2027-03-01 at 09:00."}`
+    expect kind_at("2027-03-01T09:00:00", tablet) == "grant"
+    expect kind_at("2027-03-01T16:59:59", tablet) == "grant"
+    expect scan_at("2027-03-01T17:00:00", tablet).body
+      == `{"allowed":false,"rule":{"kind":"expired","grant":1,"until":"2027-03-01T17:00:00+01:00"},`
+        + `"reason":"This badge's grant ended on 2027-03-01 at 17:00."}`
+  })
+}
+
+test "a grant with dates and a schedule needs both, even in the middle of a window" {
+  in_berlin((admin, tablet) => {
+    expect book(admin, "2027-03-02T00:00", "2027-03-04T02:00", "nights").status() == 201
+    for (date, expected) in [
+      ("01T23:00", "not_started"),
+      ("02T01:00", "grant"),
+      ("02T12:00", "outside_schedule"),
+      ("04T01:59", "grant"),
+      ("04T02:00", "expired"),
+      ("04T12:00", "expired"),
+    ] {
+      expect kind_at("2027-03-{date}", tablet) == expected
+    }
+  })
+}
+
+fn expect_bad(field: Str, reply: Reply) {
+  expect reply.status() == 400 and reply.text_at("field") == field
+}
+
+test "a bad date is refused by its field's name, and so is an end that isn't after the start" {
+  in_berlin((admin, _) => {
+    for bad in ["2027-03-28T02:30", "2027-10-31T02:30", "2027-02-30T09:00", "2027-03-01", ""] {
+      expect_bad("from", book(admin, bad, none))
+      expect_bad("until", book(admin, none, bad))
+    }
+
+    expect_bad("from", admin.post("/badges/b1/grants", `{"zone":"lobby","schedule":null,"from":1}`))
+    expect_bad("until", book(admin, "2027-03-01T09:00", "2027-03-01T08:00Z"))
+    expect_bad("until", book(admin, "2027-03-01T09:00", "2027-03-01T08:59:59"))
+    expect admin.get("/badges/b1").int_at("grants.size") == 0
+  })
+}
+
+test "a grant that ends in a repeated hour doesn't come back" {
+  in_berlin((admin, tablet) => {
+    expect book(admin, none, "2027-10-31T02:30+02:00").status() == 201
+    expect kind_at("2027-10-31T00:29:59Z", tablet) == "grant"
+    expect kind_at("2027-10-31T00:30:00Z", tablet) == "expired"
+    expect kind_at("2027-10-31T01:15:00Z", tablet) == "expired"
+  })
+}
+
+test "a date is a fixed moment, and is shown in the zone's present time zone" {
+  in_berlin((admin, tablet) => {
+    set_zone(admin, "annex", "Europe/Berlin")
+    body = `{"zone":"annex","schedule":null,"from":null,"until":"2027-03-01T17:00"}`
+    expect admin.post("/badges/b1/grants", body).status() == 201
+    set_zone(admin, "annex", "Europe/London")
+    expect admin.get("/badges/b1").json_at("grants.0")
+      == `{"id":1,"zone":"annex","schedule":null,"from":null,"until":"2027-03-01T16:00:00+00:00","state":"current"}`
+    expect kind_at("2027-03-01T15:59:59Z", tablet, "annex") == "grant"
+    expect scan_at("2027-03-01T16:00:00Z", tablet, "annex").text_at("reason")
+      == "This badge's grant ended on 2027-03-01 at 16:00."
+  })
+}
+
+test "the earliest and latest dates are saved, and each is shown by its own door's clock" {
+  in_berlin((admin, _) => {
+    set_zone(admin, "annex", "Asia/Tokyo")
+    expect book(admin, "2000-01-01T00:00+23:59", "2000-01-01T00:00").status() == 201
+    expect try_grant(admin, "b1", "annex", from: "2099-12-31T23:59:59-23:59").status() == 201
+    shown = admin.get("/badges/b1")
+    expect shown.text_at("grants.0.from") == "1999-12-31T01:01:00+01:00"
+    expect shown.text_at("grants.1.from") == "2100-01-02T08:58:59+09:00"
+    expect [0, 1].map(i => shown.text_at("grants.{i}.state")) == ["expired", "upcoming"]
+  })
+}
