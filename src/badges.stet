@@ -8,6 +8,7 @@ import server/http { Created }
 import server/row
 import server/verbs { Verbs }
 import ./access { Admin }
+import ./bookings { Held }
 import ./database { Paging }
 import ./dates { Period, State }
 import ./names { Code, Label }
@@ -101,6 +102,19 @@ fn registered_badge(edit tx: Tx, id: Code) -> access.Badge {
   badge
 }
 
+// Like `registered_badge`, but a transaction that races this one for the badge has to run again. It
+// then sees the other's grant, and isn't stopped or deadlocked by the constraint on overlaps.
+fn locked_badge(admin: Admin, edit tx: Tx, id: Code) -> access.Badge {
+  badge = access.badge(id)
+  _ = error.found(
+    tx.execute_one<Text>(
+      "update {access.registration_to_change(admin, badge)} set holder = holder where true returning id"
+    )
+  )
+
+  badge
+}
+
 data Added is Json, Row { id: Int }
 
 // `schedule` has to be sent, so that nobody is let in at all hours because it was forgotten.
@@ -110,7 +124,7 @@ data NewGrant is Json { zone: Code, schedule: Code??, from: Text?, until: Text? 
 const max_grants_per_zone = 20
 
 fn add_grant(admin: Admin, edit tx: Tx, id: Code, new: NewGrant) -> Created<Added> {
-  badge = registered_badge(edit tx, id)
+  badge = locked_badge(admin, edit tx, id)
   schedule = error.check_field("schedule", new.schedule, "is needed, or null for all hours")
   door = error.check_field("zone", tx.find<Zone>(access.zones(), new.zone), "doesn't exist")
   if schedule is some(name) {
@@ -127,11 +141,8 @@ fn add_grant(admin: Admin, edit tx: Tx, id: Code, new: NewGrant) -> Created<Adde
   )
 
   grants = access.grants_to_change(admin, badge)
-  held = tx.all<Text?>("select schedule from {grants} where zone = {new.zone}")
-  if held.has(schedule) {
-    fail error.conflict("The badge has that grant already.", code: "granted")
-  }
-
+  held = tx.all<Held>("select * from {grants} where zone = {new.zone} order by id")
+  refuse_overlap(held, schedule, period)
   if held.size >= max_grants_per_zone {
     fail error.conflict(
       "A badge can have {max_grants_per_zone} grants for one zone.",
@@ -153,6 +164,12 @@ fn checked_date(field: Str, text: Str?, time_zone: Str) -> Moment? {
 
 fn checked_period(from: Moment?, until: Moment?) -> Period {
   error.check_field("until", Period.between(from, until), "must be later than from")
+}
+
+fn refuse_overlap(held: [Held], schedule: Text?, period: Period) {
+  if bookings.overlaps_any(held, schedule, period) {
+    fail error.conflict("The badge has that grant already.", code: "granted")
+  }
 }
 
 fn delete_grant(admin: Admin, edit tx: Tx, id: Code, grant_id: Int) {

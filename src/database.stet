@@ -177,5 +177,22 @@ pub Migrations is db.Schema {
               and greatest(valid_from, valid_until) < '2100-01-03 00:00Z')
         """,
     ).block_rollback(),
+
+    // `granted_once` now only covers grants whose dates overlap. Without an extension, such a
+    // constraint can't compare text, so it compares a 64-bit hash as a range.
+    db.step(
+      "allow_repeat_visits",
+      """
+        create function grant_key(badge text, zone text, schedule text) returns int8range
+        language sql immutable as $$
+          select int8range(hash, hash, '[]')
+          from hashtextextended(badge || ' ' || zone || ' ' || coalesce(schedule, ''), 0) hash $$;
+
+        drop index granted_once;
+        create index grant_by_badge on zone_grant (badge, zone);
+        alter table zone_grant add constraint granted_once exclude using gist (
+          grant_key(badge, zone, schedule) with &&, tstzrange(valid_from, valid_until) with &&)
+        """,
+    ),
   ]
 }

@@ -1,19 +1,39 @@
 // A scene runs the real server beside an empty database, on a simulated network and clock. The
 // clock starts on Monday 2027-03-01, just after 09:00 UTC.
 import json
+import sql
 import server/db { Schema }
 import server/scenarios { TestClient }
 import server/test_db
 import ./admins { chief }
-import ./badges { grant, register, revoke_badge }
+import ./badges { grant, register, revoke_badge, try_grant }
 import ./schedules { set_schedule }
 import ./tablets { new_tablet }
 import ./week { Day, window }
 import ./zones { set_zone }
 
+const chief_settings: [Str] = ["ADMIN_NAME=chief", "ADMIN_PASSWORD=chief's password"]
+
 pub fn with_server(scene: fn()) {
-  settings: [Str] = ["ADMIN_NAME=chief", "ADMIN_PASSWORD=chief's password"]
-  test_db.run(main, database.Migrations.steps, settings: settings, scene)
+  test_db.run(main, database.Migrations.steps, settings: chief_settings, scene)
+}
+
+test "a grant from before there were dates has no bounds, and keeps its answers" with scenarios {
+  inserts: [Sql] = [
+    "insert into zone values ('lobby', 'Europe/Berlin')",
+    "insert into badge values ('b1', 'Ada')",
+    "insert into zone_grant (badge, zone) values ('b1', 'lobby')",
+  ]
+
+  before_dates = database.Migrations.steps[..21]
+  test_db.run(main, before_dates, settings: chief_settings, inserts: inserts, () => {
+    admin = chief()
+    expect admin.get("/badges/b1").json_at("grants")
+      == `[{"id":1,"zone":"lobby","schedule":null,"from":null,"until":null,"state":"current"}]`
+    expect new_tablet(admin).1.get("/clearance?badge=b1&zone=lobby").json_at("rule")
+      == `{"kind":"grant","id":1}`
+    expect try_grant(admin, "b1", "lobby", from: "2027-03-01T09:00").status() == 409
+  })
 }
 
 // ## The server against a plain list of rules

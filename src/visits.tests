@@ -1,7 +1,11 @@
 // Booking, extending and reviewing visits, through the whole server.
+import error
+import sql
+import tasks
 import server/scenarios { Reply, TestClient, move_clock, wait }
 import ./admins { chief }
 import ./badges { register, try_grant }
+import ./changes { edit_by_hand }
 import ./dates { clock_of }
 import ./main { with_server }
 import ./scans { decided_twice }
@@ -133,4 +137,75 @@ test "the earliest and latest dates are saved, and each is shown by its own door
     expect shown.text_at("grants.1.from") == "2100-01-02T08:58:59+09:00"
     expect [0, 1].map(i => shown.text_at("grants.{i}.state")) == ["expired", "upcoming"]
   })
+}
+
+// ## Repeat visits
+
+// Returns "done", or the code with which a change was refused for a conflict.
+fn outcome(reply: Reply) -> Text {
+  if reply.status() is 201 | 204 { return "done" }
+  expect reply.status() == 409
+  reply.text_at("code")
+}
+
+// Returns the kind of denial, and the grant that it names.
+fn denial_at(date: Str, tablet: TestClient) -> (Text, Int) {
+  reply = scan_at(date, tablet)
+  (reply.text_at("rule.kind"), reply.int_at("rule.grant"))
+}
+
+test "a visitor with several grants is told of a current one, or the next, or the last" {
+  in_berlin((admin, tablet) => {
+    ids = [1, 10, 8].map(day => book_day(admin, day).int_at("id"))
+    expect denial_at("2027-03-05T12:00", tablet) == ("not_started", ids[2])
+    expect denial_at("2027-03-11T12:00", tablet) == ("expired", ids[1])
+
+    nights = book(chief(), none, none, "nights").int_at("id")
+    for date in ["2027-03-05T12:00", "2027-03-11T12:00"] {
+      expect denial_at(date, tablet) == ("outside_schedule", nights)
+    }
+  })
+}
+
+test "grants with one zone and schedule can't overlap, but one may start as another ends" {
+  in_berlin((admin, _) => {
+    for day in [1, 10, 8] { expect outcome(book_day(admin, day)) == "done" }
+    expect outcome(book(admin, "2027-03-01T16:00", "2027-03-01T18:00")) == "granted"
+    expect outcome(book(admin, "2027-03-01T17:00", "2027-03-01T18:00")) == "done"
+    expect outcome(book(admin, none, none)) == "granted"
+    expect outcome(book(admin, "2027-03-10T16:59:59", none)) == "granted"
+    expect outcome(book(admin, none, "2027-03-01T09:00")) == "done"
+    expect outcome(book(admin, "2027-03-01T16:00", none, "nights")) == "done"
+    expect outcome(book(admin, "2027-04-01T16:00", none, "nights")) == "granted"
+  })
+}
+
+test "of overlapping grants that are sent at once, one is made" {
+  in_berlin((admin, _) => {
+    outcomes = tasks.map_index(4, i => outcome(book(admin, "2027-03-0{i + 1}T09:00", none)))
+    expect outcomes.sorted() == ["done", "granted", "granted", "granted"]
+  })
+}
+
+test "the database itself refuses an overlap, and dates that no request could set" {
+  in_berlin((admin, _) => {
+    _ = (book_day(admin, 1), book_day(admin, 2), book(admin, none, none, "nights"))
+    expect refused_by("update zone_grant set valid_until = null where id = 1") == "granted_once"
+    expect refused_by("insert into zone_grant (badge, zone) values ('b1', 'lobby')")
+      == "granted_once"
+    expect refused_by("update zone_grant set schedule = 'nights' where id = 1") == "granted_once"
+    expect refused_by("update zone_grant set valid_until = valid_from") == "ends_after_start"
+    expect refused_by("update zone_grant set valid_until = 'infinity' where id = 3")
+      == "dates_in_range"
+    expect refused_by("update zone_grant set valid_from = '-infinity' where id = 3")
+      == "dates_in_range"
+  })
+}
+
+fn refused_by(statement: sql.Statement) -> Text {
+  edit_by_hand(statement) catch error.Error { cause: :constraint(name) | :duplicate(name), .. } {
+    return name
+  }
+
+  "nothing"
 }
