@@ -3,7 +3,6 @@
 import error
 import sql
 import server/auth
-import server/db { Tx }
 import server/http
 import server/members_sql
 import server/owned
@@ -13,7 +12,6 @@ import ./changes { Change }
 import ./database { accounts }
 import ./filling { BadgeId, GrantOfBadge, RevocationOfBadge }
 import ./names { Code }
-import ./older_builds
 import ./schedules { SavedSchedule }
 import ./zones { Zone }
 
@@ -78,8 +76,7 @@ Zones is tables.Unowned {
 
 pub fn zones() -> sql.Rows<Zone> { Zones.readable() }
 
-pub fn zones_to_change(edit tx: Tx, admin: Admin) -> sql.Writable<Zones, sql.Everyone> {
-  older_builds.forget_all_answers(edit tx)
+pub fn zones_to_change(admin: Admin) -> sql.Writable<Zones, sql.Everyone> {
   Zones.whole().for_staff(admin)
 }
 
@@ -92,8 +89,7 @@ Schedules is tables.Unowned {
 
 pub fn schedules() -> sql.Rows<SavedSchedule> { Schedules.readable() }
 
-pub fn schedules_to_change(edit tx: Tx, admin: Admin) -> sql.Writable<Schedules, sql.Everyone> {
-  older_builds.forget_all_answers(edit tx)
+pub fn schedules_to_change(admin: Admin) -> sql.Writable<Schedules, sql.Everyone> {
   Schedules.whole().for_staff(admin)
 }
 

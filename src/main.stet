@@ -119,7 +119,6 @@ inline fn serve(
 
 fn prepare_database() -> db.Database {
   var opened = open_database()
-  opened.track_changes()  // See older_builds.stet.
   opened.migrate<database.Migrations>()
   with Db = opened {
     members.add_admin_from_env("ADMIN_NAME", "ADMIN_PASSWORD", database.accounts, access.chief_role)

@@ -32,7 +32,7 @@ data NewSchedule is Json { windows: List<Window> }
 
 fn put_schedule(admin: Admin, edit tx: Tx, id: Str, new: NewSchedule) {
   code = names.checked_code(id)
-  schedules = access.schedules_to_change(edit tx, admin)
+  schedules = access.schedules_to_change(admin)
   tx.execute("""
     insert into {schedules} (id, windows) values ({code}, {json.AsText(new.windows)})
     on conflict (id) do update set windows = excluded.windows
@@ -40,6 +40,6 @@ fn put_schedule(admin: Admin, edit tx: Tx, id: Str, new: NewSchedule) {
 }
 
 fn delete_schedule(admin: Admin, edit tx: Tx, id: Code) {
-  schedules = access.schedules_to_change(edit tx, admin)
+  schedules = access.schedules_to_change(admin)
   tx.must_change("delete from {schedules} where id = {id}")
 }

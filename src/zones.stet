@@ -36,7 +36,7 @@ fn put_zone(admin: Admin, edit tx: Tx, id: Str, new: ZoneSettings) {
     tzdata.load(new.time_zone),
     "must be a name such as Europe/Berlin",
   )
-  zones = access.zones_to_change(edit tx, admin)
+  zones = access.zones_to_change(admin)
   tx.execute("""
     insert into {zones} (id, time_zone) values ({code}, {new.time_zone})
     on conflict (id) do update set time_zone = excluded.time_zone
@@ -44,6 +44,6 @@ fn put_zone(admin: Admin, edit tx: Tx, id: Str, new: ZoneSettings) {
 }
 
 fn delete_zone(admin: Admin, edit tx: Tx, id: Code) {
-  zones = access.zones_to_change(edit tx, admin)
+  zones = access.zones_to_change(admin)
   tx.must_change("delete from {zones} where id = {id}")
 }
