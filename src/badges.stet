@@ -144,10 +144,12 @@ fn add_grant(admin: Admin, edit tx: Tx, id: Code, new: NewGrant) -> Created<Adde
   held = tx.all<Held>("select * from {grants} where zone = {new.zone} order by id")
   refuse_overlap(held, schedule, period)
   if held.size >= max_grants_per_zone {
-    fail error.conflict(
+    expired = bookings.first_expired(held, Clock.now()) else fail error.conflict(
       "A badge can have {max_grants_per_zone} grants for one zone.",
       code: "too_many_grants",
     )
+
+    tx.must_change("delete from {grants} where id = {expired}")
   }
 
   Created(row.required(tx.execute_one<Added>("""

@@ -187,6 +187,58 @@ test "of overlapping grants that are sent at once, one is made" {
   })
 }
 
+fn grant_ids(admin: TestClient) -> List<Int> {
+  shown = admin.get("/badges/b1")
+  List.filled_by(shown.int_at("grants.size"), i => shown.int_at("grants.{i}.id"))
+}
+
+test "at the limit, a new grant deletes the one that expired first, and a refused one deletes none" {
+  in_berlin((admin, _) => {
+    ids = List.filled_by(20, i => book_day(admin, 20 - i).int_at("id"))
+    set_clock("2027-03-01T12:00")
+    expect outcome(book_day(admin, 21)) == "too_many_grants"
+
+    set_clock("2027-03-03T12:00")
+    later = chief()
+    for day in [10, 1] { expect outcome(book_day(later, day)) == "granted" }
+    expect_bad("until", book(later, "2027-03-21T09:00", "2027-03-21"))
+    expect grant_ids(later) == ids
+
+    added = book_day(later, 21).int_at("id")
+    expect grant_ids(later) == ids[..19] + [added]
+  })
+}
+
+test "room is made from the badge's own grants for that zone, and by the oldest in a tie" {
+  in_berlin((admin, _) => {
+    set_zone(admin, "annex")
+    register(admin, "b2")
+    others = [("b1", "annex"), ("b2", "lobby")].map(
+      ((badge, zone)) => try_grant(admin, badge, zone, until: "2020-01-01T00:00").int_at("id")
+    )
+    tied = [
+      book(admin, none, "2027-02-01T00:00", "nights"),
+      book(admin, none, "2027-02-01T00:00"),
+    ].map(reply => reply.int_at("id"))
+    rest = List.filled_by(18, i => book_day(admin, 2 + i).int_at("id"))
+    expect grant_ids(admin) == [others[0]] + tied + rest
+
+    added = book_day(admin, 20).int_at("id")
+    expect grant_ids(admin) == [others[0], tied[1]] + rest + [added]
+    expect admin.get("/badges/b2").int_at("grants.size") == 1
+  })
+}
+
+test "grants that race at the limit can't share the room that one expired grant leaves" {
+  in_berlin((admin, _) => {
+    for day in 1..=20 { _ = book_day(admin, day) }
+    set_clock("2027-03-01T17:00")
+    outcomes = tasks.map_index(3, i => outcome(book_day(admin, 21 + i)))
+    expect outcomes.sorted() == ["done", "too_many_grants", "too_many_grants"]
+    expect grant_ids(admin).size == 20
+  })
+}
+
 test "the database itself refuses an overlap, and dates that no request could set" {
   in_berlin((admin, _) => {
     _ = (book_day(admin, 1), book_day(admin, 2), book(admin, none, none, "nights"))
