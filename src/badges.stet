@@ -21,6 +21,7 @@ pub fn add_routes(edit router: http.Router<Text>) {
   router.change("PUT /badges/:id", put_badge)
   router.change("DELETE /badges/:id", delete_badge)
   router.change("POST /badges/:id/grants", add_grant)
+  router.change("PATCH /badges/:id/grants/:grant_id", change_dates)
   router.change("DELETE /badges/:id/grants/:grant_id", delete_grant)
   router.change("POST /badges/:id/revocations", revoke)
   router.change("DELETE /badges/:id/revocations/:revocation_id", lift_revocation)
@@ -33,6 +34,13 @@ fn list_badges(admin: Admin, paging: Paging) -> Page<Listed> {
 }
 
 data GrantRow is Row { id: Int, zone: Text, time_zone: Text, schedule: Text?, period: Period }
+
+fn grant_rows(badge: access.Badge) -> sql.Rows<GrantRow> {
+  """
+    select g.id, g.zone, z.time_zone, g.schedule, g.valid_from, g.valid_until
+    from {access.grants(badge)} g join {access.zones()} z on z.id = g.zone
+    """
+}
 
 data ShownGrant { id: Int, zone: Text, schedule: Text?, from: Text?, until: Text?, state: State }
 ShownGrant is Json { writes_null = true }
@@ -58,10 +66,7 @@ fn show_badge(_: Admin, edit tx: Tx, id: Code) -> BadgeWithRules {
 }
 
 fn shown_grants(edit tx: Tx, badge: access.Badge) -> List<ShownGrant> {
-  rows = tx.all<GrantRow>("""
-    select g.*, z.time_zone from {access.grants(badge)} g join {access.zones()} z on z.id = g.zone
-    order by g.id
-    """)
+  rows = tx.all<GrantRow>("select * from {grant_rows(badge)} g order by id")
 
   // A badge can have thousands of dates, so each time zone is loaded once.
   var clocks = Map<Text, zone.Zone>()
@@ -156,6 +161,29 @@ fn add_grant(admin: Admin, edit tx: Tx, id: Code, new: NewGrant) -> Created<Adde
     insert into {grants} (zone, schedule, valid_from, valid_until)
     values ({new.zone}, {schedule}, {period.from}, {period.until}) returning id
     """)))
+}
+
+// A field that's missing stays as it is, and null removes that bound.
+data NewDates is Json { from: Text??, until: Text?? }
+
+fn change_dates(admin: Admin, edit tx: Tx, id: Code, grant_id: Int, new: NewDates) {
+  badge = locked_badge(admin, edit tx, id)
+  grant = error.found(tx.find<GrantRow>(grant_rows(badge), grant_id))
+  from = new.from.map(text => checked_date("from", text, grant.time_zone)) else grant.period.from
+  until =
+    new.until.map(text => checked_date("until", text, grant.time_zone)) else grant.period.until
+  period = if new.until is none {
+    error.check_field("from", Period.between(from, until), "must be earlier than until")
+  } else {
+    checked_period(from, until)
+  }
+
+  grants = access.grants_to_change(admin, badge)
+  others = tx.all<Held>("select * from {grants} where zone = {grant.zone} and id <> {grant_id}")
+  refuse_overlap(others, grant.schedule, period)
+  tx.must_change("""
+    update {grants} set valid_from = {period.from}, valid_until = {period.until} where id = {grant_id}
+    """)
 }
 
 fn checked_date(field: Str, text: Str?, time_zone: Str) -> Moment? {

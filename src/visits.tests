@@ -4,7 +4,7 @@ import sql
 import tasks
 import server/scenarios { Reply, TestClient, move_clock, wait }
 import ./admins { chief }
-import ./badges { register, try_grant }
+import ./badges { register, revoke_badge, try_grant }
 import ./changes { edit_by_hand }
 import ./dates { clock_of }
 import ./main { with_server }
@@ -260,4 +260,116 @@ fn refused_by(statement: sql.Statement) -> Text {
   }
 
   "nothing"
+}
+
+// ## Extending
+
+fn extend(admin: TestClient, id: Int, body: Str) -> Reply {
+  admin.patch("/badges/b1/grants/{id}", body)
+}
+
+// The first grant's two dates, as JSON.
+fn first_dates(admin: TestClient) -> List<Text> {
+  ["from", "until"].map(field => admin.get("/badges/b1").json_at("grants.0.{field}"))
+}
+
+test "an expired visit is extended by the very next scan, and a revocation still beats it" {
+  in_berlin((admin, tablet) => {
+    id = book_day(admin, 1).int_at("id")
+    set_clock("2027-03-01T17:05")
+    expect decided_twice(tablet) == "expired"
+    expect extend(admin, id, `{"until": "2027-03-01T19:00"}`).status() == 204
+    expect scan_at("2027-03-01T17:06", tablet).json_at("rule") == `{"kind":"grant","id":1}`
+    expect first_dates(admin) == [`"2027-03-01T09:00:00+01:00"`, `"2027-03-01T19:00:00+01:00"`]
+
+    expect_bad("until", extend(admin, id, `{"until": "2027-03-01T09:00"}`))
+    expect decided_twice(tablet) == "grant"
+
+    _ = revoke_badge(admin, "b1")
+    expect kind_at("2027-03-01T18:00", tablet) == "revocation"
+    expect kind_at("2027-03-01T20:00", tablet) == "revocation"
+  })
+}
+
+test "a visit that's cut short or put off shuts its visitor out by the very next scan" {
+  (body, expected) = each(
+    (`{"until":"2027-03-01T10:00"}`, "expired"),
+    (`{"from":"2027-03-01T16:00"}`, "not_started"),
+  )
+  in_berlin((admin, tablet) => {
+    id = book_day(admin, 1).int_at("id")
+    expect decided_twice(tablet) == "grant"
+    expect extend(admin, id, body).status() == 204
+    expect decided_twice(tablet) == expected
+  })
+}
+
+test "a missing date stays as it is, and null removes it" {
+  in_berlin((admin, _) => {
+    id = book_day(admin, 1).int_at("id")
+    (start, end) = (`"2027-04-01T09:00:00+02:00"`, `"2027-04-02T09:00:00+02:00"`)
+    for (body, [from, until]) in [
+      (`{"from":"2027-04-01T09:00","until":"2027-04-02T07:00Z"}`, [start, end]),
+      (`{}`, [start, end]),
+      (`{"until":null}`, [start, "null"]),
+      (`{"from":null,"until":"2027-04-02T09:00"}`, ["null", end]),
+      (`{"from":"2027-04-01T09:00"}`, [start, end]),
+    ] {
+      expect extend(admin, id, body).status() == 204
+      expect first_dates(admin) == [from, until]
+    }
+  })
+}
+
+test "new dates are checked as a new grant's are, and a refusal changes nothing" {
+  in_berlin((admin, _) => {
+    ids = [8, 1, 10].map(day => book_day(admin, day).int_at("id"))
+    _ = book(admin, none, none, "nights")
+    before = admin.get("/badges/b1").body
+    expect outcome(extend(admin, ids[0], `{"until":null}`)) == "granted"
+    expect outcome(extend(admin, ids[0], `{"from":"2027-03-01T16:59"}`)) == "granted"
+    expect_bad("from", extend(admin, ids[0], `{"from":"2027-03-08T17:00"}`))
+    expect_bad("from", extend(admin, ids[0], `{"from":"2027-03-28T02:30","until":null}`))
+    expect_bad("until", extend(admin, ids[0], `{"from":"2027-03-08T08:00","until":""}`))
+    expect extend(admin, ids[0], `{"schedule":"nights"}`).status() == 400
+    expect admin.get("/badges/b1").body == before
+
+    between = `{"from":"2027-03-01T17:00","until":"2027-03-10T09:00"}`
+    expect outcome(extend(admin, ids[0], between)) == "done"
+  })
+}
+
+test "a grant is extended only through its own badge" {
+  in_berlin((admin, _) => {
+    register(admin, "b2")
+    id = book_day(admin, 1).int_at("id")
+    for path in ["b2/grants/{id}", "b3/grants/{id}", "b1/grants/{id + 1}"] {
+      expect admin.patch("/badges/{path}", `{"until":null}`).status() == 404
+    }
+  })
+}
+
+test "of two extensions and a booking that race for one gap, one gets it" {
+  set_time_limit(120s)
+  in_berlin((admin, _) => {
+    ids = [1, 3].map(day => book_day(admin, day).int_at("id"))
+    outcomes = simulate(only: [], () => tasks.map_index(3, i => outcome(match i {
+      0 => extend(admin, ids[0], `{"until":"2027-03-02T17:00"}`)
+      1 => extend(admin, ids[1], `{"from":"2027-03-02T09:00"}`)
+      else => book_day(admin, 2)
+    })))
+
+    expect outcomes.sorted() == ["done", "granted", "granted"]
+  })
+}
+
+test "a new start and a new end that are sent at once are both kept" {
+  in_berlin((admin, _) => {
+    id = book_day(admin, 1).int_at("id")
+    tasks.each_index(2, i => {
+      expect extend(admin, id, [`{"from":null}`, `{"until":null}`][i]).status() == 204
+    })
+
+    expect first_dates(admin) == ["null", "null"]
+  })
 }
