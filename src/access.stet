@@ -125,6 +125,7 @@ Grants is tables.OfTenant {
   tenant_column = "badge"
 }
 
+pub fn all_grants(admin: Admin) -> sql.Rows<Grants> { Grants.whole().for_staff(admin).read_only() }
 pub fn grants(of: Badge) -> sql.Rows<Grants> { Grants.readable(of) }
 pub fn grants_to_change(_: Admin, of: Badge) -> sql.Writable<Grants> { Grants.writable(of) }
 
@@ -134,6 +135,10 @@ Revocations is tables.OfTenant {
   Tenant = BadgeKind
   name = "revocation"
   tenant_column = "badge"
+}
+
+pub fn all_revocations(admin: Admin) -> sql.Rows<Revocations> {
+  Revocations.whole().for_staff(admin).read_only()
 }
 
 pub fn revocations(of: Badge) -> sql.Rows<Revocations> { Revocations.readable(of) }

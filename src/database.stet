@@ -194,5 +194,9 @@ pub Migrations is db.Schema {
           grant_key(badge, zone, schedule) with &&, tstzrange(valid_from, valid_until) with &&)
         """,
     ),
+    db.step(
+      "page_grants_by_zone",
+      "drop index grant_by_zone; create index grant_by_zone on zone_grant (zone, id)",
+    ),
   ]
 }
