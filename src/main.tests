@@ -1,12 +1,14 @@
 // A scene runs the real server beside an empty database, on a simulated network and clock. The
 // clock starts on Monday 2027-03-01, just after 09:00 UTC.
-import json
+import json { Json }
 import sql
+import zone
 import server/db { Schema }
 import server/scenarios { TestClient }
 import server/test_db
 import ./admins { chief }
-import ./badges { grant, register, revoke_badge, try_grant }
+import ./badges { register, revoke_badge, try_grant }
+import ./dates { clock_of, utc }
 import ./schedules { set_schedule }
 import ./tablets { new_tablet }
 import ./week { Day, window }
@@ -49,23 +51,50 @@ table Hours | time_zone: Str     | day: Day | start: Str | end: Str {
   nights    | "America/New_York" | :sun     | "22:00"    | "06:00"
 }
 
+// Dates and the clock are set to one of a few ticks, all of which fall within the same Hours.
+type Tick = Int where 0 <= it <= 3
+
+fn moment_of(tick: Tick) -> Moment { utc("2027-03-01T09:00:00Z") + 20m * tick }
+fn date_of(tick: Tick?) -> Text? { zone.format("%FT%RZ", moment_of(try tick)) }
+
+data Visit { from: Tick? = none, until: Tick? = none }
+
+// The ticks during which it's current. -1 is all the time before the first.
+fn Visit.ticks(self) -> List<Int> {
+  [-1, 0, 1, 2, 3].filter(tick => (@from else -1) <= tick < (@until else 4))
+}
+
+data DatesToSend is Json { from: Text??, until: Text?? }
+
 type Action =
   | register(Who)
   | delete_badge(Who)
-  | grant(Who, Door, Shift?)
+  | grant(Who, Door, Shift?, Visit)
+  | extend(Who, is_oldest: Bool, from: Tick??, until: Tick??)
   | delete_grant(Who, is_oldest: Bool)
   | revoke(Who)
   | lift(Who, is_oldest: Bool)
   | set_shift(Shift, Hours)
   | move_door(Door, Hours)
+  | set_clock(Tick)
   | crash
 
 type Actions = List<Action> where it.size <= 12
 
-data PlainGrant { id: Int, door: Door, shift: Shift? }
+data PlainGrant { id: Int, door: Door, shift: Shift?, visit: Visit }
 data PlainBadge { grants: List<PlainGrant> = [], revocations: List<Int> = [] }
 
+// The status of a request to make or change this grant.
+fn PlainBadge.status_for(self, new: PlainGrant, if_saved: Int) -> Int {
+  if new.visit.ticks().is_empty() { return 400 }
+  rivals =
+    @grants.filter(held => held.id != new.id and held.door == new.door and held.shift == new.shift)
+  taken = rivals.flat_map(held => held.visit.ticks())
+  if new.visit.ticks().any(tick => taken.has(tick)) { 409 } else { if_saved }
+}
+
 type PlainSite {
+  now: Tick = 0,
   badges: Map<Who, PlainBadge> = Map(),
   shifts: Map<Shift, Hours> = Map(),
   doors: Map<Door, Hours> = Map(),
@@ -79,11 +108,36 @@ fn PlainSite.act(edit self, admin: TestClient, action: Action) {
       _ = @badges.get_or_insert(who, PlainBadge {})
     }
     :delete_badge(who) => if @badges.swap_remove(who) is not none { delete(admin, "/badges/{who}") }
-    :grant(who, door, shift) => {
+    :grant(who, door, shift, visit) => {
       edit badge = @badges.get(who) else return
-      if badge.grants.any(held => held.door == door and held.shift == shift) { return }
-      id = grant(admin, who.name, door.name, shift?.name)
-      badge.grants.push(PlainGrant { id, door, shift })
+      new = PlainGrant { id: 0, door, shift, visit }
+      reply = try_grant(
+        admin,
+        who.name,
+        door.name,
+        shift?.name,
+        date_of(visit.from),
+        date_of(visit.until),
+      )
+      expect reply.status() == badge.status_for(new, if_saved: 201)
+      if reply.status() == 201 {
+        badge.grants.push(PlainGrant { ..new, id: reply.int_at("id") })
+      }
+    }
+    :extend(who, is_oldest, from, until) => {
+      edit badge = @badges.get(who) else return
+      at = if is_oldest { 0 } else { badge.grants.size - 1 }
+      held = badge.grants.get(at) else return
+      visit = Visit { from: from else held.visit.from, until: until else held.visit.until }
+      new = PlainGrant { ..held, visit }
+      sent = DatesToSend {
+        from: from.map(tick => date_of(tick)),
+        until: until.map(tick => date_of(tick)),
+      }
+
+      status = admin.patch("/badges/{who}/grants/{new.id}", json.encode(sent)).status()
+      expect status == badge.status_for(new, if_saved: 204)
+      if status == 204 { badge.grants[at] = new }
     }
     :delete_grant(who, is_oldest) => {
       edit badge = @badges.get(who) else return
@@ -107,6 +161,10 @@ fn PlainSite.act(edit self, admin: TestClient, action: Action) {
       set_zone(admin, door.name, hours.time_zone)
       @doors[door] = hours
     }
+    :set_clock(tick) => {
+      scenarios.move_clock(moment_of(tick) - Clock.now())
+      @now = tick
+    }
     :crash => {
       scenarios.kill()
       scenarios.start([])
@@ -128,17 +186,32 @@ fn PlainSite.rule(self, who: Who, door: Door) -> Text {
   }
 
   grants = badge.grants.filter(held => held.door == door)
-  for held in grants {
+  current = grants.filter(held => held.visit.ticks().has(@now))
+  for held in current {
     if held.shift is some(shift) and @shifts[shift] != @doors[door] { continue }
     return json.object().put("kind", "grant").put("id", held.id).finish()
   }
 
-  oldest = grants.first() else return `{"kind":"no_grant"}`
-  json.object()
-    .put("kind", "outside_schedule")
-    .put("grant", oldest.id)
-    .put("schedule", oldest.shift?.name)
-    .finish()
+  if current.first() is some(oldest) {
+    return denial("outside_schedule", oldest.id, "schedule", oldest.shift?.name)
+  }
+
+  at_door = clock_of(@doors[door].time_zone)
+  for tick in @now + 1..=3 {
+    next = grants.first_where(held => held.visit.from == tick) else continue
+    return denial("not_started", next.id, "from", dates.written(moment_of(tick), at_door))
+  }
+
+  for tick in reverse 0..=@now {
+    last = grants.first_where(held => held.visit.until == tick) else continue
+    return denial("expired", last.id, "until", dates.written(moment_of(tick), at_door))
+  }
+
+  `{"kind":"no_grant"}`
+}
+
+fn denial(kind: Str, grant: Int, field: Str, value: Str?) -> Text {
+  json.object().put("kind", kind).put("grant", grant).put(field, value).finish()
 }
 
 fn PlainSite.expect_answers(self, tablet: TestClient) {
@@ -158,10 +231,12 @@ const first_actions: [Action] = [
   :set_shift(:late, :nights),
   :register(:ada),
   :register(:bo),
-  :grant(:ada, :lobby, :late),
-  :grant(:ada, :lobby, :early),
-  :grant(:ada, :vault, :late),
-  :grant(:bo, :vault, :early),
+  :grant(:ada, :lobby, :late, Visit {}),
+  :grant(:ada, :lobby, :early, Visit {}),
+  :grant(:ada, :vault, :late, Visit {}),
+  :grant(:bo, :vault, :early, Visit {}),
+  :grant(:bo, :lobby, none, Visit { until: 0 }),
+  :grant(:bo, :lobby, none, Visit { from: 1, until: 2 }),
 ]
 
 test "whatever administrators do, each scan gets the answer of a plain list of rules" (
