@@ -43,6 +43,7 @@ var (
 	reconnect = flag.Bool("reconnect", false, "open a connection for each scan")
 	setUpWith = flag.String("set-up-with", "", "another build, to write the database with")
 	inTurns   = flag.Bool("in-turns", false, "make changes between bursts, and print a digest of the answers")
+	visits    = flag.Int("visits", 0, "give each grant dates, and repeat it for this many visits")
 	rng       = rand.New(rand.NewSource(1))
 )
 
@@ -134,6 +135,19 @@ func anyWindows() string {
 	return "[" + strings.Join(windows, ",") + "]"
 }
 
+// Returns the dates' columns for each of a grant's visits, which last two days and are a week apart.
+// By turns, the last is over, current or still to come.
+func visitDates(turn int) (dates []string) {
+	if *visits == 0 {
+		return []string{""}
+	}
+	for n := *visits - 1; n >= 0; n-- {
+		from := time.Now().Truncate(24*time.Hour).AddDate(0, 0, 7*(turn%3-1-n))
+		dates = append(dates, "\t"+from.Format(time.RFC3339)+"\t"+from.AddDate(0, 0, 2).Format(time.RFC3339))
+	}
+	return dates
+}
+
 // Fills the database, and returns the zones that each badge is granted.
 func addRules() [][]int {
 	var shared, registered, grants, revocations strings.Builder
@@ -153,15 +167,21 @@ func addRules() [][]int {
 			if rng.Intn(5) == 0 {
 				schedule = `\N`
 			}
-			fmt.Fprintf(&grants, "%s\tzone-%d\t%s\n", badgeID(n), zone, schedule)
+			for _, dates := range visitDates(n + zone) {
+				fmt.Fprintf(&grants, "%s\tzone-%d\t%s%s\n", badgeID(n), zone, schedule, dates)
+			}
 		}
 		if n%50 == 49 {
 			fmt.Fprintf(&revocations, "%s\tReported lost\n", badgeID(n))
 		}
 	}
+	columns := "badge, zone, schedule"
+	if *visits > 0 {
+		columns += ", valid_from, valid_until"
+	}
 	psql(shared.String() +
 		"copy badge from stdin;\n" + registered.String() + "\\.\n" +
-		"copy zone_grant (badge, zone, schedule) from stdin;\n" + grants.String() + "\\.\n" +
+		"copy zone_grant (" + columns + ") from stdin;\n" + grants.String() + "\\.\n" +
 		"copy revocation (badge, note) from stdin;\n" + revocations.String() + "\\.\n" +
 		"vacuum analyze;")
 	return granted
