@@ -55,6 +55,10 @@ pub fn Answer.for_unknown_badge() -> Answer { Answer.by(:unknown_badge) }
 
 pub fn Rules.answer_at(self, now: Moment, at_door: zone.Zone) -> Answer {
   claim never panics
+  claim if result.allowed {
+    result.rule is :grant(named)
+      and any grant in @grants { grant.id == named.id and dates.is_current(grant.period, now) }
+  }
 
   if not @is_registered { return Answer.by(:unknown_badge) }
   if @revocations.first() is some(first) { return Answer.by(:revocation(first)) }
@@ -86,8 +90,12 @@ fn Grant.covers(self, time: WeekTime) -> Bool {
 
 // These two return a grant's id and its date. A tie goes to the first in the list.
 fn first_to_start(grants: [Grant], now: Moment) -> (Int, Moment)? {
+  claim is_first_to_start(result, grants, now)
+
   var first: (Int, Moment)? = none
-  for grant in grants {
+  for i, grant in grants {
+    invariant is_first_to_start(first, grants[..i], now)
+
     from = grant.period.from else continue
     if from > now and dates.is_before(from, first?.1) { first = (grant.id, from) }
   }
@@ -96,13 +104,38 @@ fn first_to_start(grants: [Grant], now: Moment) -> (Int, Moment)? {
 }
 
 fn last_to_end(grants: [Grant]) -> (Int, Moment)? {
+  claim is_last_to_end(result, grants)
+
   var last: (Int, Moment)? = none
-  for grant in grants {
+  for i, grant in grants {
+    invariant is_last_to_end(last, grants[..i])
+
     until = grant.period.until else continue
     if dates.is_before(last?.1, until) { last = (grant.id, until) }
   }
 
   last
+}
+
+spec fn is_first_to_start(found: (Int, Moment)?, grants: [Grant], now: Moment) -> Bool {
+  (id, from) = found else return every grant in grants { not dates.is_upcoming(grant.period, now) }
+  from > now
+    and (any grant in grants { grant.id == id and grant.period.from == from })
+    and every other in grants {
+      if other.period.from is some(its) and its > now {
+        from <= its and if from == its and has_oldest_first(grants) { id <= other.id }
+      }
+    }
+}
+
+spec fn is_last_to_end(found: (Int, Moment)?, grants: [Grant]) -> Bool {
+  (id, until) = found else return every grant in grants { grant.period.until is none }
+  (any grant in grants { grant.id == id and grant.period.until == until })
+    and every other in grants {
+      if other.period.until is some(its) {
+        until >= its and if until == its and has_oldest_first(grants) { id <= other.id }
+      }
+    }
 }
 
 // ## What's proved of every answer
@@ -155,6 +188,16 @@ pub proof fn entry_takes_a_grant_in_force(rules: Rules, now: Moment, at_door: zo
     == (rules.is_registered and any grant in rules.grants { is_in_force(grant, now, time) })
 }
 
+// No visitor gets in early or stays on, whatever their schedules say.
+pub proof fn nobody_enters_outside_their_dates(rules: Rules, now: Moment, at_door: zone.Zone) {
+  require every grant in rules.grants {
+    (grant.period.from is some(from) and now < from)
+      or (grant.period.until is some(until) and until <= now)
+  }
+
+  claim not rules.answer_at(now, at_door).allowed
+}
+
 pub proof fn the_named_rule_decides(rules: Rules, now: Moment, at_door: zone.Zone) {
   spec answer = rules.answer_at(now, at_door)
   claim applies(answer.rule, rules, now, WeekTime.at(now, at_door))
@@ -190,6 +233,23 @@ pub proof fn the_oldest_grant_is_named(rules: Rules, now: Moment, at_door: zone.
   claim if rule is :grant(named) {
     every other in rules.grants {
       if is_in_force(other, now, time) { named.id <= other.id }
+    }
+  }
+}
+
+pub proof fn the_nearest_date_is_named(rules: Rules, now: Moment, at_door: zone.Zone) {
+  spec rule = rules.answer_at(now, at_door).rule
+  claim if rule is :not_started(named) {
+    any from: Moment {
+      is_first_to_start((named.grant, from), rules.grants, now)
+        and named.from == dates.written(from, at_door)
+    }
+  }
+
+  claim if rule is :expired(named) {
+    any until: Moment {
+      is_last_to_end((named.grant, until), rules.grants)
+        and named.until == dates.written(until, at_door)
     }
   }
 }

@@ -10,6 +10,7 @@ import zone
 import ./badge_table { BadgeRules, BadgeTable, GrantAtZone }
 import ./changes { Change, Kind }
 import ./clearance { Answer, Grant, Rules, Schedule }
+import ./dates
 import ./week { Window }
 
 // This frees the records that have been replaced, and ends what was cached before an edit by a
@@ -111,14 +112,17 @@ pub fn RuleCache.answer(self, badge: Str, zone_id: Str, now: Moment) -> Answer? 
     }
   }
 
-  // Nobody gets in by a badge that had been revoked or deleted by then, or by a deleted grant.
+  // Nobody gets in by a badge that had been revoked or deleted by then, or by a deleted grant, or
+  // by one that isn't current.
   claim every history: History {
     if @past.is_true_of(history) and result is some(answer) and answer.allowed {
       saved = history.badge(@seen, badge)
       saved.is_registered
         and saved.revocation is none
         and answer.rule is :grant(named)
-        and any grant in saved.grants { grant.id == named.id and grant.zone == zone_id }
+        and any grant in saved.grants {
+          grant.id == named.id and grant.zone == zone_id and dates.is_current(grant.period, now)
+        }
     }
   }
 
