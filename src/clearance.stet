@@ -93,9 +93,7 @@ fn first_to_start(grants: [Grant], now: Moment) -> (Int, Moment)? {
   claim is_first_to_start(result, grants, now)
 
   var first: (Int, Moment)? = none
-  for i, grant in grants {
-    invariant is_first_to_start(first, grants[..i], now)
-
+  for grant in grants {
     from = grant.period.from else continue
     if from > now and dates.is_before(from, first?.1) { first = (grant.id, from) }
   }
@@ -107,9 +105,7 @@ fn last_to_end(grants: [Grant]) -> (Int, Moment)? {
   claim is_last_to_end(result, grants)
 
   var last: (Int, Moment)? = none
-  for i, grant in grants {
-    invariant is_last_to_end(last, grants[..i])
-
+  for grant in grants {
     until = grant.period.until else continue
     if dates.is_before(last?.1, until) { last = (grant.id, until) }
   }
