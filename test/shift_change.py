@@ -31,7 +31,7 @@ class Client:
         writer.write("\r\n".join(head).encode() + b"\r\n\r\n" + sent)
         reply_head, _, reply = (await reader.read()).partition(b"\r\n\r\n")
         writer.close()
-        assert int(reply_head.split()[1]) == status, (method, path, reply_head, reply)
+        assert int(reply_head.split()[1]) in (status if isinstance(status, tuple) else [status]), (method, path, reply_head, reply)
         return json.loads(reply) if reply.startswith(b"{") else None
 
     async def scan(self, badge, zone="lobby"):
@@ -55,9 +55,9 @@ async def wait_until_up(port):
     raise TimeoutError("the server didn't start")
 
 
-async def burst(title, tablet, badges, expected):
+async def burst(title, tablet, badges, expected, zone="lobby"):
     began = time.monotonic()
-    kinds = await asyncio.gather(*(tablet.scan(badge) for badge in badges))
+    kinds = await asyncio.gather(*(tablet.scan(badge, zone) for badge in badges))
     seconds = time.monotonic() - began
     print(f"{title}: {len(badges)} scans at once in {seconds:.2f} s")
     assert set(kinds) == {expected}, (title, set(kinds))
@@ -90,6 +90,47 @@ async def largest_badge(admin, tablet):
         await admin.call("PUT", f"/schedules/{schedule}", {"windows": [window] * 100}, 204)
     await admin.register("large", schedules)
     await burst("largest badge", tablet, ["large"] * 100, "grant")
+
+
+def date(seconds):
+    return time.strftime("%Y-%m-%dT%H:%M:%SZ", time.gmtime(seconds))
+
+
+def visit(start, end):
+    return {"zone": "lobby", "schedule": None, "from": date(start), "until": date(end)}
+
+
+async def visit_by_the_real_clock(admin, tablets):
+    """A scan is decided between its sending and its reply, so it gets a kind from that span."""
+    kinds, seen = ["not_started", "grant", "expired"], set()
+    await admin.register("visitor", [])
+    start = int(time.time()) + 3
+    end = start + 2
+    await admin.call("POST", "/badges/visitor/grants", visit(start, end), 201)
+    while "expired" not in seen:
+        for tablet in tablets:
+            sent = time.time()
+            kind = await tablet.scan("visitor")
+            earliest, latest = ((now >= start) + (now >= end) for now in (sent, time.time()))
+            assert kind in kinds[earliest:latest + 1], (kind, sent - start)
+            seen.add(kind)
+        await asyncio.sleep(0.01)
+
+
+async def bookings_race_on_both_copies(admin):
+    """In each round, six bookings and two extensions all want the same day."""
+    admins = [Client(port, admin.token) for port in PORTS]
+    day, wanted = 86_400, int(time.time()) + 10 * 86_400
+    for n in range(20):
+        await admin.register(f"race{n}", [])
+        path = f"/badges/race{n}/grants"
+        before, after = [await admin.call("POST", path, visit(at, at + day), 201)
+                         for at in (wanted - 2 * day, wanted + 2 * day)]
+        calls = [admins[i % 2].call("POST", path, visit(wanted + i, wanted + day), (201, 409)) for i in range(6)]
+        calls.insert(n % 6, admins[0].call("PATCH", f"{path}/{before['id']}", {"until": date(wanted + day)}, (204, 409)))
+        calls.insert(n % 5, admins[1].call("PATCH", f"{path}/{after['id']}", {"from": date(wanted)}, (204, 409)))
+        replies = await asyncio.gather(*calls)
+        assert [(reply or {}).get("code") for reply in replies].count("granted") == 7, replies
 
 
 def psql(statements):
@@ -151,6 +192,21 @@ async def badges_for_every_door(tablet):
     await wait_until_cached(tablet, ids, zone=ids[0])
 
 
+async def most_visits(admin, tablets):
+    """Gives a badge the most visits allowed at each of the 500 doors. The last is the only current one."""
+    psql("""insert into badge values ('regular', 'Ada');
+            insert into zone_grant (badge, zone, valid_from, valid_until)
+            select 'regular', id, now() - n * interval '1 day', now() - n * interval '1 day' + interval '8 hours'
+            from zone, generate_series(19, 0, -1) n where id like 'w%' order by n desc""")
+    door = f"w{500:063}"
+    shown = (await admin.call("GET", "/badges/regular"))["grants"]
+    assert [grant["state"] for grant in shown] == ["expired"] * 9500 + ["current"] * 500
+    listed = await admin.call("GET", f"/zones/{door}/grants?state=expired")
+    assert [grant["badge"] for grant in listed["items"]] == ["regular"] * 19
+    for tablet in tablets:
+        await burst("most visits", tablet, ["regular"] * 100, "grant", door)
+
+
 async def site_too_large_to_cache(tablets):
     """Imports more badges than the second copy has room for."""
     count = 70_000
@@ -184,8 +240,11 @@ async def main():
     await admin.call("PUT", "/schedules/shift", {"windows": []}, 204)
     await burst("after the other copy changed the schedule", tablets[1], BADGES, "outside_schedule")
     await largest_badge(admin, tablets[1])
+    await visit_by_the_real_clock(admin, tablets)
+    await bookings_race_on_both_copies(admin)
     await revocation_after_a_restore(admin, tablets)
     await badges_for_every_door(tablets[1])
+    await most_visits(admin, tablets)
     await site_too_large_to_cache(tablets)
 
     await admin.call("DELETE", f"/tablets/{added['id']}", status=204)
