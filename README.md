@@ -1,6 +1,6 @@
 # Guard Tablet Clearance Answers
 
-An HTTP service on Postgres that tells a guard's tablet whether a badge may enter a zone now, and which rule says so. Administrators manage the grants, revocations and weekly schedules. Each badge's rules are cached, and dropped when they change. Any number of copies can share one database.
+An HTTP service on Postgres that tells a guard's tablet whether a badge may enter a zone now, and which rule says so. Administrators manage the grants, revocations and weekly schedules, and book visits by giving a grant a start and an end. Each badge's rules are cached, and dropped when they change. Any number of copies can share one database.
 
 ## Running it
 With Postgres 14 or later installed, this builds it and serves http://127.0.0.1:8080 on a development database:
@@ -9,6 +9,8 @@ With Postgres 14 or later installed, this builds it and serves http://127.0.0.1:
     ADMIN_NAME=chief ADMIN_PASSWORD='choose a long one' kit/bin/with-database tmp/main
 
 Those two settings add the first administrator. In production, build it with `stet release`, and set `DATABASE_URL`, and `HOST`, `PORT` and `HOSTS` (the names that it answers to). Put it behind a proxy that ends TLS, and set `STET_BEHIND_PROXY=https`. Each copy opens up to 21 connections to the database: `SQL_POOL`, which is 16 by default, and 5 for signing tablets in.
+
+To upgrade from a build whose grants have no dates, stop every copy first, since it would ignore them. It won't start again afterwards. The migration takes about 7 s for each 100,000 grants.
 
 Log in, let a night cleaner into the lobby, and scan their badge:
 
@@ -37,8 +39,12 @@ By day, that prints:
 | `unknown_badge` | false | |
 | `revocation` | false | The `id` and `note` of the oldest revocation |
 | `no_grant` | false | |
-| `outside_schedule`, if no grant is in force | false | The oldest `grant` for the zone, and its `schedule` |
 | `grant` | true | The `id` of the oldest grant that's in force |
+| `outside_schedule` | false | The oldest current `grant`, and its `schedule` |
+| `not_started` | false | The upcoming `grant` that starts first, and its `from` |
+| `expired` | false | The `grant` that ended last, and its `until` |
+
+A grant is in force while it's current and its schedule allows. Ties go to the oldest grant, and reasons use the clock at the door.
 
 ## For administrators
 | Route | Body |
@@ -47,31 +53,51 @@ By day, that prints:
 | `PUT /password` | `old_password`, `new_password` |
 | `GET /admins`, and for the chief `POST /admins`, `DELETE /admins/:id` | `name`, `password` |
 | `GET /zones`, `PUT DELETE /zones/:id` | `time_zone` |
+| `GET /zones/:id/grants`, optionally with `?state=` | |
 | `GET /schedules`, `GET PUT DELETE /schedules/:id` | `windows` |
 | `GET /badges`, `GET PUT DELETE /badges/:id` | `holder` |
-| `POST /badges/:id/grants`, `DELETE /badges/:id/grants/:grant_id` | `zone`, and `schedule`, which is null for all hours |
+| `POST /badges/:id/grants`, `DELETE /badges/:id/grants/:grant_id` | `zone`, `schedule`, which is null for all hours, and optionally `from` and `until` |
+| `PATCH /badges/:id/grants/:grant_id` | `from`, `until` or both. A missing one stays as it is, and null removes it |
 | `POST /badges/:id/revocations`, `DELETE /badges/:id/revocations/:revocation_id` | `note`, which guards see |
 | `GET POST /tablets`, `DELETE /tablets/:id` | `name`, and your own `password` |
 
 A tablet's key is shown once. If the tablet is lost, delete it. Lists other than `/admins` have up to 100 `items`, and `?after=` with their `next` gets the rest. Anyone may call `GET /healthz`.
 
+### Visits
+    admin POST /badges/B-1042/grants '{"zone": "lobby", "schedule": null, "from": "2027-03-01T09:00", "until": "2027-03-01T17:00"}'
+    admin PATCH /badges/B-1042/grants/2 '{"until": "2027-03-01T19:00"}'
+
+A grant's `state` is `upcoming` before `from`, `expired` from `until` on, and otherwise `current`. A date that's missing or null sets no bound. Past dates are accepted, but `until` has to be later than `from`.
+
+A date is `YYYY-MM-DDTHH:MM`, from 2000 to 2099, optionally with `:SS`, and optionally ending in `Z` or an offset such as `+01:00`. Without that ending it's read by the clock at the door, and is refused if that clock skips or repeats it. A bad date gets 400, with its `field`. Once saved it's a fixed moment, and replies give it in the zone's present time zone, as in `2027-03-01T09:00:00+01:00`.
+
+A badge can have several grants with one zone and schedule, and one may start just as another ends. An overlap gets 409, `granted`. A badge's 21st grant for a zone replaces the one that expired first, and gets 409, `too_many_grants`, if none has.
+
+`GET /badges/:id` gives each grant's `from`, `until` and `state`. A zone's list has its oldest grant first, and gives those too, with the `id`, `badge`, `holder`, `revoked` and `schedule`.
+
 ## How a scan is answered
 Each copy of the server loads the rules into memory in the background (src/filling.stet). Triggers in the database log every change (src/changes.stet). A scan waits for a read of that log that began after it arrived, and all the scans that are waiting share one (src/freshness.stet). That drops whatever has changed, including a tablet's key, and it drops everything after a truncate, a restore or a restart of Postgres, which begin a new edition of the log. If the scan's badge, zone and schedules are still cached, it's answered from them, and otherwise it reads them itself.
 
-bench/large_site.go times a shift change: 20,000 badges, and 100,000 scans from 200 tablets in bursts of 500, while administrators make changes. On four cores that also run Postgres and the tablets, that takes about 2 s, or 10 ms for a burst, and the server peaks at 37 MB. The first burst takes about 0.15 s, since it has to look up every tablet's key.
+bench/large_site.go times a shift change: 20,000 badges, and 100,000 scans from 200 tablets in bursts of 500, while administrators make changes. On four cores that also run Postgres and the tablets, that takes about 2 s, or 10 ms for a burst, and the server peaks at 37 MB. The first burst takes about 0.15 s, since it has to look up every tablet's key. It takes as long with dates on every grant (`-visits 1`). With 20 visits for each, 1.2 million grants in all, it takes 2.3 s and 64 MB once they're cached, and twice as long if it begins a second after the server starts.
 
 ## What's proved, and what's tested
 The proofs are about calls that return, and none can see what a SQL statement does.
 
-**Proved of an answer,** for any rules that were read for a badge and a zone, at any minute of the week (src/clearance.stet, src/week.stet):
+**Proved of an answer,** for any rules that were read for a badge and a zone, at any moment (src/clearance.stet, src/week.stet, src/dates.stet):
 - A revoked badge is denied, whatever its grants.
 - Any other registered badge is let in exactly when one of its grants is in force.
+- No grant lets anyone in before its `from`, or from its `until` on.
 - A window covers the time from its start on each of its days up to its end, across midnight if it starts later than it ends. A time on its end is outside it.
 - An answer names one rule, and that rule applies to the badge at that time. It's the first kind in the table above that does.
-- If the rules were read oldest first, it names the oldest revocation or grant that the table says.
+- `not_started` names the upcoming grant that starts first, and `expired` the one that ended last, each with its own date.
+- If the rules were read oldest first, it names the oldest revocation or grant that the table says, including in a tie.
+
+**Proved of a booking,** for any grants that were read for its badge and zone (src/bookings.stet). That the routes read the right grants, and act on these two answers, is only tested.
+- The check for overlaps finds one exactly when the dates share a moment with a grant on the same schedule.
+- The grant that's chosen to make room has expired, and none ended before it. One is chosen whenever any has expired.
 
 **Proved of the cache,** for any order of changes, reads of the log and fills (src/rule_cache.stet):
-- Any answer that it gives is the one that the database's rules gave just after the last change that it has heard. So it lets in no badge that had been revoked or deleted by then, and none by a grant that had been deleted.
+- Any answer that it gives is the one that the database's rules gave just after the last change that it has heard. So it lets in no badge that had been revoked or deleted by then, and none by a grant that had been deleted, or that isn't current at the time it's given.
 - It knows no tablet's key that had been revoked by then.
 - Once it has heard a read of the log, it has heard the newest change in that read. If that read is of a new edition, it's left with no zone to answer for, and no key.
 - Its packed table gives back the last rules that were put for each badge, in their order (src/badge_table.stet).
@@ -88,8 +114,10 @@ The first two assume that what the cache is told is true, as src/rule_history.st
 **Only tested:**
 - That the triggers log every insert, update and delete of a rule and each edit to a key, and that no change's number is committed behind a higher one (src/changes.tests).
 - That a truncate, a restore by pg_restore, and turning a trigger off and on each begin a new edition. A restart of Postgres has only been tried by hand, and a failover hasn't been tried.
-- That the statements read the right rules, oldest first. The whole server is compared with a plain list of rules, under generated changes and crashes (src/main.tests).
-- Finding the time at the door, and the words and JSON of an answer.
+- That the statements read the right rules, oldest first. The whole server is compared with a plain list of rules, under generated changes, dates and crashes (src/main.tests).
+- That each scan reads the clock, finding the time at the door, reading and writing dates, and the words and JSON of an answer.
+- That no overlap is saved when administrators act at once, even on two real copies, and that the database refuses one that's made by SQL. That the limit of 20 holds in a race, and a tie for room goes to the oldest grant (src/visits.tests).
+- A zone's list of grants and its filter, and that a grant from before there were dates has no bounds.
 - That the cache answers at all, and keeps what no change has touched.
 - That no answer from before a change is returned after it: for each kind of change, with a change in the middle of a fill, with crashes and lost replies, and across two real copies of the server. Scans race a revocation, a new schedule, a new time zone, and a grant's and a badge's deletion, in about a dozen orders each.
 - Who may call the routes that the proof leaves out, and that a scan's tablet is signed in by the code that's proved. A deleted tablet gets no answer, wherever the deletion falls in its first scan.
