@@ -123,4 +123,4 @@ The first two assume that what the cache is told is true, as src/rule_history.st
 - Who may call the routes that the proof leaves out, and that a scan's tablet is signed in by the code that's proved. A deleted tablet gets no answer, wherever the deletion falls in its first scan.
 - That only administrators can tell who holds a badge, and that a tablet's key or a password is never logged or sent to the database (src/access.tests).
 - That a caller who loses access while sending a request is refused, on each route but logging out.
-- Speed: that a cached answer doesn't wait for requests that a lock is holding up, that 600 scans at once are answered within seconds, that a site too large for the cache still gets its answers, and that badges with hundreds of grants are cached in a small server (test/shift_change.py).
+- Speed: that a cached answer doesn't wait for requests that a lock is holding up, that 600 scans at once are answered within seconds, that a site too large for the cache still gets its answers, and that badges with hundreds of grants are cached in a small server (test/shift_change.py, test/large_imports.py).

@@ -1,0 +1,100 @@
+"""What the scripts share: two copies of the built server on one database, and their clients."""
+import asyncio
+import json
+import os
+import re
+import subprocess
+import time
+
+PORTS = [int(os.environ["PORT"]), int(os.environ["PORT"]) + 1]
+LOGIN = {"name": "chief", "password": "chief's password"}
+
+# A burst takes a small part of this, but other tests share the machine.
+MAX_BURST_SECONDS = 5
+
+
+class Client:
+    def __init__(self, port, token=None):
+        self.port, self.token = port, token
+
+    async def call(self, method, path, body=None, status=200):
+        sent = b"" if body is None else json.dumps(body).encode()
+        head = [f"{method} {path} HTTP/1.1", "host: 127.0.0.1", "connection: close",
+                "content-type: application/json", f"content-length: {len(sent)}"]
+        if self.token:
+            head.append(f"authorization: Bearer {self.token}")
+        reader, writer = await asyncio.open_connection("127.0.0.1", self.port)
+        writer.write("\r\n".join(head).encode() + b"\r\n\r\n" + sent)
+        reply_head, _, reply = (await reader.read()).partition(b"\r\n\r\n")
+        writer.close()
+        assert int(reply_head.split()[1]) in (status if isinstance(status, tuple) else [status]), (method, path, reply_head, reply)
+        return json.loads(reply) if reply.startswith(b"{") else None
+
+    async def scan(self, badge, zone="lobby"):
+        answer = await self.call("GET", f"/clearance?badge={badge}&zone={zone}")
+        assert answer["allowed"] == (answer["rule"]["kind"] == "grant"), answer
+        return answer["rule"]["kind"]
+
+    async def register(self, badge, schedules):
+        await self.call("PUT", f"/badges/{badge}", {"holder": badge}, 204)
+        for schedule in schedules:
+            grant = {"zone": "lobby", "schedule": schedule}
+            await self.call("POST", f"/badges/{badge}/grants", grant, 201)
+
+
+async def wait_until_up(port):
+    for _ in range(600):
+        try:
+            return await Client(port).call("GET", "/healthz")
+        except OSError:
+            await asyncio.sleep(0.1)
+    raise TimeoutError("the server didn't start")
+
+
+async def burst(title, tablet, badges, expected, zone="lobby"):
+    began = time.monotonic()
+    kinds = await asyncio.gather(*(tablet.scan(badge, zone) for badge in badges))
+    seconds = time.monotonic() - began
+    print(f"{title}: {len(badges)} scans at once in {seconds:.2f} s")
+    assert set(kinds) == {expected}, (title, set(kinds))
+    assert seconds < MAX_BURST_SECONDS, title
+
+
+def psql(statements):
+    subprocess.run(["psql", "-q", "-v", "ON_ERROR_STOP=1", os.environ["DATABASE_URL"], "-c", statements], check=True)
+
+
+async def around(scene):
+    for port in PORTS:
+        await wait_until_up(port)
+    admin = Client(PORTS[0], (await Client(PORTS[0]).call("POST", "/login", LOGIN))["token"])
+    added = await admin.call("POST", "/tablets", {"name": "door", "password": LOGIN["password"]}, 201)
+    tablets = [Client(port, added["key"]) for port in PORTS]
+    await admin.call("PUT", "/zones/lobby", {"time_zone": "Europe/Berlin"}, 204)
+
+    await scene(admin, tablets)
+
+    await admin.call("DELETE", f"/tablets/{added['id']}", status=204)
+    for tablet in tablets:
+        await tablet.call("GET", "/clearance?badge=b0&zone=lobby", status=401)
+
+
+def run(scene):
+    """Gives the scene an administrator, a tablet on each copy, and the zone "lobby"."""
+    settings = {**os.environ, "ADMIN_NAME": LOGIN["name"], "ADMIN_PASSWORD": LOGIN["password"]}
+    servers = [subprocess.Popen([os.environ["PROGRAM"]], env={**settings, "PORT": str(port), "STET_MEMORY": memory},
+                                stderr=open(f"{port}.log", "w"))
+               for port, memory in zip(PORTS, ["1G", "128M"])]
+    try:
+        asyncio.run(asyncio.wait_for(around(scene), 240))
+    finally:
+        for server in servers:
+            server.terminate()
+        for server in servers:
+            server.wait()
+
+        # The library logs rows that take too much memory, a task that it stops, and a pool that churns.
+        log = [line for port in PORTS for line in open(f"{port}.log")]
+        print("".join(line for line in log if "audit:" not in line and " caller " not in line))
+        warnings = [line[:150] for line in log if re.search("rows took|was stopped|opened more than once", line)]
+        assert not warnings, warnings[:2]
