@@ -1,13 +1,11 @@
 # Notes
 
 ## Open questions
-The ticket on grants' dates is silent on these. Each says what the program does until the owner
-decides otherwise.
-
-- **Is a PATCH of a grant with neither `from` nor `until` a mistake?** It gets 204, and the grant
-  stays as it is.
-- **Should a reason give a date's seconds?** It doesn't, so a grant from 09:00:30 "starts at 09:00".
-  The rule's `from` or `until` has them.
+- **What should a transfer do with a grant that overlaps one of the other badge's?** The ticket says
+  that the other badge keeps its grants and gets these as well, but rule 9 forbids holding both. Until
+  the owner decides otherwise, the whole transfer gets 409, `granted`, and nothing is merged, skipped
+  or deleted. As in a booking, an expired grant counts. So a spare card's old visit to the lobby
+  blocks an undated lobby grant with the same schedule, until an administrator deletes that visit.
 
 ## Rules that must always hold
 1. A revoked badge gets in nowhere, whatever it has been granted.
@@ -24,6 +22,9 @@ decides otherwise.
    since the last scan.
 9. A badge never has two overlapping grants with the same zone and schedule, even if administrators
    act at once.
+10. A transfer happens whole or not at all, and no grant ends up on both badges, even if
+    administrators act at once.
+11. Once a transfer is saved, no later scan of either badge gets an answer from before it.
 
 ## Other rules
 - A revocation is of the whole badge, including grants that are made later. To take away one zone,
@@ -41,10 +42,17 @@ decides otherwise.
 - A date's year is checked as it's written, before its offset is applied. `T` and `Z` are capitals,
   an offset is at most 23:59, and there's no 24:00, leap second or fraction of a second.
 - If `until` isn't later than `from`, the 400 names `until`, unless only `from` was sent.
-- A badge can have 20 grants for one zone, counting expired ones. A new grant at that limit deletes
-  the expired one that ended first, or the oldest of those, and is refused if none has expired.
-  Nothing else deletes a grant for having expired.
-- An expired grant still counts as an overlap, even if it's the one that the new grant would delete.
+- A PATCH of a grant with neither `from` nor `until` gets 204, and the grant stays as it is.
+- A reason gives no seconds, so a grant from 09:00:30 "starts at 09:00". The rule's `from` or `until`
+  has them.
+- A badge can have 20 grants for one zone, counting expired ones. Each grant that's booked or moved
+  to it at that limit deletes the expired one that ended first, or the oldest of those, and the
+  request is refused if too few have expired. Nothing else deletes a grant for having expired.
+- An expired grant still counts as an overlap, even if it's the one that a new or a moved grant would
+  delete.
+- A transfer from an unknown badge gets 404 even if `to` is missing or names no badge. One that both
+  passes the limit and overlaps gets `too_many_grants`.
+- A moved grant keeps its id, and so its age when an answer names the oldest.
 - A grant's `state` goes by its dates alone, whatever its schedule and its badge's revocations. An
   empty `?state=` keeps every state.
 - A badge stays revoked until each of its revocations is deleted. Deleting the badge deletes its
