@@ -125,9 +125,6 @@ data Added is Json, Row { id: Int }
 // `schedule` has to be sent, so that nobody is let in at all hours because it was forgotten.
 data NewGrant is Json { zone: Code, schedule: Code??, from: Text?, until: Text? }
 
-// This bounds the work of one scan.
-const max_grants_per_zone = 20
-
 fn add_grant(admin: Admin, edit tx: Tx, id: Code, new: NewGrant) -> Created<Added> {
   badge = locked_badge(admin, edit tx, id)
   schedule = error.check_field("schedule", new.schedule, "is needed, or null for all hours")
@@ -148,12 +145,7 @@ fn add_grant(admin: Admin, edit tx: Tx, id: Code, new: NewGrant) -> Created<Adde
   grants = access.grants_to_change(admin, badge)
   held = tx.all<Held>("select * from {grants} where zone = {new.zone} order by id")
   refuse_overlap(held, schedule, period)
-  if held.size >= max_grants_per_zone {
-    expired = bookings.first_expired(held, Clock.now()) else fail error.conflict(
-      "A badge can have {max_grants_per_zone} grants for one zone.",
-      code: "too_many_grants",
-    )
-
+  for expired in room_for(1, held, Clock.now()) {
     tx.must_change("delete from {grants} where id = {expired}")
   }
 
@@ -200,6 +192,16 @@ fn refuse_overlap(held: [Held], schedule: Text?, period: Period) {
   if bookings.overlaps_any(held, schedule, period) {
     fail error.conflict("The badge has that grant already.", code: "granted")
   }
+}
+
+// Returns the ids of the grants that have to be deleted first.
+fn room_for(arriving: Size, held: [Held], now: Moment) -> List<Int> {
+  expired = bookings.make_room(held, arriving, now) else fail error.conflict(
+    "A badge can have {bookings.max_per_zone} grants for one zone.",
+    code: "too_many_grants",
+  )
+
+  expired.map(grant => grant.id)
 }
 
 fn delete_grant(admin: Admin, edit tx: Tx, id: Code, grant_id: Int) {

@@ -1,4 +1,4 @@
-// Decides whether a grant fits among those that a badge holds for one zone.
+// Decides whether more grants fit among those that a badge holds for one zone.
 import sql { Row }
 import ./dates { Period }
 
@@ -33,37 +33,49 @@ spec fn ends_by_start(earlier: Period, later: Period) -> Bool {
   later.from is some(start) and dates.has_ended(earlier, start)
 }
 
-// Returns the id of the grant that's deleted to make room for a new one. `held` has its oldest
-// first.
-pub fn first_expired(held: [Held], now: Moment) -> Int? {
-  // No visit that's under way or still to come is lost, and nothing is refused while there's room.
-  claim if result is some(id) {
-    any grant in held { grant.id == id and dates.has_ended(grant.period, now) }
-  } else {
-    every grant in held { not dates.has_ended(grant.period, now) }
+// This bounds the work of one scan.
+pub const max_per_zone = 20
+
+// Returns the grants that are deleted to make room for `arriving` more, or none if too few have
+// expired. `held` has its oldest first.
+pub fn make_room(held: [Held], arriving: Size, now: Moment) -> List<Held>? {
+  // No visit that's under way or still to come is lost, and none that's kept ended earlier.
+  claim if result is some(deleted) {
+    every grant in deleted { held.has(grant) and dates.has_ended(grant.period, now) }
   }
 
-  claim if result is some(id) {
-    any until: Moment { ends_first(id, until, held) }
-  }
-
-  var first: (Int, Moment)? = none
-  for i, grant in held {
-    invariant if first is some((id, until)) {
-      until <= now and ends_first(id, until, held[..i])
-    } else {
-      every earlier in held[..i] { not dates.has_ended(earlier.period, now) }
+  claim if result is some(deleted) {
+    every grant in deleted {
+      every other in held {
+        if ends_earlier(other.period, grant.period) { deleted.has(other) }
+      }
     }
-
-    until = grant.period.until else continue
-    if until <= now and dates.is_before(until, first?.1) { first = (grant.id, until) }
   }
 
-  first?.0
+  // None is counted twice as room.
+  claim if result is some(deleted) {
+    every grant in deleted {
+      deleted.count(same => same == grant) <= held.count(same => same == grant)
+    }
+  }
+
+  // One goes for each that arrives at the limit, and nothing is refused while there's room.
+  spec past_limit = arriving - max(20 - held.size, 0)
+  claim if result is some(deleted) {
+    deleted.size == max(past_limit, 0)
+  } else {
+    held.count(grant => dates.has_ended(grant.period, now)) < past_limit
+  }
+
+  // Only an edit by hand leaves a badge past the limit, and it then gets no further past it.
+  needed = (held.size + arriving - max_per_zone).clamp(0, arriving)
+  var expired = held.filter(grant => grant.period.state_at(now) is :expired)
+  if expired.size < needed { return none }
+  expired.sort_by(grant => grant.period.until else panic("an expired grant has an end"))
+  expired.truncate(needed)
+  expired
 }
 
-spec fn ends_first(id: Int, until: Moment, held: [Held]) -> Bool {
-  (any grant in held { grant.id == id and grant.period.until == until }) and every other in held {
-    if other.period.until is some(its) { until <= its }
-  }
+spec fn ends_earlier(one: Period, other: Period) -> Bool {
+  one.until is some(first) and other.until is some(second) and first < second
 }
