@@ -1,7 +1,7 @@
 import server/scenarios { anonymous, checkpoint, count_writes_containing }
 import server/two_worlds
 import ./admins { chief }
-import ./badges { try_grant }
+import ./badges { register, try_grant, try_transfer }
 import ./main { with_server }
 import ./schedules { try_schedule }
 import ./tablets { new_tablet, try_tablet }
@@ -15,6 +15,7 @@ test "only administrators can tell who holds a badge" {
     admin = chief()
     (_, tablet) = new_tablet(admin)
     set_zone(admin, "lobby")
+    register(admin, "b2")
     _ = worlds.secretly_either(
       owner: admin,
       outsiders: [tablet, anonymous()],
@@ -23,6 +24,7 @@ test "only administrators can tell who holds a badge" {
     )
     for outsider in [tablet, anonymous()] {
       _ = (try_grant(outsider, "b1", "lobby"), try_schedule(outsider, "nights", []))
+      _ = try_transfer(outsider, "b1", "b2")
     }
 
     worlds.also_get(["/clearance?badge=b1&zone=lobby", "/clearance?badge=b1&zone=attic"])

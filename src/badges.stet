@@ -23,6 +23,7 @@ pub fn add_routes(edit router: http.Router<Text>) {
   router.change("POST /badges/:id/grants", add_grant)
   router.change("PATCH /badges/:id/grants/:grant_id", change_dates)
   router.change("DELETE /badges/:id/grants/:grant_id", delete_grant)
+  router.change("POST /badges/:id/transfer", transfer)
   router.change("POST /badges/:id/revocations", revoke)
   router.change("DELETE /badges/:id/revocations/:revocation_id", lift_revocation)
 }
@@ -207,6 +208,65 @@ fn room_for(arriving: Size, held: [Held], now: Moment) -> List<Int> {
 fn delete_grant(admin: Admin, edit tx: Tx, id: Code, grant_id: Int) {
   grants = access.grants_to_change(admin, access.badge(id))
   tx.must_change("delete from {grants} where id = {grant_id}")
+}
+
+// `to` is optional here, so that an unknown badge's 404 comes first.
+data Transfer is Json { to: Text? }
+data Transferred is Json { moved: Int }
+
+// This has to have every column but the badge, since a grant is moved by saving it again.
+data WholeGrant is Row { zone: Text, grant: Held }
+
+fn transfer(admin: Admin, edit tx: Tx, id: Code, asked: Transfer) -> Transferred {
+  source = access.grants_to_change(admin, registered_badge(edit tx, id))
+  to = error.check_field(
+    "to",
+    other_badge(edit tx, id, asked.to),
+    "must be another registered badge",
+  )
+  target = access.grants_to_change(admin, access.badge(to))
+
+  // In one order, or transfers that go opposite ways could deadlock.
+  for badge in [id, to].sorted() { _ = locked_badge(admin, edit tx, badge) }
+
+  now = Clock.now()
+  var moving = tx.all<WholeGrant>("select * from {source} order by id")
+  moving.retain(row => row.grant.period.state_at(now) is not :expired)
+  replaced = room_for_all(moving, tx.all<WholeGrant>("select * from {target} order by id"), now)
+
+  // An update would have `note_change` log the two badges by turns, for each grant. That's many
+  // times slower, and every other change would wait for it.
+  tx.execute("delete from {target} where id = any({replaced})")
+  tx.execute("delete from {source} where id = any({moving.map(row => row.grant.id)})")
+  Transferred { moved: tx.insert_all(target, moving) }
+}
+
+fn other_badge(edit tx: Tx, than: Code, named: Str?) -> Code? {
+  id = try Code.of(try named)
+  _ = try tx.one<Text>("select id from {access.registration(access.badge(id))}")
+  if id == than { none } else { id }
+}
+
+// Like `room_for`, at each zone. Fails too if a grant would overlap one that's held.
+fn room_for_all(moving: [WholeGrant], held: [WholeGrant], now: Moment) -> List<Int> {
+  var held_at = Map<Text, List<Held>>()
+  for row in held { held_at.get_or_insert(row.zone, []).push(row.grant) }
+
+  var replaced = List<Int>()
+  for zone_id, arriving in moving.group_by(row => row.zone) {
+    replaced += room_for(arriving.size, held_at.get_or_insert(zone_id, []), now)
+  }
+
+  for row in moving {
+    if bookings.overlaps_any(held_at[row.zone], row.grant.schedule, row.grant.period) {
+      fail error.conflict(
+        "Grant {row.grant.id} overlaps one that the other badge has.",
+        code: "granted",
+      )
+    }
+  }
+
+  replaced
 }
 
 data NewRevocation is Json { note: Label }

@@ -36,6 +36,10 @@ pub fn revoke_badge(admin: TestClient, badge: Str) -> Int {
   admin.post("/badges/{badge}/revocations", `{"note":"lost"}`).int_at("id")
 }
 
+pub fn try_transfer(admin: TestClient, from: Str, to: Str) -> Reply {
+  admin.post("/badges/{from}/transfer", json.object().put("to", to).finish())
+}
+
 // Runs a scene in which there's a zone "lobby", a schedule "nights" and a badge "b1".
 fn with_badge(scene: fn(TestClient)) {
   with_server(() => {

@@ -19,7 +19,7 @@ with scenarios
 
 // Runs a scene with an administrator and a tablet. The zone "lobby" is in Berlin, the schedule
 // "nights" is Monday to Friday from 22:00 to 06:00, and the badge "b1" exists.
-fn in_berlin(scene: fn(TestClient, TestClient)) {
+pub fn in_berlin(scene: fn(TestClient, TestClient)) {
   with_server(() => {
     admin = chief()
     set_zone(admin, "lobby", "Europe/Berlin")
@@ -30,7 +30,7 @@ fn in_berlin(scene: fn(TestClient, TestClient)) {
 }
 
 // The cache's lifetime goes by another clock, so it's kept. An administrator's session may end.
-fn set_clock(date: Str) {
+pub fn set_clock(date: Str) {
   move_clock(dates.read(date, clock_of("Europe/Berlin")) - Clock.now())
 }
 
@@ -87,7 +87,7 @@ test "a grant with dates and a schedule needs both, even in the middle of a wind
   })
 }
 
-fn expect_bad(field: Str, reply: Reply) {
+pub fn expect_bad(field: Str, reply: Reply) {
   expect reply.status() == 400 and reply.text_at("field") == field
 }
 
@@ -377,7 +377,7 @@ test "a new start and a new end that are sent at once are both kept" {
 
 // ## Reviewing
 
-fn listed(page: Reply, field: Str) -> List<Text> {
+pub fn listed(page: Reply, field: Str) -> List<Text> {
   List.filled_by(page.int_at("items.size"), i => page.text_at("items.{i}.{field}"))
 }
 

@@ -1,0 +1,234 @@
+// Moving a badge's grants to its replacement, through the whole server.
+import server/scenarios { Reply, TestClient }
+import server/test_db
+import ./admins { chief }
+import ./badges { grant, register, revoke_badge, try_grant, try_transfer }
+import ./changes { edit_by_hand }
+import ./scans { decided_twice }
+import ./visits { expect_bad, in_berlin, listed, set_clock }
+import ./zones { set_zone }
+
+with scenarios
+
+// Like `in_berlin`, with the zone "lab" and these badges as well.
+fn with_badges(badges: [Str], scene: fn(TestClient, TestClient)) {
+  in_berlin((admin, tablet) => {
+    set_zone(admin, "lab", "Europe/Berlin")
+    for badge in badges { register(admin, badge) }
+    scene(admin, tablet)
+  })
+}
+
+// Books 09:00 to 17:00 on a day of March 2027, and returns the grant's id.
+fn visit(admin: TestClient, badge: Str, day: Int, zone: Str = "lobby") -> Int {
+  date = "2027-03-{day.zero_pad(2)}"
+  try_grant(admin, badge, zone, from: "{date}T09:00", until: "{date}T17:00").int_at("id")
+}
+
+// Sets the clock, and returns a new session, since the last one may have ended.
+fn admin_at(date: Str) -> TestClient {
+  set_clock(date)
+  chief()
+}
+
+// Returns "moved" and a count, or the code with which a transfer was refused for a conflict.
+fn outcome(reply: Reply) -> Text {
+  if reply.status() == 200 { return "moved {reply.int_at("moved")}" }
+  expect reply.status() == 409
+  reply.text_at("code")
+}
+
+fn scan(tablet: TestClient, badge: Str, zone: Str = "lobby") -> Reply {
+  tablet.get("/clearance?badge={badge}&zone={zone}")
+}
+
+fn ids_of(admin: TestClient, badge: Str) -> List<Int> {
+  shown = admin.get("/badges/{badge}")
+  List.filled_by(shown.int_at("grants.size"), i => shown.int_at("grants.{i}.id"))
+}
+
+fn saved_grants() -> List<List<Text?>> { test_db.rows("select * from zone_grant order by id") }
+
+// ## What moves
+
+test "a transfer shows in the very next scans of both badges" {
+  with_badges(["A1", "A2"], (admin, tablet) => {
+    (lobby, lab) = (grant(admin, "A1", "lobby"), grant(admin, "A1", "lab", "nights"))
+    set_clock("2027-03-01T12:00")
+    expect decided_twice(tablet, "A1") == "grant" and decided_twice(tablet, "A2") == "no_grant"
+    expect scan(tablet, "A1").int_at("rule.id") == lobby
+
+    reply = try_transfer(admin, "A1", "A2")
+    expect reply.status() == 200 and reply.body == `{"moved":2}`
+    for _ in 0..2 {
+      for zone in ["lobby", "lab"] {
+        expect scan(tablet, "A1", zone).text_at("rule.kind") == "no_grant"
+      }
+
+      expect scan(tablet, "A2").json_at("rule") == "\{\"kind\":\"grant\",\"id\":{lobby}}"
+      at_lab = scan(tablet, "A2", "lab")
+      expect at_lab.text_at("rule.kind") == "outside_schedule"
+        and at_lab.int_at("rule.grant") == lab
+      scenarios.wait(2s)  // The second round is answered from the cache.
+    }
+  })
+}
+
+test "current and upcoming visits move, and an expired one stays behind" {
+  with_badges(["V1", "V2"], (admin, tablet) => {
+    ids = [1, 8, 10].map(day => visit(admin, "V1", day))
+    later = admin_at("2027-03-08T12:00")
+    expect outcome(try_transfer(later, "V1", "V2")) == "moved 2"
+    left = scan(tablet, "V1")
+    expect left.text_at("rule.kind") == "expired" and left.int_at("rule.grant") == ids[0]
+    expect decided_twice(tablet, "V2") == "grant"
+
+    set_clock("2027-03-08T17:00")
+    next = scan(tablet, "V2")
+    expect next.text_at("rule.kind") == "not_started"
+    expect next.text_at("rule.from") == "2027-03-10T09:00:00+01:00"
+
+    longer = `{"until": "2027-03-10T19:00"}`
+    expect later.patch("/badges/V1/grants/{ids[2]}", longer).status() == 404
+    expect later.patch("/badges/V2/grants/{ids[2]}", longer).status() == 204
+    expect outcome(try_transfer(later, "V1", "V2")) == "moved 0"
+  })
+}
+
+test "a visit moves until the moment that it ends" {
+  (clock, expected) = each(("16:59:59", "moved 1"), ("17:00:00", "moved 0"))
+  with_badges(["V1", "V2"], (admin, _) => {
+    _ = visit(admin, "V1", 1)
+    set_clock("2027-03-01T{clock}")
+    expect outcome(try_transfer(admin, "V1", "V2")) == expected
+  })
+}
+
+test "a moved grant keeps every column but its badge" {
+  with_badges(["A1", "A2"], (admin, _) => {
+    edit_by_hand("""
+      insert into zone_grant values
+        (7, 'A1', 'lab', 'nights', '2027-02-01 09:00:00.000001Z', '2099-01-01 09:00:00.999999Z')
+      """)
+    var expected = saved_grants()
+    expected[0][1] = "A2"
+    expect outcome(try_transfer(admin, "A1", "A2")) == "moved 1"
+    expect saved_grants() == expected
+
+    // A new column needs a value above, and a field in `badges.WholeGrant`.
+    expect expected[0].size == 6
+  })
+}
+
+test "a lost badge keeps its holder and its revocation, and its replacement keeps its own grant" {
+  with_badges(["L1"], (admin, tablet) => {
+    expect admin.put("/badges/L2", `{"holder":"Ada Byron"}`).status() == 204
+    _ = (grant(admin, "L1", "lobby"), revoke_badge(admin, "L1"), grant(admin, "L2", "lab"))
+    expect outcome(try_transfer(admin, "L1", "L2")) == "moved 1"
+    expect decided_twice(tablet, "L1") == "revocation"
+    expect scan(tablet, "L1").text_at("rule.note") == "lost"
+    expect admin.get("/badges/L1").text_at("holder") == "Ada"
+    for zone in ["lobby", "lab"] { expect decided_twice(tablet, "L2", zone) == "grant" }
+
+    page = admin.get("/zones/lobby/grants")
+    expect listed(page, "badge") == ["L2"] and listed(page, "holder") == ["Ada Byron"]
+    expect page.json_at("items.0.revoked") == "false"
+  })
+}
+
+test "a revoked badge can be given grants, and stays revoked" {
+  with_badges(["R1", "R2"], (admin, tablet) => {
+    _ = grant(admin, "R1", "lobby")
+    revocation = revoke_badge(admin, "R2")
+    expect outcome(try_transfer(admin, "R1", "R2")) == "moved 1"
+    expect decided_twice(tablet, "R1") == "no_grant" and decided_twice(tablet, "R2") == "revocation"
+    expect admin.delete("/badges/R2/revocations/{revocation}").status() == 204
+    expect decided_twice(tablet, "R2") == "grant"
+  })
+}
+
+// ## Refusals
+
+test "a transfer takes an administrator, and two different badges that are registered" {
+  with_badges(["E1", "E2"], (admin, tablet) => {
+    _ = grant(admin, "E1", "lobby")
+    for body in [`{}`, `{"to":null}`, `{"to":2}`] {
+      expect_bad("to", admin.post("/badges/E1/transfer", body))
+    }
+
+    for to in ["E1", "nobody", "e2", "E2 ", "", "E2\u{0}"] {
+      expect_bad("to", try_transfer(admin, "E1", to))
+    }
+
+    for to in ["E1", "nobody"] { expect try_transfer(admin, "nobody", to).status() == 404 }
+    expect admin.post("/badges/nobody/transfer", `{}`).status() == 404
+    expect try_transfer(tablet, "E1", "E2").status() == 401
+    expect decided_twice(tablet, "E1") == "grant"
+  })
+}
+
+test "at the limit, the visits that ended first make room, or else nothing moves" {
+  with_badges(["F1", "F2"], (admin, _) => {
+    moving = [grant(admin, "F1", "lab"), visit(admin, "F1", 25), visit(admin, "F1", 26)]
+    held = List.filled_by(20, i => visit(admin, "F2", i + 1))
+    before = saved_grants()
+    expect outcome(try_transfer(admin_at("2027-03-02T12:00"), "F1", "F2")) == "too_many_grants"
+    expect saved_grants() == before
+
+    later = admin_at("2027-03-04T12:00")
+    expect outcome(try_transfer(later, "F1", "F2")) == "moved 3"
+    expect ids_of(later, "F1") == [] and ids_of(later, "F2") == moving + held[2..]
+  })
+}
+
+test "each zone makes its own room, and one that has too little stops them all" {
+  with_badges(["F1", "F2"], (admin, _) => {
+    lobby = List.filled_by(19, i => visit(admin, "F2", i + 1))
+    lab = List.filled_by(20, i => visit(admin, "F2", i + 5, "lab"))
+    stays = visit(admin, "F1", 1, "lab")
+    moving = [visit(admin, "F1", 25), visit(admin, "F1", 26), visit(admin, "F1", 25, "lab")]
+    before = saved_grants()
+    expect outcome(try_transfer(admin_at("2027-03-05T12:00"), "F1", "F2")) == "too_many_grants"
+    expect saved_grants() == before
+
+    later = admin_at("2027-03-07T12:00")
+    expect outcome(try_transfer(later, "F1", "F2")) == "moved 3"
+    expect ids_of(later, "F1") == [stays] and ids_of(later, "F2") == lobby[1..] + lab[1..] + moving
+  })
+}
+
+test "a grant that overlaps one of the other badge's stops the transfer, even if that has expired" {
+  day = each(1, 5, 9)
+  with_badges(["O1", "O2"], (admin, _) => {
+    _ = grant(admin, "O1", "lab")
+    (clashing, in_the_way) = (grant(admin, "O1", "lobby"), visit(admin, "O2", day))
+    before = saved_grants()
+    later = admin_at("2027-03-05T12:00")
+    refused = try_transfer(later, "O1", "O2")
+    expect outcome(refused) == "granted" and refused.contains("Grant {clashing} overlaps")
+    expect saved_grants() == before
+
+    expect later.delete("/badges/O2/grants/{in_the_way}").status() == 204
+    expect outcome(try_transfer(later, "O1", "O2")) == "moved 2"
+  })
+}
+
+test "it's no overlap to touch, to have another zone or schedule, or to stay behind" {
+  with_badges(["O1", "O2"], (admin, _) => {
+    for badge in ["O1", "O2"] { _ = visit(admin, badge, 1) }
+    _ = (visit(admin, "O1", 8), try_grant(admin, "O2", "lobby", from: "2027-03-08T17:00"))
+    _ = (grant(admin, "O2", "lobby", "nights"), grant(admin, "O2", "lab"))
+    expect outcome(try_transfer(admin_at("2027-03-05T12:00"), "O1", "O2")) == "moved 1"
+  })
+}
+
+test "at the limit, an overlap with the visit that would make room still stops the transfer" {
+  with_badges(["O1", "O2"], (admin, _) => {
+    _ = try_grant(admin, "O1", "lobby", until: "2027-03-02T09:00")
+    for day in 1..=20 { _ = visit(admin, "O2", day) }
+    before = saved_grants()
+    expect outcome(try_transfer(admin, "O1", "O2")) == "too_many_grants"
+    expect outcome(try_transfer(admin_at("2027-03-01T18:00"), "O1", "O2")) == "granted"
+    expect saved_grants() == before
+  })
+}
