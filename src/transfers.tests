@@ -1,4 +1,5 @@
 // Moving a badge's grants to its replacement, through the whole server.
+import tasks
 import server/scenarios { Reply, TestClient }
 import server/test_db
 import ./admins { chief }
@@ -19,10 +20,14 @@ fn with_badges(badges: [Str], scene: fn(TestClient, TestClient)) {
   })
 }
 
-// Books 09:00 to 17:00 on a day of March 2027, and returns the grant's id.
-fn visit(admin: TestClient, badge: Str, day: Int, zone: Str = "lobby") -> Int {
+// Books 09:00 to 17:00 on a day of March 2027.
+fn try_visit(admin: TestClient, badge: Str, day: Int, zone: Str = "lobby") -> Reply {
   date = "2027-03-{day.zero_pad(2)}"
-  try_grant(admin, badge, zone, from: "{date}T09:00", until: "{date}T17:00").int_at("id")
+  try_grant(admin, badge, zone, from: "{date}T09:00", until: "{date}T17:00")
+}
+
+fn visit(admin: TestClient, badge: Str, day: Int, zone: Str = "lobby") -> Int {
+  try_visit(admin, badge, day, zone).int_at("id")
 }
 
 // Sets the clock, and returns a new session, since the last one may have ended.
@@ -230,5 +235,137 @@ test "at the limit, an overlap with the visit that would make room still stops t
     expect outcome(try_transfer(admin, "O1", "O2")) == "too_many_grants"
     expect outcome(try_transfer(admin_at("2027-03-01T18:00"), "O1", "O2")) == "granted"
     expect saved_grants() == before
+  })
+}
+
+// ## Administrators who act at once
+
+fn counts_of(admin: TestClient, badges: [Str]) -> List<Int> {
+  badges.map(badge => ids_of(admin, badge).size)
+}
+
+// Two transfers, and how many grants the badges A, B and C have once both are done, if the first
+// one goes first or last.
+table Rivals | first: Str | second: Str | in_order: [Int; 3] | reversed: [Int; 3] {
+  same_way   | "AB"       | "AB"        | [0, 4, 2]          | [0, 4, 2]
+  opposite   | "AB"       | "BA"        | [4, 0, 2]          | [0, 4, 2]
+  one_source | "AB"       | "AC"        | [0, 4, 2]          | [0, 2, 4]
+  one_target | "AC"       | "BC"        | [0, 0, 6]          | [0, 0, 6]
+  in_a_chain | "AB"       | "BC"        | [0, 0, 6]          | [0, 2, 4]
+}
+
+test "transfers that race end as if one had followed the other" {
+  set_time_limit(120s)
+  rivals = each(Rivals.all)
+  with_badges(["A", "B", "C"], (admin, _) => {
+    for i, badge in ["A", "B", "C"] {
+      for zone in ["lobby", "lab"] { _ = visit(admin, badge, i + 1, zone) }
+    }
+
+    simulate(only: [], () => tasks.each_index(2, i => {
+      pair = [rivals.first, rivals.second][i]
+      expect try_transfer(admin, pair[..1], pair[1..]).status() == 200
+    }))
+
+    counts = counts_of(admin, ["A", "B", "C"])
+    expect counts == rivals.in_order or counts == rivals.reversed
+  })
+}
+
+test "of two transfers and a booking that race for one place, one gets it" {
+  set_time_limit(120s)
+  is_overlap = each(true, false)
+  with_badges(["A", "B", "C"], (admin, _) => {
+    if not is_overlap {
+      for day in 1..=19 { _ = visit(admin, "C", day) }
+    }
+
+    days = if is_overlap { [21, 21, 21] } else { [21, 22, 23] }
+    for i, badge in ["A", "B"] { _ = visit(admin, badge, days[i]) }
+    replies = simulate(only: [], () => tasks.map_index(3, i => match i {
+      0 => try_transfer(admin, "A", "C")
+      1 => try_transfer(admin, "B", "C")
+      else => try_visit(admin, "C", days[2])
+    }))
+
+    refusals = replies.filter(reply => reply.status() is not 200 | 201).map(reply => outcome(reply))
+    expect refusals == List.filled(2, if is_overlap { "granted" } else { "too_many_grants" })
+    left = [0, 1].map(i => if replies[i].status() == 200 { 0 } else { 1 })
+    expect counts_of(admin, ["A", "B", "C"]) == left + [if is_overlap { 1 } else { 20 }]
+  })
+}
+
+// Each of these is sent together with a transfer from A to B.
+type Meddler = deletes_grant | ends_grant | deletes_source | deletes_target
+
+// A grant is moved by saving it again, so the danger is that it's saved as it used to be.
+test "a change that races with a transfer isn't undone by it" {
+  set_time_limit(120s)
+  meddler = each(Meddler.all)
+  with_badges(["A", "B"], (admin, _) => {
+    path = "/badges/A/grants/{grant(admin, "A", "lobby")}"
+    (moved, meddled) = simulate(
+      only: [],
+      () => tasks.all(
+        () => try_transfer(admin, "A", "B"),
+        () => match meddler {
+          :deletes_grant => admin.delete(path)
+          :ends_grant => admin.patch(path, `{"until":"2027-01-01T00:00"}`)
+          :deletes_source => admin.delete("/badges/A")
+          :deletes_target => admin.delete("/badges/B")
+        },
+      ),
+    )
+
+    transferred = if moved.status() == 200 { outcome(moved) } else { "{moved.status()}" }
+    holders = listed(admin.get("/zones/lobby/grants"), "badge").join(" ")
+    either_order = match meddler {
+      :deletes_grant => ["moved 1, 404, B", "moved 0, 204, "]
+      :ends_grant => ["moved 1, 404, B", "moved 0, 204, A"]
+      :deletes_source => ["moved 1, 204, B", "404, 204, "]
+      :deletes_target => ["moved 1, 204, ", "400, 204, A"]
+    }
+
+    expect either_order.has("{transferred}, {meddled.status()}, {holders}")
+  })
+}
+
+// ## Scans and failures during a transfer
+
+test "once a scan shows a transfer, no later scan of either badge is from before it" {
+  set_time_limit(120s)
+  is_cached = each(true, false)
+  with_badges(["A", "B"], (admin, tablet) => {
+    _ = grant(admin, "A", "lobby")
+    if is_cached { expect decided_twice(tablet, "A") == "grant" }
+    simulate(only: [], () => tasks.each_index(3, i => {
+      var has_moved = i == 0 and outcome(try_transfer(admin, "A", "B")) == "moved 1"
+      for turn in i..i + 3 {
+        badge = ["A", "B"][turn % 2]
+        is_new = (scan(tablet, badge).text_at("rule.kind") == "grant") == (badge == "B")
+        expect is_new or not has_moved
+        has_moved = is_new
+      }
+    }))
+
+    expect decided_twice(tablet, "A") == "no_grant" and decided_twice(tablet, "B") == "grant"
+  })
+}
+
+test "whatever fails during a transfer, all of it is saved or none, and scans go by that" {
+  set_time_limit(300s)
+  with_badges(["A", "B"], (admin, tablet) => {
+    moving = [grant(admin, "A", "lab"), visit(admin, "A", 25)]
+    held = List.filled_by(20, i => visit(admin, "B", i + 1))
+    set_clock("2027-03-01T18:00")
+    expect decided_twice(tablet, "A", "lab") == "grant"
+    reply = simulate(() => try_transfer(admin, "A", "B"))
+
+    is_saved = ids_of(admin, "A").is_empty()
+    if reply.end is :status(200) { expect is_saved }
+    if not is_saved { expect ids_of(admin, "A") == moving }
+    expect ids_of(admin, "B") == if is_saved { moving + held[1..] } else { held }
+    expect ["A", "B"].map(badge => scan(tablet, badge, "lab").text_at("rule.kind"))
+      == if is_saved { ["no_grant", "grant"] } else { ["grant", "no_grant"] }
   })
 }
