@@ -4,10 +4,10 @@ import json { Json }
 import sql
 import zone
 import server/db { Schema }
-import server/scenarios { TestClient }
+import server/scenarios { Reply, TestClient }
 import server/test_db
 import ./admins { chief }
-import ./badges { register, revoke_badge, try_grant }
+import ./badges { register, revoke_badge, try_grant, try_transfer }
 import ./dates { clock_of, utc }
 import ./schedules { set_schedule }
 import ./tablets { new_tablet }
@@ -72,6 +72,7 @@ type Action =
   | grant(Who, Door, Shift?, Visit)
   | extend(Who, is_oldest: Bool, from: Tick??, until: Tick??)
   | delete_grant(Who, is_oldest: Bool)
+  | transfer(Who, to: Who)
   | revoke(Who)
   | lift(Who, is_oldest: Bool)
   | set_shift(Shift, Hours)
@@ -144,6 +145,7 @@ fn PlainSite.act(edit self, admin: TestClient, action: Action) {
       deleted = take_from_an_end(edit badge.grants, is_oldest) else return
       delete(admin, "/badges/{who}/grants/{deleted.id}")
     }
+    :transfer(who, to) => @transfer(try_transfer(admin, who.name, to.name), who, to)
     :revoke(who) => {
       edit badge = @badges.get(who) else return
       badge.revocations.push(revoke_badge(admin, who.name))
@@ -170,6 +172,24 @@ fn PlainSite.act(edit self, admin: TestClient, action: Action) {
       scenarios.start([])
     }
   }
+}
+
+// There are too few actions to reach the limit of grants.
+fn PlainSite.transfer(edit self, reply: Reply, who: Who, to: Who) {
+  if not @badges.has(who) or not @badges.has(to) or who == to {
+    expect reply.status() == if @badges.has(who) { 400 } else { 404 }
+    return
+  }
+
+  moving = @badges[who].grants.filter(held => held.visit.ticks().any(tick => tick >= @now))
+  if moving.any(held => @badges[to].status_for(held, if_saved: 200) == 409) {
+    expect reply.status() == 409
+    return
+  }
+
+  expect reply.int_at("moved") == moving.size
+  @badges[who].grants.retain(held => not moving.has(held))
+  @badges[to].grants = (@badges[to].grants + moving).sorted_by(held => held.id)
 }
 
 fn delete(admin: TestClient, path: Str) { expect admin.delete(path).status() == 204 }
