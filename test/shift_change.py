@@ -81,6 +81,34 @@ async def bookings_race_on_both_copies(admin):
         assert [(reply or {}).get("code") for reply in replies].count("granted") == 7, replies
 
 
+async def transfers_on_both_copies(admin, tablets):
+    """A grant goes back and forth between two badges, and then every badge of a ring passes its own on."""
+    admins = [Client(port, admin.token) for port in PORTS]
+    await admin.register("card0", [None])
+    await admin.register("card1", [])
+    for n in range(50):
+        old, new = f"card{n % 2}", f"card{1 - n % 2}"
+        assert await admins[n // 2 % 2].call("POST", f"/badges/{old}/transfer", {"to": new}) == {"moved": 1}
+        kinds = await asyncio.gather(*(tablet.scan(badge) for tablet in tablets for badge in (old, new)))
+        assert kinds == ["no_grant", "grant"] * 2, kinds
+
+    ring, pairs = [f"ring{n}" for n in range(3)], []
+    for n, badge in enumerate(ring):
+        await admin.register(badge, [f"large{2 * n}", f"large{2 * n + 1}"])
+        pairs += [(badge, ring[n - 1]), (ring[n - 1], badge)]
+
+    async def held():
+        shown = [(await admin.call("GET", f"/badges/{badge}"))["grants"] for badge in ring]
+        return sorted(grant["id"] for grants in shown for grant in grants)
+
+    before = await held()
+    for _ in range(20):
+        replies = await asyncio.gather(*(admins[i % 2].call("POST", f"/badges/{old}/transfer", {"to": new})
+                                         for i, (old, new) in enumerate(pairs)))
+        assert all(reply["moved"] % 2 == 0 for reply in replies), replies  # No pair of grants is split.
+        assert await held() == before
+
+
 async def revocation_after_a_restore(admin, tablets):
     """A restore takes the log back, so later changes get numbers that the copies have seen."""
     url = os.environ["DATABASE_URL"]
@@ -111,6 +139,7 @@ async def main(admin, tablets):
     await largest_badge(admin, tablets[1])
     await visit_by_the_real_clock(admin, tablets)
     await bookings_race_on_both_copies(admin)
+    await transfers_on_both_copies(admin, tablets)
     await revocation_after_a_restore(admin, tablets)
 
 
