@@ -249,16 +249,53 @@ fn other_badge(edit tx: Tx, than: Code, named: Str?) -> Code? {
 
 // Like `room_for`, at each zone. Fails too if a grant would overlap one that's held.
 fn room_for_all(moving: [WholeGrant], held: [WholeGrant], now: Moment) -> List<Int> {
+  // No grant that moves is ever current together with a held one that has its zone and schedule.
+  claim if succeeds {
+    every row in moving {
+      every other in held {
+        every at: Moment {
+          not (other.zone == row.zone
+            and other.grant.schedule == row.grant.schedule
+            and dates.is_current(other.grant.period, at)
+            and dates.is_current(row.grant.period, at))
+        }
+      }
+    }
+  }
+
+  // The other badge only loses grants that have expired, and only at a zone where it gets one.
+  claim if succeeds {
+    every id in result { is_replaceable(id, moving, held, now) }
+  }
+
   var held_at = Map<Text, List<Held>>()
-  for row in held { held_at.get_or_insert(row.zone, []).push(row.grant) }
+  for i, row in held {
+    invariant every done in held[..i] {
+      held_at.get(done.zone) is some(grants) and grants.has(done.grant)
+    }
+
+    invariant every zone_id, grants in held_at {
+      every grant in grants {
+        any other in held { other.zone == zone_id and other.grant == grant }
+      }
+    }
+
+    held_at.get_or_insert(row.zone, []).push(row.grant)
+  }
 
   var replaced = List<Int>()
   for zone_id, arriving in moving.group_by(row => row.zone) {
-    replaced += room_for(arriving.size, held_at.get_or_insert(zone_id, []), now)
+    invariant every id in replaced { is_replaceable(id, moving, held, now) }
+
+    replaced += room_for(arriving.size, held_at.get(zone_id) else [], now)
   }
 
   for row in moving {
-    if bookings.overlaps_any(held_at[row.zone], row.grant.schedule, row.grant.period) {
+    if bookings.overlaps_any(
+      held_at.get(row.zone) else continue,
+      row.grant.schedule,
+      row.grant.period,
+    ) {
       fail error.conflict(
         "Grant {row.grant.id} overlaps one that the other badge has.",
         code: "granted",
@@ -267,6 +304,14 @@ fn room_for_all(moving: [WholeGrant], held: [WholeGrant], now: Moment) -> List<I
   }
 
   replaced
+}
+
+spec fn is_replaceable(id: Int, moving: [WholeGrant], held: [WholeGrant], now: Moment) -> Bool {
+  any other in held {
+    other.grant.id == id
+      and dates.has_ended(other.grant.period, now)
+      and any row in moving { row.zone == other.zone }
+  }
 }
 
 data NewRevocation is Json { note: Label }
