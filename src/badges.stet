@@ -291,11 +291,8 @@ fn room_for_all(moving: [WholeGrant], held: [WholeGrant], now: Moment) -> List<I
   }
 
   for row in moving {
-    if bookings.overlaps_any(
-      held_at.get(row.zone) else continue,
-      row.grant.schedule,
-      row.grant.period,
-    ) {
+    others = held_at.get(row.zone) else continue
+    if bookings.overlaps_any(others, row.grant.schedule, row.grant.period) {
       fail error.conflict(
         "Grant {row.grant.id} overlaps one that the other badge has.",
         code: "granted",
