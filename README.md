@@ -1,6 +1,6 @@
 # Guard Tablet Clearance Answers
 
-An HTTP service on Postgres that tells a guard's tablet whether a badge may enter a zone now, and which rule says so. Administrators manage the grants, revocations and weekly schedules, and book visits by giving a grant a start and an end. Each badge's rules are cached, and dropped when they change. Any number of copies can share one database.
+An HTTP service on Postgres that tells a guard's tablet whether a badge may enter a zone now, and which rule says so. Administrators manage the grants, revocations and weekly schedules, book visits by giving a grant a start and an end, and move a lost badge's grants to its replacement. Each badge's rules are cached, and dropped when they change. Any number of copies can share one database.
 
 ## Running it
 With Postgres 14 or later installed, this builds it and serves http://127.0.0.1:8080 on a development database:
@@ -58,6 +58,7 @@ A grant is in force while it's current and its schedule allows. Ties go to the o
 | `GET /badges`, `GET PUT DELETE /badges/:id` | `holder` |
 | `POST /badges/:id/grants`, `DELETE /badges/:id/grants/:grant_id` | `zone`, `schedule`, which is null for all hours, and optionally `from` and `until` |
 | `PATCH /badges/:id/grants/:grant_id` | `from`, `until` or both. A missing one stays as it is, and null removes it |
+| `POST /badges/:id/transfer` | `to`, another registered badge |
 | `POST /badges/:id/revocations`, `DELETE /badges/:id/revocations/:revocation_id` | `note`, which guards see |
 | `GET POST /tablets`, `DELETE /tablets/:id` | `name`, and your own `password` |
 
@@ -74,6 +75,16 @@ A date is `YYYY-MM-DDTHH:MM`, from 2000 to 2099, optionally with `:SS`, and opti
 A badge can have several grants with one zone and schedule, and one may start just as another ends. An overlap gets 409, `granted`. A badge's 21st grant for a zone replaces the one that expired first, and gets 409, `too_many_grants`, if none has.
 
 `GET /badges/:id` gives each grant's `from`, `until` and `state`. A zone's list has its oldest grant first, and gives those too, with the `id`, `badge`, `holder`, `revoked` and `schedule`.
+
+### Replacing a badge
+    admin PUT /badges/B-2 '{"holder": "Ada"}'
+    admin POST /badges/B-1042/transfer '{"to": "B-2"}'
+
+That moves the badge's current and upcoming grants, each with its id, zone, schedule and dates, and replies with how many, as in `{"moved": 2}`. Expired grants stay behind. Each badge keeps its own holder and revocations, and either may be revoked. The old badge isn't revoked or deleted.
+
+The other badge keeps its own grants, apart from expired ones that make room at the limit of 20 for a zone, as for a booking. If too few have expired, the transfer gets 409, `too_many_grants`. If a grant would overlap one that the other badge has with the same zone and schedule, even an expired one, it gets 409, `granted`, and the message says which grant couldn't move. A `to` that's missing, unregistered or the same badge gets 400. A refused transfer changes nothing.
+
+Moving 10,000 grants in place of as many expired ones takes about 0.6 s.
 
 ## How a scan is answered
 Each copy of the server loads the rules into memory in the background (src/filling.stet). Triggers in the database log every change (src/changes.stet). A scan waits for a read of that log that began after it arrived, and all the scans that are waiting share one (src/freshness.stet). That drops whatever has changed, including a tablet's key, and it drops everything after a truncate, a restore or a restart of Postgres, which begin a new edition of the log. If the scan's badge, zone and schedules are still cached, it's answered from them, and otherwise it reads them itself.
@@ -92,9 +103,13 @@ The proofs are about calls that return, and none can see what a SQL statement do
 - `not_started` names the upcoming grant that starts first, and `expired` the one that ended last, each with its own date.
 - If the rules were read oldest first, it names the oldest revocation or grant that the table says, including in a tie.
 
-**Proved of a booking,** for any grants that were read for its badge and zone (src/bookings.stet). That the routes read the right grants, and act on these two answers, is only tested.
+**Proved of a booking,** for any grants that were read for its badge and zone (src/bookings.stet). That the routes read the right grants, and act on these answers, is only tested.
 - The check for overlaps finds one exactly when the dates share a moment with a grant on the same schedule.
-- The grant that's chosen to make room has expired, and none ended before it. One is chosen whenever any has expired.
+- One grant is chosen to make room for each that arrives at the limit of 20, and none is chosen twice. Each has expired, and none that's kept ended before it. Room is refused only if too few have expired.
+
+**Proved of a transfer that's accepted,** for any grants that were read for the two badges (src/badges.stet). Which grants move, which transfers are accepted, keeping to the limit at each zone and saving the result are only tested.
+- No grant that moves overlaps one that the other badge has with the same zone and schedule.
+- Each grant that's chosen to make room is the other badge's, has expired, and is for a zone where that badge gets one.
 
 **Proved of the cache,** for any order of changes, reads of the log and fills (src/rule_cache.stet):
 - Any answer that it gives is the one that the database's rules gave just after the last change that it has heard. So it lets in no badge that had been revoked or deleted by then, and none by a grant that had been deleted, or that isn't current at the time it's given.
@@ -117,10 +132,11 @@ The first two assume that what the cache is told is true, as src/rule_history.st
 - That the statements read the right rules, oldest first. The whole server is compared with a plain list of rules, under generated changes, dates and crashes (src/main.tests).
 - That each scan reads the clock, finding the time at the door, reading and writing dates, and the words and JSON of an answer.
 - That no overlap is saved when administrators act at once, even on two real copies, and that the database refuses one that's made by SQL. That the limit of 20 holds in a race, and a tie for room goes to the oldest grant (src/visits.tests).
+- That a transfer is saved whole or not at all under crashes and lost replies, and that no later scan of either badge is from before it. It's raced with other transfers, a booking, a PATCH, deletions and scans, in a dozen or so orders each, and with other transfers on two real copies (src/transfers.tests, test/shift_change.py). A grant can't be on both badges, since its id is the table's primary key.
 - A zone's list of grants and its filter, and that a grant from before there were dates has no bounds.
 - That the cache answers at all, and keeps what no change has touched.
 - That no answer from before a change is returned after it: for each kind of change, with a change in the middle of a fill, with crashes and lost replies, and across two real copies of the server. Scans race a revocation, a new schedule, a new time zone, and a grant's and a badge's deletion, in about a dozen orders each.
 - Who may call the routes that the proof leaves out, and that a scan's tablet is signed in by the code that's proved. A deleted tablet gets no answer, wherever the deletion falls in its first scan.
 - That only administrators can tell who holds a badge, and that a tablet's key or a password is never logged or sent to the database (src/access.tests).
 - That a caller who loses access while sending a request is refused, on each route but logging out.
-- Speed: that a cached answer doesn't wait for requests that a lock is holding up, that 600 scans at once are answered within seconds, that a site too large for the cache still gets its answers, and that badges with hundreds of grants are cached in a small server (test/shift_change.py, test/large_imports.py).
+- Speed: that a cached answer doesn't wait for requests that a lock is holding up, that 600 scans at once are answered within seconds, that a site too large for the cache still gets its answers, that badges with hundreds of grants are cached in a small server, and that 10,000 grants are transferred within seconds (test/shift_change.py, test/large_imports.py, test/large_transfer.py).
