@@ -92,7 +92,7 @@ Each copy of the server loads the rules into memory in the background (src/filli
 bench/large_site.go times a shift change: 20,000 badges, and 100,000 scans from 200 tablets in bursts of 500, while administrators make changes. On four cores that also run Postgres and the tablets, that takes about 2 s, or 10 ms for a burst, and the server peaks at 37 MB. The first burst takes about 0.15 s, since it has to look up every tablet's key. It takes as long with dates on every grant (`-visits 1`). With 20 visits for each, 1.2 million grants in all, it takes 2.3 s and 64 MB once they're cached, and twice as long if it begins a second after the server starts.
 
 ## What's proved, and what's tested
-The proofs are about calls that return, and none can see what a SQL statement does.
+The proofs are about calls that return, and none can see what a SQL statement does. In a booking, a transfer or a scan that isn't cached, it's only tested that the proved checks get the right rules, and that the server acts on their results.
 
 **Proved of an answer,** for any rules that were read for a badge and a zone, at any moment (src/clearance.stet, src/week.stet, src/dates.stet):
 - A revoked badge is denied, whatever its grants.
@@ -103,15 +103,17 @@ The proofs are about calls that return, and none can see what a SQL statement do
 - `not_started` names the upcoming grant that starts first, and `expired` the one that ended last, each with its own date.
 - If the rules were read oldest first, it names the oldest revocation or grant that the table says, including in a tie.
 
-**Proved of a booking,** for any grants that were read for its badge and zone (src/bookings.stet). That the routes read the right grants, and act on these answers, is only tested.
+**Proved of a booking,** for any grants that were read for its badge and zone (src/bookings.stet):
 - The check for overlaps finds one exactly when the dates share a moment with a grant on the same schedule.
-- One grant is chosen to make room for each that arrives at the limit of 20, and none is chosen twice. Each has expired, and none that's kept ended before it. Room is refused only if too few have expired.
+- At the limit of 20, each new grant replaces one expired grant, and those that ended first go first. Below the limit, none is replaced. The limit refuses a grant only if too few have expired.
 
-**Proved of a transfer that's accepted,** for any grants that were read for the two badges (src/badges.stet). Which grants move, which transfers are accepted, keeping to the limit at each zone and saving the result are only tested.
+**Proved of a transfer that passes its checks,** for any grants that were read for the two badges (src/badges.stet):
 - No grant that moves overlaps one that the other badge has with the same zone and schedule.
 - Each grant that's chosen to make room is the other badge's, has expired, and is for a zone where that badge gets one.
 
-**Proved of the cache,** for any order of changes, reads of the log and fills (src/rule_cache.stet):
+The rest of a transfer is only tested: which grants move, how many expired ones make room and in what order, that each zone keeps to its limit, and that no transfer is refused without cause.
+
+**Proved of the cache,** for any order of changes, reads of the log and loads of rules (src/rule_cache.stet):
 - Any answer that it gives is the one that the database's rules gave just after the last change that it has heard. So it lets in no badge that had been revoked or deleted by then, and none by a grant that had been deleted, or that isn't current at the time it's given.
 - It knows no tablet's key that had been revoked by then.
 - Once it has heard a read of the log, it has heard the newest change in that read. If that read is of a new edition, it's left with no zone to answer for, and no key.
@@ -121,10 +123,12 @@ The first two assume that what the cache is told is true, as src/rule_history.st
 
 **Proved of the steps around the cache,** each by itself. That they add up to "no answer from before a change is returned after it" is tested, and isn't one proof.
 - A tablet is only signed in after a read of the log has succeeded that began after it asked for one, given that one task does the reading. The cache hears all that such a read returns (src/tablet_keys.stet, src/freshness.stet).
-- A fill takes its mark before it reads its rows, and has the log read after them. A key's mark is taken before the key is looked up. The cache is only told that it has every badge once all that were listed have been filled (src/filling.stet).
+- The cache's place in the log is noted before any rules or a key are loaded, so that it can tell what changed meanwhile. The log is read again before those rules are cached (src/filling.stet, src/tablet_keys.stet).
+- The cache is only told that it has every badge once all that were listed have been loaded (src/filling.stet).
 - A scan returns, unaltered, an answer that the cache or the database has just given for its own badge and zone. A card that can't be a badge's is denied (src/scans.stet).
 - No other code fills the cache, tells it of changes or answers from it (src/main.stet).
-- Every route asks for an administrator, apart from a scan, `/healthz`, logging in and out, changing a password and adding a tablet. That trusts the HTTP library.
+
+**Proved of who may call,** trusting the HTTP library (src/main.stet): every route is for administrators alone, with six left out of the proof. Logging out, changing a password and adding a tablet need an administrator too, and a scan needs a tablet, but that's only tested. Logging in and `/healthz` are open to anyone.
 
 **Only tested:**
 - That the triggers log every insert, update and delete of a rule and each edit to a key, and that no change's number is committed behind a higher one (src/changes.tests).
@@ -136,7 +140,7 @@ The first two assume that what the cache is told is true, as src/rule_history.st
 - A zone's list of grants and its filter, and that a grant from before there were dates has no bounds.
 - That the cache answers at all, and keeps what no change has touched.
 - That no answer from before a change is returned after it: for each kind of change, with a change in the middle of a fill, with crashes and lost replies, and across two real copies of the server. Scans race a revocation, a new schedule, a new time zone, and a grant's and a badge's deletion, in about a dozen orders each.
-- Who may call the routes that the proof leaves out, and that a scan's tablet is signed in by the code that's proved. A deleted tablet gets no answer, wherever the deletion falls in its first scan.
+- That only the chief adds and removes administrators, and that a scan's tablet is signed in by the code that's proved. A deleted tablet gets no answer, wherever the deletion falls in its first scan.
 - That only administrators can tell who holds a badge, and that a tablet's key or a password is never logged or sent to the database (src/access.tests).
 - That a caller who loses access while sending a request is refused, on each route but logging out.
 - Speed: that a cached answer doesn't wait for requests that a lock is holding up, that 600 scans at once are answered within seconds, that a site too large for the cache still gets its answers, that badges with hundreds of grants are cached in a small server, and that 10,000 grants are transferred within seconds (test/shift_change.py, test/large_imports.py, test/large_transfer.py).
