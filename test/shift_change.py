@@ -5,10 +5,8 @@ import os
 import subprocess
 import time
 
-from two_copies import PORTS, Client, burst, run
+from two_copies import ALL_WEEK, DAYS, PORTS, Client, burst, run
 
-DAYS = ["mon", "tue", "wed", "thu", "fri", "sat", "sun"]
-ALL_WEEK = {"windows": [{"days": DAYS, "start": "00:00", "end": "24:00"}]}
 BADGES = [f"b{n}" for n in range(600)]
 
 

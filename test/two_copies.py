@@ -1,5 +1,6 @@
 """What the scripts share: two copies of the built server on one database, and their clients."""
 import asyncio
+import contextlib
 import json
 import os
 import re
@@ -8,6 +9,9 @@ import time
 
 PORTS = [int(os.environ["PORT"]), int(os.environ["PORT"]) + 1]
 LOGIN = {"name": "chief", "password": "chief's password"}
+BERLIN = {"time_zone": "Europe/Berlin"}
+DAYS = ["mon", "tue", "wed", "thu", "fri", "sat", "sun"]
+ALL_WEEK = {"windows": [{"days": DAYS, "start": "00:00", "end": "24:00"}]}
 
 # A burst takes a small part of this, but other tests share the machine.
 MAX_BURST_SECONDS = 5
@@ -41,6 +45,11 @@ class Client:
             grant = {"zone": "lobby", "schedule": schedule}
             await self.call("POST", f"/badges/{badge}/grants", grant, 201)
 
+    async def add_tablet(self):
+        """Returns the path that deletes it, and a client with its key for each copy."""
+        added = await self.call("POST", "/tablets", {"name": "door", "password": LOGIN["password"]}, 201)
+        return f"/tablets/{added['id']}", [Client(port, added["key"]) for port in PORTS]
+
 
 async def wait_until_up(port):
     for _ in range(600):
@@ -64,37 +73,47 @@ def psql(statements):
     subprocess.run(["psql", "-q", "-v", "ON_ERROR_STOP=1", os.environ["DATABASE_URL"], "-c", statements], check=True)
 
 
-async def around(scene):
-    for port in PORTS:
-        await wait_until_up(port)
-    admin = Client(PORTS[0], (await Client(PORTS[0]).call("POST", "/login", LOGIN))["token"])
-    added = await admin.call("POST", "/tablets", {"name": "door", "password": LOGIN["password"]}, 201)
-    tablets = [Client(port, added["key"]) for port in PORTS]
-    await admin.call("PUT", "/zones/lobby", {"time_zone": "Europe/Berlin"}, 204)
-
-    await scene(admin, tablets)
-
-    await admin.call("DELETE", f"/tablets/{added['id']}", status=204)
-    for tablet in tablets:
-        await tablet.call("GET", "/clearance?badge=b0&zone=lobby", status=401)
-
-
-def run(scene):
-    """Gives the scene an administrator, a tablet on each copy, and the zone "lobby"."""
+@contextlib.asynccontextmanager
+async def copies(*urls):
+    """Runs a copy of the server for each address of a database. The second has less memory."""
     settings = {**os.environ, "ADMIN_NAME": LOGIN["name"], "ADMIN_PASSWORD": LOGIN["password"]}
-    servers = [subprocess.Popen([os.environ["PROGRAM"]], env={**settings, "PORT": str(port), "STET_MEMORY": memory},
-                                stderr=open(f"{port}.log", "w"))
-               for port, memory in zip(PORTS, ["1G", "128M"])]
+    servers = [subprocess.Popen([os.environ["PROGRAM"]], stderr=open(f"{port}.log", "w"),
+                                env={**settings, "DATABASE_URL": url, "PORT": str(port), "STET_MEMORY": memory})
+               for url, port, memory in zip(urls, PORTS, ["1G", "128M"])]
     try:
-        asyncio.run(asyncio.wait_for(around(scene), 240))
+        for port in PORTS[:len(urls)]:
+            await wait_until_up(port)
+        yield
     finally:
         for server in servers:
             server.terminate()
         for server in servers:
-            server.wait()
+            await asyncio.to_thread(server.wait)
 
         # The library logs rows that take too much memory, a task that it stops, and a pool that churns.
-        log = [line for port in PORTS for line in open(f"{port}.log")]
+        log = [line for port in PORTS[:len(urls)] for line in open(f"{port}.log")]
         print("".join(line for line in log if "audit:" not in line and " caller " not in line))
         warnings = [line[:150] for line in log if re.search("rows took|was stopped|opened more than once", line)]
         assert not warnings, warnings[:2]
+
+
+async def log_in(port):
+    return Client(port, (await Client(port).call("POST", "/login", LOGIN))["token"])
+
+
+async def around(scene):
+    async with copies(*[os.environ["DATABASE_URL"]] * 2):
+        admin = await log_in(PORTS[0])
+        path, tablets = await admin.add_tablet()
+        await admin.call("PUT", "/zones/lobby", BERLIN, 204)
+
+        await scene(admin, tablets)
+
+        await admin.call("DELETE", path, status=204)
+        for tablet in tablets:
+            await tablet.call("GET", "/clearance?badge=b0&zone=lobby", status=401)
+
+
+def run(scene):
+    """Gives the scene an administrator, a tablet on each copy, and the zone "lobby"."""
+    asyncio.run(asyncio.wait_for(around(scene), 240))
