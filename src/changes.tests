@@ -1,3 +1,5 @@
+import settings
+import system
 import tasks
 import server/scenarios { wait }
 import server/test_db
@@ -7,6 +9,7 @@ import ./main { with_server }
 import ./schedules { set_schedule }
 import ./tablets { new_tablet }
 import ./zones { set_zone }
+import ./database
 
 with scenarios
 
@@ -172,5 +175,98 @@ test "numbers are drawn one at a time" {
       where seqrelid = pg_get_serial_sequence('rule_change', 'number')::regclass
       """)
       == [["1"]]
+  })
+}
+
+// ## Transactions of many edits, at two sites in one database
+
+type Site = public | south
+type RowId = a | b
+
+// One that's undone is logged at once, and then rolled back to a savepoint.
+data Edit { site: Site, of: Logged, id: RowId, is_undone: Bool }
+type Edits = List<Edit> where it.size <= 30
+
+// Each site has the rows "a" and "b" in each table.
+fn with_two_sites(scene: fn()) {
+  with_server(() => {
+    edit_by_hand("create schema south")
+    for site in Site.all {
+      with db.Pool = db.new_pool() { site.open().migrate<database.Migrations>() }
+
+      with db.Pool = db.new_pool(), db.Db = site.open() {
+        _ = db.execute("""
+          with ids as (select unnest(array['a', 'b']) id),
+            zones as (insert into zone select id, 'UTC' from ids),
+            schedules as (insert into schedule select id, '[]' from ids),
+            badges as (insert into badge select id, 'Ada' from ids),
+            grants as (insert into zone_grant (badge, zone) select id, 'a' from ids),
+            revocations as (insert into revocation (badge, note) select id, 'lost' from ids)
+          insert into st_key (id, sum, holder, maker, scopes, name, made)
+          select id, id::bytea, '', '', '', '', now() from ids
+          """)
+      }
+    }
+
+    scene()
+  })
+}
+
+fn Site.open(self) -> db.Database {
+  url = settings.parse_postgres(system.any_setting("{test_db.url}&schema={self}"))
+  db.open(url else panic("the tests' address is valid"), db.all_serializable())
+}
+
+fn Site.log_after(self, number: Int) -> List<Change> {
+  with db.Pool = db.new_pool(), db.Db = @open() { read_from(number + 1, 100).changes }
+}
+
+fn Edit.make(self, edit tx: db.Tx) {
+  _ = tx.execute_and_count("select set_config('search_path', {@site.name}, true)")
+  id = @id.name
+  match @of {
+    :zone => tx.must_change("update zone set time_zone = 'EST' where id = {id}")
+    :schedule => tx.must_change("update schedule set windows = '[]' where id = {id}")
+    :badge => tx.must_change("update badge set holder = 'Bo' where id = {id}")
+    :grant => tx.must_change("update zone_grant set zone = 'b' where badge = {id}")
+    :revocation => tx.must_change("update revocation set note = 'stolen' where badge = {id}")
+    :key => tx.must_change("update st_key set name = name || '.' where id = {id}")
+  }
+}
+
+fn Edit.subject(self) -> Text {
+  "{if @of is :grant | :revocation { "badge" } else { @of.name }} {@id}"
+}
+
+fn make_all(edit tx: db.Tx, edits: [Edit]) {
+  for one in edits {
+    if not one.is_undone {
+      one.make(edit tx)
+      continue
+    }
+
+    tx.savepoint(trial => {
+      one.make(edit trial)
+      _ = trial.execute_and_count("set constraints all immediate")
+      trial.rollback()
+    })
+  }
+}
+
+// The edits are made twice on one connection, so that nothing may carry over from the first time.
+test "whatever a transaction edits, each site's log gets just what was edited there" (
+  edits: Edits,
+) {
+  set_time_limit(300s)
+  with_two_sites(() => with db.Pool = db.new_pool(), db.Db = test_db.of_scene() {
+    for _ in 0..2 {
+      seen = Site.all.map(site => site.log_after(0)[0].number)
+      db.transaction(tx => make_all(edit tx, edits))
+      for i, site in Site.all {
+        saved = edits.filter(one => one.site == site and not one.is_undone)
+        expect Set.of(site.log_after(seen[i]).map(change => "{change.kind} {change.id}"))
+          == Set.of(saved.map(one => one.subject()))
+      }
+    }
   })
 }
