@@ -69,6 +69,8 @@
 - An edit that's made directly in the database shows in the next scan, and so does a `truncate`, a
   restore or a failover. One that's made while a trigger is off shows once it's on again. But one
   under `session_replication_role = replica` can take an hour, so restart the servers after that.
+- Several sites can share a database, each with its own `schema=` in `DATABASE_URL`. One transaction
+  may edit any number of them, and shows in the next scan at each.
 - An edit to a tablet's key in the database shows in the next scan too. But a key that's given a
   later expiry there can work for a minute past it.
 - Changes commit one at a time. A bulk import by SQL holds up administrators' changes, but not scans,

@@ -198,5 +198,29 @@ pub Migrations is db.Schema {
       "page_grants_by_zone",
       "drop index grant_by_zone; create index grant_by_zone on zone_grant (zone, id)",
     ),
+
+    // A setting belongs to the whole transaction, which may edit several sites. So its name says
+    // which site's log it's about.
+    db.step(
+      "note_each_change_once",
+      """
+        create or replace function note_change() returns trigger language plpgsql set search_path from current as $$
+        declare
+          log constant bigint := 'rule_change'::regclass::oid;
+          subject text;
+        begin
+          perform pg_advisory_xact_lock(log);
+          foreach subject in array array[to_jsonb(old) ->> tg_argv[1], to_jsonb(new) ->> tg_argv[1]] loop
+            -- Deleting a badge deletes any number of rows, and one note is enough.
+            continue when subject is null
+              or current_setting('rule_change.last_' || log, true) = tg_argv[0] || ' ' || subject;
+            perform set_config('rule_change.last_' || log, tg_argv[0] || ' ' || subject, true);
+            insert into rule_change (kind, id) values (tg_argv[0], subject)
+            on conflict (kind, id) do update set number = excluded.number;
+          end loop;
+          return null;
+        end $$
+        """,
+    ).ignorable(),
   ]
 }
