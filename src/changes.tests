@@ -1,6 +1,7 @@
 import settings
 import system
 import tasks
+import server/row
 import server/scenarios { wait }
 import server/test_db
 import ./admins { chief }
@@ -268,5 +269,31 @@ test "whatever a transaction edits, each site's log gets just what was edited th
           == Set.of(saved.map(one => one.subject()))
       }
     }
+  })
+}
+
+fn writes_to_log(edit tx: db.Tx, site: Site) -> Int {
+  row.required(tx.one<Int>("""
+    select n_tup_ins + n_tup_upd from pg_stat_xact_user_tables
+    where relname = 'rule_change' and schemaname = {site.name}
+    """))
+}
+
+// Each write of a row in one transaction is slower than the last, and all other changes are
+// waiting.
+test "in whatever order a transaction edits things, each one's row of the log is written once" (
+  edits: Edits,
+) {
+  set_time_limit(300s)
+  with_two_sites(() => with db.Pool = db.new_pool(), db.Db = test_db.of_scene() {
+    db.transaction(tx => {
+      before = Site.all.map(site => writes_to_log(edit tx, site))
+      for one in edits { one.make(edit tx) }  // None is undone, or its writes would count too.
+      _ = tx.execute_and_count("set constraints all immediate")
+      for i, site in Site.all {
+        subjects = Set.of(edits.filter(one => one.site == site).map(one => one.subject()))
+        expect writes_to_log(edit tx, site) - before[i] == subjects.size
+      }
+    })
   })
 }
