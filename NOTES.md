@@ -73,9 +73,10 @@
   may edit any number of them, and shows in the next scan at each.
 - An edit to a tablet's key in the database shows in the next scan too. But a key that's given a
   later expiry there can work for a minute past it.
-- Changes commit one at a time. A bulk import by SQL holds up administrators' changes, but not scans,
-  for about 3 s for each 100,000 rows, so make a large one in pieces. Grants take about 6 s more for
-  each 100,000 before that, since the database checks them for overlaps.
+- Changes commit one at a time. A bulk import by SQL holds up administrators' changes, including a
+  tablet's deletion, but not scans. That's for about 3 s for each 100,000 rows, in any order, so make
+  a large one in pieces. Grants take about 6 s more for each 100,000 before that, since the database
+  checks them for overlaps.
 - The database refuses a grant that's made by SQL if it overlaps another, doesn't end after it starts,
   or has a date that's days outside 2000 to 2099.
 - A cached answer has its own connections, so it doesn't wait behind requests that a lock on the

@@ -234,8 +234,7 @@ fn transfer(admin: Admin, edit tx: Tx, id: Code, asked: Transfer) -> Transferred
   moving.retain(row => row.grant.period.state_at(now) is not :expired)
   replaced = room_for_all(moving, tx.all<WholeGrant>("select * from {target} order by id"), now)
 
-  // An update would have `note_change` log the two badges by turns, for each grant. That's many
-  // times slower, and every other change would wait for it.
+  // A statement reaches only one badge's rows, so an update couldn't move them.
   tx.execute("delete from {target} where id = any({replaced})")
   tx.execute("delete from {source} where id = any({moving.map(row => row.grant.id)})")
   Transferred { moved: tx.insert_all(target, moving) }

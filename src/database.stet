@@ -199,24 +199,31 @@ pub Migrations is db.Schema {
       "drop index grant_by_zone; create index grant_by_zone on zone_grant (zone, id)",
     ),
 
-    // A setting belongs to the whole transaction, which may edit several sites. So its name says
-    // which site's log it's about.
+    // A transaction writes each row of the log once, since every further write of it would take
+    // longer, with the lock held. The rows that it has written are those numbered after `start`,
+    // which it draws once it has the lock. It may edit several sites, so each log has its own
+    // settings.
     db.step(
       "note_each_change_once",
       """
         create or replace function note_change() returns trigger language plpgsql set search_path from current as $$
         declare
           log constant bigint := 'rule_change'::regclass::oid;
+          start bigint := nullif(current_setting('rule_change.start_' || log, true), '');
           subject text;
         begin
-          perform pg_advisory_xact_lock(log);
+          if start is null then
+            perform pg_advisory_xact_lock(log);
+            start := set_config('rule_change.start_' || log, nextval('rule_change_number_seq')::text, true);
+          end if;
+
           foreach subject in array array[to_jsonb(old) ->> tg_argv[1], to_jsonb(new) ->> tg_argv[1]] loop
-            -- Deleting a badge deletes any number of rows, and one note is enough.
+            -- A badge's rows often come together, and then the log needn't be looked at.
             continue when subject is null
               or current_setting('rule_change.last_' || log, true) = tg_argv[0] || ' ' || subject;
             perform set_config('rule_change.last_' || log, tg_argv[0] || ' ' || subject, true);
             insert into rule_change (kind, id) values (tg_argv[0], subject)
-            on conflict (kind, id) do update set number = excluded.number;
+            on conflict (kind, id) do update set number = excluded.number where rule_change.number < start;
           end loop;
           return null;
         end $$
