@@ -21,7 +21,7 @@ class Client:
     def __init__(self, port, token=None):
         self.port, self.token = port, token
 
-    async def call(self, method, path, body=None, status=200):
+    async def send(self, method, path, body=None):
         sent = b"" if body is None else json.dumps(body).encode()
         head = [f"{method} {path} HTTP/1.1", "host: 127.0.0.1", "connection: close",
                 "content-type: application/json", f"content-length: {len(sent)}"]
@@ -31,8 +31,17 @@ class Client:
         writer.write("\r\n".join(head).encode() + b"\r\n\r\n" + sent)
         reply_head, _, reply = (await reader.read()).partition(b"\r\n\r\n")
         writer.close()
-        assert int(reply_head.split()[1]) in (status if isinstance(status, tuple) else [status]), (method, path, reply_head, reply)
-        return json.loads(reply) if reply.startswith(b"{") else None
+        return int(reply_head.split()[1]), json.loads(reply) if reply.startswith(b"{") else None
+
+    async def call(self, method, path, body=None, status=200):
+        got, reply = await self.send(method, path, body)
+        assert got in (status if isinstance(status, tuple) else [status]), (method, path, got, reply)
+        return reply
+
+    async def outcome(self, badge, zone="lobby"):
+        """Returns the kind of rule that decides a scan, or its status if it gets no answer."""
+        status, answer = await self.send("GET", f"/clearance?badge={badge}&zone={zone}")
+        return answer["rule"]["kind"] if status == 200 else status
 
     async def scan(self, badge, zone="lobby"):
         answer = await self.call("GET", f"/clearance?badge={badge}&zone={zone}")

@@ -1,0 +1,97 @@
+"""Stands in for Postgres hosts that can become read-only while their connections stay open.
+
+A script gets one database, and may not reload its settings. So a host is a proxy that keeps its
+sessions in a schema of its own, and changes their settings between transactions, as a reload would.
+"""
+import asyncio
+import os
+import subprocess
+from urllib.parse import urlsplit
+
+REAL = urlsplit(os.environ["DATABASE_URL"])
+
+
+def address(*hosts, options=""):
+    listed = ",".join(f"127.0.0.1:{host.server.sockets[0].getsockname()[1]}" for host in hosts)
+    return REAL._replace(netloc=f"{REAL.username}:{REAL.password}@{listed}", query=REAL.query + options).geturl()
+
+
+def sized(body):
+    return (len(body) + 4).to_bytes(4, "big") + body
+
+
+async def read_body(reader):
+    return await reader.readexactly(int.from_bytes(await reader.readexactly(4), "big") - 4)
+
+
+class Host:
+    def __init__(self, schema):
+        self.schema, self.is_read_only = schema, False
+
+    async def start(self):
+        self.server = await asyncio.start_server(self.relay, "127.0.0.1", 0)
+        return self
+
+    def take_over(self, old):
+        old.is_read_only = True
+        dump = subprocess.check_output(["pg_dump", "--schema", old.schema, REAL.geturl()], text=True)
+        subprocess.run(["psql", "-q", "-v", "ON_ERROR_STOP=1", REAL.geturl()], text=True, check=True,
+                       input=dump.replace(old.schema, self.schema), stdout=subprocess.DEVNULL)
+
+    def settings(self):
+        return {"search_path": self.schema, "default_transaction_read_only": self.is_read_only}
+
+    async def relay(self, from_client, to_client):
+        from_server, to_server = await asyncio.open_connection(REAL.hostname, REAL.port)
+        session = Session(self, to_client, to_server)
+        both = [asyncio.create_task(session.send_requests(from_client)),
+                asyncio.create_task(session.send_replies(from_server))]
+        try:
+            await asyncio.gather(*both)
+        except (EOFError, OSError, asyncio.CancelledError):
+            pass  # One side has hung up, or the script has ended.
+        finally:
+            for task in both:
+                task.cancel()
+            to_client.close()
+            to_server.close()
+
+
+class Session:
+    def __init__(self, host, to_client, to_server):
+        self.host, self.to_client, self.to_server = host, to_client, to_server
+        self.settings = host.settings()
+        self.is_idle, self.unanswered, self.is_reloading = False, 1, False
+
+    async def send_requests(self, from_client):
+        startup = await read_body(from_client)
+        if startup.startswith(b"\0\3"):  # Otherwise it cancels another session's statement.
+            startup = startup[:-1] + "".join(f"{name}\0{value}\0" for name, value in self.settings.items()).encode() + b"\0"
+        self.to_server.write(sized(startup))
+        while True:
+            # Execute, Describe, Bind, Parse and Close are followed by more.
+            trip = []
+            while not trip or trip[-1][0] in b"EDBPC":
+                trip.append((await from_client.readexactly(1), await read_body(from_client)))
+            if self.is_idle:
+                self.reload()
+            self.is_idle = False
+            self.unanswered += trip[-1][0] in b"QS"
+            self.to_server.write(b"".join(kind + sized(body) for kind, body in trip))
+
+    def reload(self):
+        if self.settings != self.host.settings():
+            self.settings, self.is_reloading = self.host.settings(), True
+            sets = "; ".join(f"set {name} = {value}" for name, value in self.settings.items())
+            self.to_server.write(b"Q" + sized(sets.encode() + b"\0"))
+
+    async def send_replies(self, from_server):
+        while True:
+            kind, body = await from_server.readexactly(1), await read_body(from_server)
+            if self.is_reloading and kind in b"CZ":
+                self.is_reloading = kind != b"Z"
+                continue
+            if kind == b"Z":
+                self.unanswered -= 1
+                self.is_idle = self.unanswered == 0 and body == b"I"
+            self.to_client.write(kind + sized(body))
