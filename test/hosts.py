@@ -28,6 +28,9 @@ class Host:
     def __init__(self, schema):
         self.schema, self.is_read_only = schema, False
 
+        # The statements that have been sent, and for some, the host to which their session is moved.
+        self.statements, self.detours = set(), {}
+
     async def start(self):
         self.server = await asyncio.start_server(self.relay, "127.0.0.1", 0)
         return self
@@ -60,7 +63,7 @@ class Host:
 class Session:
     def __init__(self, host, to_client, to_server):
         self.host, self.to_client, self.to_server = host, to_client, to_server
-        self.settings = host.settings()
+        self.settings, self.prepared = host.settings(), {}
         self.is_idle, self.unanswered, self.is_reloading = False, 1, False
 
     async def send_requests(self, from_client):
@@ -73,11 +76,22 @@ class Session:
             trip = []
             while not trip or trip[-1][0] in b"EDBPC":
                 trip.append((await from_client.readexactly(1), await read_body(from_client)))
+            for statement in self.statements_in(trip):
+                self.host.statements.add(statement)
+                self.host = self.host.detours.get(statement, self.host)
             if self.is_idle:
                 self.reload()
             self.is_idle = False
             self.unanswered += trip[-1][0] in b"QS"
             self.to_server.write(b"".join(kind + sized(body) for kind, body in trip))
+
+    def statements_in(self, trip):
+        for kind, body in trip:
+            names = body.split(b"\0")
+            if kind == b"P":
+                self.prepared[names[0]] = names[1].decode()
+            elif kind == b"B":
+                yield self.prepared[names[1]]
 
     def reload(self):
         if self.settings != self.host.settings():
