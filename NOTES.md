@@ -25,6 +25,10 @@
 10. A transfer happens whole or not at all, and no grant ends up on both badges, even if
     administrators act at once.
 11. Once a transfer is saved, no later scan of either badge gets an answer from before it.
+12. Once a revocation or a tablet's deletion is saved, no later scan gets an answer from before it,
+    whichever site or host saved it.
+13. No scan is answered from a read-only database. It gets 503, and within 10 s of a database that
+    accepts writes being there, every copy answers from that.
 
 ## Other rules
 - A revocation is of the whole badge, including grants that are made later. To take away one zone,
@@ -82,6 +86,9 @@
 - A cached answer has its own connections, so it doesn't wait behind requests that a lock on the
   rules is holding up.
 - While the database is down, a scan gets 503, and never a cached answer. `/healthz` doesn't fail.
+- A database is read-only if it's a standby, or has `default_transaction_read_only` on. Administrators
+  can still read from one, and a copy that gets no scans may go on reading it for a minute after a
+  switchover. While there's no other, a token that isn't a session's gets 503 on any route.
 - The chief is the administrator from `ADMIN_NAME`. Starting with a new name adds another chief, but
   no chief can be removed, so change the password when that job changes hands.
 - An administrator's session ends after 12 hours without a request, or 30 days after it began. Each

@@ -10,6 +10,8 @@ With Postgres 14 or later installed, this builds it and serves http://127.0.0.1:
 
 Those two settings add the first administrator. In production, build it with `stet release`, and set `DATABASE_URL`, and `HOST`, `PORT` and `HOSTS` (the names that it answers to). Put it behind a proxy that ends TLS, and set `STET_BEHIND_PROXY=https`. Each copy opens up to 21 connections to the database: `SQL_POOL`, which is 16 by default, and 5 for signing tablets in.
 
+To follow a switchover, list both hosts in `DATABASE_URL`, with `target_session_attrs=read-write`. No scan is answered from a read-only database, since it may have been replaced. Scans get 503 instead, and within 10 s of a database that accepts writes being there, every copy answers from it. **An old database that still accepts writes has to be stopped,** since a copy can't tell that it has been replaced.
+
 To upgrade from a build whose grants have no dates, stop every copy first, since it would ignore them. It won't start again afterwards. The migration takes about 7 s for each 100,000 grants.
 
 Log in, let a night cleaner into the lobby, and scan their badge:
@@ -87,7 +89,7 @@ The other badge keeps its own grants, apart from expired ones that make room at 
 Moving 10,000 grants in place of as many expired ones takes about 0.6 s.
 
 ## How a scan is answered
-Each copy of the server loads the rules into memory in the background (src/filling.stet). Triggers in the database log every change (src/changes.stet). A scan waits for a read of that log that began after it arrived, and all the scans that are waiting share one (src/freshness.stet). That drops whatever has changed, including a tablet's key, and it drops everything after a truncate, a restore or a restart of Postgres, which begin a new edition of the log. If the scan's badge, zone and schedules are still cached, it's answered from them, and otherwise it reads them itself.
+Each copy of the server loads the rules into memory in the background (src/filling.stet). Triggers in the database log every change (src/changes.stet). A scan waits for a read of that log that began after it arrived, and all the scans that are waiting share one (src/freshness.stet). That drops whatever has changed, including a tablet's key, and it drops everything after a truncate, a restore or a restart of Postgres, which begin a new edition of the log. If the scan's badge, zone and schedules are still cached, it's answered from them, and otherwise it reads them itself. Each of those reads, and each lookup of a key, checks that its database accepts writes (src/writable.stet).
 
 bench/large_site.go times a shift change: 20,000 badges, and 100,000 scans from 200 tablets in bursts of 500, while administrators make changes. On four cores that also run Postgres and the tablets, that takes about 2 s, or 10 ms for a burst, and the server peaks at 37 MB. The first burst takes about 0.15 s, since it has to look up every tablet's key. It takes as long with dates on every grant (`-visits 1`). With 20 visits for each, 1.2 million grants in all, it takes 2.3 s and 64 MB once they're cached, and twice as long if it begins a second after the server starts.
 

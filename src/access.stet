@@ -147,14 +147,6 @@ pub fn revocations_to_change(_: Admin, of: Badge) -> sql.Writable<Revocations> {
   Revocations.writable(of)
 }
 
-// The cache reads many badges' rows at once, and only the columns that decide a scan.
-pub fn badges_to_cache() -> sql.Rows<BadgeId> { Badges.whole().any_owner_read("true") }
-pub fn grants_to_cache() -> sql.Rows<GrantOfBadge> { Grants.whole().any_owner_read("true") }
-
-pub fn revocations_to_cache() -> sql.Rows<RevocationOfBadge> {
-  Revocations.whole().any_owner_read("true")
-}
-
 // ## Tablets
 
 pub type Tablets {}
@@ -163,8 +155,29 @@ Tablets is tables.Shared { name = "tablet" }
 pub fn tablets(_: Admin) -> sql.Writable<Tablets, sql.Everyone> { Tablets.rows() }
 pub fn tablets_to_add(_: KeyIssuer) -> sql.Writable<Tablets, sql.Everyone> { Tablets.rows() }
 
-// ## The log of changes, which only the database's triggers write
+// ## What scans depend on
+// A statement that reads any of these fails on a read-only database. Send it by writable.stet.
 
+// These read only Postgres's catalog and settings, and whether there's a key with a given hash.
+pub const functions = tables.views_and_functions(["log_edition", "require_writable", "is_live_key"])
+
+pub fn zones_for_scans() -> sql.Rows<Zone> { zones().where("require_writable()") }
+pub fn schedules_for_scans() -> sql.Rows<SavedSchedule> { schedules().where("require_writable()") }
+
+// The cache reads many badges' rows at once, and only the columns that decide a scan.
+pub fn badges_to_cache() -> sql.Rows<BadgeId> {
+  Badges.whole().any_owner_read("require_writable()")
+}
+
+pub fn grants_to_cache() -> sql.Rows<GrantOfBadge> {
+  Grants.whole().any_owner_read("require_writable()")
+}
+
+pub fn revocations_to_cache() -> sql.Rows<RevocationOfBadge> {
+  Revocations.whole().any_owner_read("require_writable()")
+}
+
+// The log of changes, which only the database's triggers write.
 pub type Changes {}
 
 Changes is tables.Unowned {
@@ -172,10 +185,7 @@ Changes is tables.Unowned {
   Public = Change
 }
 
-// It reads only Postgres's catalog.
-pub const functions = tables.views_and_functions(["log_edition"])
-
 pub fn changes() -> sql.Rows<Change> {
   tables.any_views_and_functions()
-  Changes.readable()
+  Changes.readable().where("require_writable()")
 }

@@ -4,8 +4,8 @@
 // has ever changed, with the number of its latest change. Numbers are committed in order, so
 // whoever has seen one has seen all that are below it.
 import sql { Row }
-import server/db
 import ./access
+import ./writable
 
 // A change to a badge's grants or revocations is a change to the badge.
 pub type Kind = badge | zone | schedule | key
@@ -26,7 +26,7 @@ fn ExcerptRow.change(self) -> Change? {
 
 // Returns the latest `limit` of the changes numbered `first` or higher, newest first.
 pub fn read_from(first: Int, limit: Int) -> Excerpt {
-  rows = db.all<ExcerptRow>("""
+  rows = writable.all<ExcerptRow>("""
     select (select log_edition()) as edition, number, kind, id from (select 1) always
     left join (
       select * from {access.changes()} where number >= {first} order by number desc limit {limit}

@@ -1,6 +1,7 @@
 import settings
 import system
 import tasks
+import server/db
 import server/row
 import server/scenarios { wait }
 import server/test_db

@@ -229,5 +229,35 @@ pub Migrations is db.Schema {
         end $$
         """,
     ).ignorable(),
+
+    // See writable.stet. It can't go by `transaction_read_only`, which is on for every read. As a
+    // condition, it's run once for a statement, even one that finds no rows.
+    db.step(
+      "create_require_writable",
+      """
+        create function require_writable(or_hang_up boolean = false) returns boolean
+        language plpgsql stable as $$
+        begin
+          if pg_is_in_recovery() or current_setting('default_transaction_read_only')::boolean then
+            if or_hang_up then perform pg_terminate_backend(pg_backend_pid()); end if;
+            raise read_only_sql_transaction;
+          end if;
+          return true;
+        end $$
+        """,
+    ).ignorable(),
+
+    // See `tablet_keys.look_up`.
+    db.step(
+      "create_is_live_key",
+      """
+        create function is_live_key(hash bytea) returns boolean language plpgsql stable set search_path from current as $$
+        begin
+          perform require_writable(or_hang_up => true);
+          return exists (
+            select from st_key where sum = hash and kind = 'device' and (until is null or until > now()));
+        end $$
+        """,
+    ).ignorable(),
   ]
 }

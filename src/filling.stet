@@ -3,7 +3,6 @@
 import runtime
 import sql { Row }
 import tasks
-import server/db
 import ./access
 import ./badge_table { BadgeRules, SavedGrant }
 import ./changes { Kind }
@@ -12,6 +11,7 @@ import ./dates { Period }
 import ./freshness { Cache, cache_changed }
 import ./rule_cache { Saved }
 import ./schedules { SavedSchedule }
+import ./writable
 import ./zones { Zone }
 
 const batch_size = 500
@@ -148,14 +148,14 @@ fn read_rows(kind: Kind, ids: [Text]) -> List<(Text, Saved)> {
 
 fn ids_after(kind: Kind, last: Str) -> List<Text> {
   match kind {
-    :zone => db.all<Text>(
-      "select id from {access.zones()} where id > {last} order by id limit {batch_size}"
+    :zone => writable.all<Text>(
+      "select id from {access.zones_for_scans()} where id > {last} order by id limit {batch_size}"
     )
-    :schedule => db.all<Text>(
-      "select id from {access.schedules()} where id > {last} order by id limit {batch_size}"
+    :schedule => writable.all<Text>(
+      "select id from {access.schedules_for_scans()} where id > {last} order by id limit {batch_size}"
     )
     :badge => first_batch(
-      db.all<Text>(
+      writable.all<Text>(
         "select id from {access.badges_to_cache()} where id > {last} order by id limit {batch_size}"
       )
     )
@@ -165,7 +165,7 @@ fn ids_after(kind: Kind, last: Str) -> List<Text> {
 
 // Returns these badges in order, up to the one whose grants take them past `grants_per_batch`.
 fn first_batch(badges: [Text]) -> List<Text> {
-  db.all<Text>("""
+  writable.all<Text>("""
     select id from unnest({badges}::text[]) id
     where id <= all (
       select badge from {access.grants_to_cache()} where badge = any({badges})
@@ -175,13 +175,15 @@ fn first_batch(badges: [Text]) -> List<Text> {
 }
 
 fn read_zones(ids: [Text]) -> List<(Text, Saved)> {
-  found = db.all<Zone>("select * from {access.zones()} where id = any({ids})")
+  found = writable.all<Zone>("select * from {access.zones_for_scans()} where id = any({ids})")
   by_id = Map.of(found, zone => (zone.id, zone.time_zone))
   ids.map(id => (id, Saved.zone(by_id.get(id))))
 }
 
 fn read_schedules(ids: [Text]) -> List<(Text, Saved)> {
-  found = db.all<SavedSchedule>("select * from {access.schedules()} where id = any({ids})")
+  found = writable.all<SavedSchedule>(
+    "select * from {access.schedules_for_scans()} where id = any({ids})"
+  )
   by_id = Map.of(found, schedule => (schedule.id, schedule.windows.value))
   ids.map(id => (id, Saved.schedule(by_id.get(id))))
 }
@@ -193,18 +195,18 @@ pub data RevocationOfBadge is Row { badge: Text, id: Int, note: Text }
 fn read_badges(ids: [Text]) -> List<(Text, Saved)> {
   var by_id =
     Map.of(ids, id => (id, BadgeRules { is_registered: false, revocation: none, grants: [] }))
-  for id in db.all<Text>("select id from {access.badges_to_cache()} where id = any({ids})") {
+  for id in writable.all<Text>("select id from {access.badges_to_cache()} where id = any({ids})") {
     by_id[id].is_registered = true
   }
 
-  for row in db.all<RevocationOfBadge>("""
+  for row in writable.all<RevocationOfBadge>("""
     select distinct on (badge) * from {access.revocations_to_cache()}
     where badge = any({ids}) order by badge, id
     """) {
     by_id[row.badge].revocation = Revocation { id: row.id, note: row.note }
   }
 
-  for row in db.all<GrantOfBadge>(
+  for row in writable.all<GrantOfBadge>(
     "select * from {access.grants_to_cache()} where badge = any({ids}) order by id"
   ) {
     by_id[row.badge].grants.push(SavedGrant {

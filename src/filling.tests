@@ -1,3 +1,4 @@
+import server/db
 import server/scenarios { wait }
 import server/test_db
 import ./admins { chief }

@@ -77,9 +77,9 @@ fn main() {
   session.bearer_only()
 
   // Signing a tablet in has a pool of its own, so that a cached answer never waits behind requests
-  // that a lock is holding up. It has a connection for each lookup of a key, and one for the log.
+  // that a lock is holding up.
   var for_tablets = open_database()
-  for_tablets.set_max_connections(tablet_keys.max_lookups + 1)
+  for_tablets.set_max_connections(tablet_keys.pool_size)
 
   // allow(unused-provider): `for_tablets` is meant to keep the default pool.
   with Db = for_tablets,

@@ -2,7 +2,6 @@
 import error
 import json
 import sql { Row }
-import server/db
 import server/http { SignedIn }
 import server/verbs { Verbs }
 import ./access
@@ -12,6 +11,7 @@ import ./filling
 import ./freshness { Cache }
 import ./names { Code }
 import ./week { Window }
+import ./writable
 import ./zones
 
 pub fn add_routes(edit router: http.Router<Text>) {
@@ -74,10 +74,10 @@ fn answer_from_database(id: Code, zone_id: Code) -> Answer {
   badge = access.badge(id)
 
   // A badge can have any number of revocations, and only the oldest is ever named.
-  rows = db.all<RulesRow>("""
+  rows = writable.all<RulesRow>("""
     select z.time_zone, exists (select 1 from {access.registration(badge)}) as is_registered,
       r.id as revocation_id, r.note, g.id as grant_id, g.schedule, s.windows, g.valid_from, g.valid_until
-    from {access.zones()} z
+    from {access.zones_for_scans()} z
     left join (select id, note from {access.revocations(badge)} order by id limit 1) r on true
     left join {access.grants(badge)} g on g.zone = z.id
     left join {access.schedules()} s on s.id = g.schedule

@@ -1,5 +1,6 @@
 import tasks
 import time
+import server/db
 import server/scenarios { TestClient, anonymous, served_routes, wait }
 import server/test_db
 import ./admins { chief, new_admin }

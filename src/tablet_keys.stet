@@ -6,11 +6,15 @@ import server/auth
 import server/http
 import server/members_sql
 import ./freshness { Cache }
+import ./writable
 
 // After a quiet spell, a burst brings every tablet's key at once. Looking up a few at a time finds
 // each only once, and doesn't have to open more connections.
 pub locked port KeyLookups = semaphore.Semaphore
 pub const max_lookups = 4
+
+// A connection for each lookup of a key, and one for the log.
+pub const pool_size = max_lookups + 1
 
 // A tablet's key has the kind "device", so only routes that list that kind accept it.
 //
@@ -22,10 +26,14 @@ pub fn sign_in(request: http.SignInRequest) -> auth.SignIn<Text> {
 
   // A key is cached under a mark from before it was looked up. A later one would hide its
   // revocation.
-  claim before Cache.mark { not api_keys_sql.by_api_key called }
+  claim before Cache.mark {
+    not api_keys_sql.by_api_key called and not has_live_key called
+  }
+
   claim before Cache.add_key(given, _, _, _) {
     (any Cache.mark returned taken { taken == given })
       and api_keys_sql.by_api_key returned :known(_)
+      and has_live_key returned true
   }
 
   if request.bearer() is none { return :unknown }
@@ -39,7 +47,7 @@ pub fn sign_in(request: http.SignInRequest) -> auth.SignIn<Text> {
 
     // Only tablets have keys.
     mark = Cache.mark()
-    by_key = api_keys_sql.by_api_key(request.bearer(), members_sql.account_of)
+    by_key = look_up(request) catch e { return :failed(e) }
     if by_key is :known(tablet)
         and request.bearer() is some(key)
         and tablet.caller_id.strip_prefix("key:") is some(id) {
@@ -50,6 +58,19 @@ pub fn sign_in(request: http.SignInRequest) -> auth.SignIn<Text> {
   }) catch tasks.CancelReason(_) {
     :down
   }
+}
+
+// The library's statement may be answered by a read-only database, so one that accepts writes has
+// to agree with it.
+fn look_up(request: http.SignInRequest) -> auth.SignIn<Text> {
+  if not has_live_key(request) { return :unknown }
+  by_key = api_keys_sql.by_api_key(request.bearer(), members_sql.account_of)
+  if by_key is :unknown and has_live_key(request) { :down } else { by_key }
+}
+
+fn has_live_key(request: http.SignInRequest) -> Bool {
+  hash = (request.bearer() else return false).hash()
+  writable.all_for_sign_in<Bool>("select is_live_key({hash})", pool_size) == [true]
 }
 
 fn by_cached_key(request: http.SignInRequest) -> auth.SignIn<Text> {

@@ -5,6 +5,7 @@ That can happen to any of them, since a pool may have connections to both. This 
 itself, including any that are added later.
 """
 import asyncio
+import time
 
 from hosts import Host, address
 from two_copies import ALL_WEEK, BERLIN, PORTS, copies, log_in, psql
@@ -53,9 +54,9 @@ async def scan_with_detours(host, detours, scans):
             await asyncio.sleep(0.3)
 
         # Nothing from the old host may have been kept.
-        host.detours = {}
+        host.detours, deadline = {}, time.monotonic() + 10
         for tablet, badge, zone, right in scans:
-            while (outcome := await tablet.outcome(badge, zone)) == 503:
+            while (outcome := await tablet.outcome(badge, zone)) == 503 and time.monotonic() < deadline:
                 await asyncio.sleep(0.1)
             assert outcome == right, (outcome, badge, zone, list(detours))
 
@@ -64,7 +65,9 @@ async def main():
     old, new = await Host("host_a").start(), await Host("host_b").start()
     scans = await set_up(old, new)
     await scan_with_detours(new, {}, scans)
-    reads = sorted(statement for statement in new.statements if 'from "' in statement)
+
+    # That's how the library sends a read.
+    reads = sorted(statement for statement in new.statements if statement.startswith("select * from ("))
     print(f"{len(reads)} reads")
     for table in ("rule_change", "st_key", "zone", "schedule", "badge", "zone_grant", "revocation"):
         assert any(f'from "{table}"' in read for read in reads), table

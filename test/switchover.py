@@ -11,7 +11,7 @@ RECOVERY_SECONDS = 10
 
 
 async def set_up():
-    psql("drop schema if exists host_a, host_b cascade; create schema host_a")
+    psql("set client_min_messages = warning; drop schema if exists host_a, host_b cascade; create schema host_a")
     return await Host("host_a").start(), await Host("host_b").start()
 
 
