@@ -1,6 +1,7 @@
 import json
 import server/scenarios { Reply, TestClient, anonymous, as_user }
 import ./main { with_server }
+import ./tablets { new_tablet }
 
 with scenarios
 
@@ -64,5 +65,40 @@ test "a session ends at logout, and when the password changes" {
     expect second.get("/admins").status() == 401
     expect try_password("chief", "chief's password").status() == 401
     expect try_password("chief", "a better password").status() == 200
+  })
+}
+
+// ## Former chiefs
+
+// Starts the service again with this `ADMIN_NAME`.
+fn start_with_chief(name: Str) {
+  scenarios.start(["ADMIN_NAME={name}", "ADMIN_PASSWORD={name}'s password"])
+}
+
+// Returns their id, and a client who is logged in as them.
+fn session_of(name: Str) -> (Text, TestClient) {
+  reply = try_password(name, "{name}'s password")
+  (reply.text_at("id"), as_user(name).with_login(reply))
+}
+
+test "a new chief removes the former one, whose tablet keeps working" {
+  with_server(() => {
+    start_with_chief("ann")
+    (ann_id, ann) = session_of("ann")
+    (_, tablet) = new_tablet(ann)
+    start_with_chief("bea")
+    (bea_id, bea) = session_of("bea")
+    expect ann.delete("/admins/{bea_id}").status() == 403
+    expect ann.delete("/admins/{ann_id}").status() == 403
+    expect bea.delete("/admins/{bea_id}").status() == 403
+
+    expect bea.delete("/admins/{ann_id}").status() == 204
+    expect ann.get("/admins").status() == 401
+    expect try_password("ann", "ann's password").status() == 401
+    expect tablet.get("/clearance?badge=%3F&zone=lobby").status() == 200
+    expect bea.delete("/admins/{ann_id}").status() == 404
+
+    start_with_chief("ann")
+    expect try_password("ann", "ann's password").status() == 401
   })
 }
