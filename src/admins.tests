@@ -1,6 +1,10 @@
 import json
+import sql
+import tasks
 import server/scenarios { Reply, TestClient, anonymous, as_user }
-import ./main { with_server }
+import server/test_db
+import ./changes { edit_by_hand }
+import ./main { chief_settings, with_server }
 import ./tablets { new_tablet }
 
 with scenarios
@@ -100,5 +104,96 @@ test "a new chief removes the former one, whose tablet keeps working" {
 
     start_with_chief("ann")
     expect try_password("ann", "ann's password").status() == 401
+  })
+}
+
+// A chief may be added on a machine whose clock is behind. A `Pick` is one of those who are left.
+type Succession = new_chief(is_clock_behind: Bool) | new_admin | remove(by: Pick, whom: Pick)
+
+type Pick = Int where 0 <= it <= 5
+type Successions = List<Succession> where it.size <= 10
+
+data Account { name: Text, id: Text, is_chief: Bool }
+
+// `staff` is in the order that they were added.
+fn try_removal(edit staff: List<Account>, by: Int, whom: Int) {
+  is_allowed = staff[by].is_chief and (not staff[whom].is_chief or whom < by)
+  status = session_of(staff[by].name).1.delete("/admins/{staff[whom].id}").status()
+  expect status == if is_allowed { 204 } else { 403 }
+  if is_allowed { _ = staff.remove(whom) }
+}
+
+test "a chief can remove any other administrator, but no chief who was added later" (
+  steps: Successions,
+) {
+  set_time_limit(300s)
+  with_server(() => {
+    var staff: List<Account> = [
+      Account { name: "chief", id: session_of("chief").0, is_chief: true },
+    ]
+    for i, step in steps {
+      name = "{(9 - i)}th"
+      match step {
+        :new_chief(is_clock_behind) => {
+          scenarios.move_clock(if is_clock_behind { 0s - 1h } else { 1h })
+          start_with_chief(name)
+        }
+        :new_admin => {
+          latest = staff.last_where(account => account.is_chief) else panic("one is always left")
+          _ = session_of(latest.name).1.post("/admins", login(name, "{name}'s password"))
+        }
+        :remove(by, whom) => {
+          try_removal(edit staff, by % staff.size, whom % staff.size)
+          continue
+        }
+      }
+
+      staff.push(Account { name, id: session_of(name).0, is_chief: step is :new_chief(_) })
+    }
+
+    // Whoever is left tries to remove everyone else, beginning with the oldest of them.
+    for by in copy staff {
+      for whom in copy staff {
+        try_removal(edit staff, staff.find(by) else break, staff.find(whom) else continue)
+      }
+    }
+
+    expect test_db.rows("select name from st_member") == [[staff[0].name]]
+  })
+}
+
+// An account's id begins with the time at which it was added.
+test "chiefs that an earlier build added are in their order too" {
+  inserts: [Sql] = [
+    """
+      insert into st_member (id, name, login_name, role, stamp)
+      values ('m02', 'ann', 'ann', 2, ''), ('m03', 'bo', 'bo', 1, ''), ('m01', 'zoe', 'zoe', 2, '')
+      """,
+  ]
+
+  earlier = database.Migrations.steps[..24]
+  test_db.run(main.main, earlier, settings: chief_settings, inserts: inserts, () => {
+    edit_by_hand("update st_member set stamp = (select stamp from st_member where name = 'chief')")
+    (zoe, ann) = (log_in_as("zoe", "chief's password"), log_in_as("ann", "chief's password"))
+    expect zoe.delete("/admins/m02").status() == 403
+    expect ann.delete("/admins/{session_of("chief").0}").status() == 403
+    expect zoe.delete("/admins/m03").status() == 204
+    expect ann.delete("/admins/m01").status() == 204
+    expect chief().delete("/admins/m02").status() == 204
+  })
+}
+
+test "chiefs who try to remove each other at once leave the latest" {
+  set_time_limit(120s)
+  with_server(() => {
+    start_with_chief("ann")
+    chiefs = ["chief", "ann"].map(name => session_of(name))
+    statuses = simulate(
+      only: [],
+      () => tasks.map_index(2, i => chiefs[i].1.delete("/admins/{chiefs[1 - i].0}").status()),
+    )
+
+    expect statuses is [401 | 403, 204]
+    expect test_db.rows("select name from st_member") == [["ann"]]
   })
 }

@@ -14,7 +14,7 @@ import ./tablets { new_tablet }
 import ./week { Day, window }
 import ./zones { set_zone }
 
-const chief_settings: [Str] = ["ADMIN_NAME=chief", "ADMIN_PASSWORD=chief's password"]
+pub const chief_settings: [Str] = ["ADMIN_NAME=chief", "ADMIN_PASSWORD=chief's password"]
 
 pub fn with_server(scene: fn()) {
   test_db.run(main, database.Migrations.steps, settings: chief_settings, scene)
