@@ -29,6 +29,7 @@
     whichever site or host saved it.
 13. No scan is answered from a read-only database. It gets 503, and within 10 s of a database that
     accepts writes being there, every copy answers from that.
+14. A former chief can never remove the one who replaced them.
 
 ## Other rules
 - A revocation is of the whole badge, including grants that are made later. To take away one zone,
@@ -89,8 +90,9 @@
 - A database is read-only if it's a standby, or has `default_transaction_read_only` on. Administrators
   can still read from one, and a copy that gets no scans may go on reading it for a minute after a
   switchover. While there's no other, a token that isn't a session's gets 503 on any route.
-- The chief is the administrator from `ADMIN_NAME`. Starting with a new name adds another chief, but
-  no chief can be removed, so change the password when that job changes hands.
+- A former chief keeps every power until a later one removes them. The order of the chiefs goes by
+  the database. But those who were added before it kept one go by the clocks of the machines that
+  added them.
 - An administrator's session ends after 12 hours without a request, or 30 days after it began. Each
   has at most 20, and another login ends the one that was used least recently.
 - A tablet keeps working after the administrator who added it is removed. Its `added_by` says who

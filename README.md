@@ -64,6 +64,8 @@ A grant is in force while it's current and its schedule allows. Ties go to the o
 | `POST /badges/:id/revocations`, `DELETE /badges/:id/revocations/:revocation_id` | `note`, which guards see |
 | `GET POST /tablets`, `DELETE /tablets/:id` | `name`, and your own `password` |
 
+The chief is the administrator from `ADMIN_NAME`, and starting with a new name adds another. A chief can remove any chief who was added before them, and gets 403 for their own account and for a later chief's. Whoever is removed loses their sessions, and their tablets keep working. Starting again with their name doesn't bring them back.
+
 A tablet's key is shown once. If the tablet is lost, delete it. Lists other than `/admins` have up to 100 `items`, and `?after=` with their `next` gets the rest. Anyone may call `GET /healthz`.
 
 ### Visits

@@ -65,6 +65,12 @@ pub NoBodyInReads is http.Order<Text> {
   }
 }
 
+// The order of the chiefs, which only the database's trigger writes.
+pub type Chiefs {}
+Chiefs is tables.Shared { name = "chief" }
+
+pub fn chiefs(_: Chief) -> sql.Rows<Chiefs> { Chiefs.rows().read_only() }
+
 // ## Zones and schedules, which all badges share
 
 pub type Zones {}

@@ -64,5 +64,20 @@ fn add_admin(chief: Chief, edit tx: Tx, new: HashedAdmin) -> Response {
 }
 
 fn remove_admin(chief: Chief, edit tx: Tx, id: Str) {
-  members.remove_account(edit tx, id, members.as_staff(chief.admin), accounts)
+  chiefs = tx.all<Text>("select id from {access.chiefs(chief)} order by number")
+  members.remove_account(edit tx, id, permission_to_remove(id, chief, chiefs), accounts)
+}
+
+// `as_staff` covers everyone who isn't a chief. `chiefs` are in the order that they were added.
+fn permission_to_remove(id: Str, by: Chief, chiefs: [Text]) -> members.Permission {
+  // That's only passed over for a chief who came first, so never for the caller or a successor.
+  claim before members.allowed_by_app {
+    any at, earlier in chiefs { earlier == id and not chiefs[..=at].has(by.admin.id) }
+  }
+
+  if chiefs.find(by.admin.id) is some(own_place) and chiefs[..own_place].has(id) {
+    members.allowed_by_app()
+  } else {
+    members.as_staff(by.admin)
+  }
 }

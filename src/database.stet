@@ -259,5 +259,25 @@ pub Migrations is db.Schema {
         end $$
         """,
     ).ignorable(),
+
+    // The order in which the chiefs were added, whichever build adds them. An account's id goes by
+    // its machine's clock, so that's only used for those who are here already. 2 is `chief_role`.
+    db.step(
+      "create_chief",
+      """
+        create table chief (number bigserial primary key, id text not null unique references st_member on delete cascade);
+
+        create function note_chief() returns trigger language plpgsql set search_path from current as $$
+        begin
+          insert into chief (id) values (new.id) on conflict (id) do nothing;
+          return null;
+        end $$;
+
+        create trigger note_chief after insert or update of role on st_member
+        for each row when (new.role = 2) execute function note_chief();
+
+        insert into chief (id) select id from st_member where role = 2 order by id collate "C"
+        """,
+    ).ignorable(),
   ]
 }

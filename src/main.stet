@@ -37,6 +37,10 @@ claim never uses Reads.begin except [freshness.read_log_when_wanted]
 claim never uses Reads.end except [freshness.read_log_when_wanted]
 claim never uses filling.fill except [filling.keep_filled]
 
+// Nothing else may override the library's rule that an administrator can't touch an equal's
+// account.
+claim never uses members.allowed_by_app except [admins.permission_to_remove]
+
 // Every other route is for administrators alone. So is the last of these, by `access.KeyIssuer`.
 spec fn has_own_check(route: Str) -> Bool {
   route is "GET /clearance" | "GET /healthz" | "POST /login" | "POST /logout" | "PUT /password"
