@@ -227,6 +227,52 @@ test "it's no overlap to touch, to have another zone or schedule, or to stay beh
   })
 }
 
+fn refusal(reply: Reply) -> Text {
+  expect outcome(reply) == "granted"
+  reply.text_at("error")
+}
+
+test "a refused transfer names the oldest grant that's in the way, and its state" {
+  with_badges(["A1", "A2"], (admin, _) => {
+    expect [grant(admin, "A1", "lobby"), visit(admin, "A2", 8), visit(admin, "A2", 1)] == [1, 2, 3]
+    later = admin_at("2027-03-04T12:00")
+    for (id, state) in [(2, "upcoming"), (3, "expired")] {
+      expect refusal(try_transfer(later, "A1", "A2"))
+        == "Grant 1 overlaps the other badge's grant {id}, which is {state}."
+      expect later.delete("/badges/A2/grants/{id}").status() == 204
+    }
+
+    expect try_transfer(later, "A1", "A2").body == `{"moved":1}`
+  })
+}
+
+test "a refused transfer names the oldest grant that can't move" {
+  with_badges(["A1", "A2"], (admin, _) => {
+    _ = (visit(admin, "A2", 1, "lab"), visit(admin, "A2", 8))
+    _ = (visit(admin, "A1", 2), visit(admin, "A1", 8), visit(admin, "A1", 1, "lab"))
+    expect refusal(try_transfer(admin, "A1", "A2"))
+      == "Grant 4 overlaps the other badge's grant 2, which is upcoming."
+  })
+}
+
+test "a refused booking or PATCH names the oldest grant that's in the way, and its state" {
+  with_badges(["V1"], (admin, _) => {
+    expect [visit(admin, "V1", 1), visit(admin, "V1", 8)] == [1, 2]
+    before = saved_grants()
+    later = admin_at("2027-03-08T12:00")
+    expect refusal(try_grant(later, "V1", "lobby")) == "It overlaps grant 1, which is expired."
+    expect refusal(later.patch("/badges/V1/grants/1", `{"until": null}`))
+      == "It overlaps grant 2, which is current."
+    expect saved_grants() == before
+
+    // Grant 1 is now stored after grant 2, and ends after it.
+    moved = `{"from": "2027-03-09T09:00", "until": "2027-03-09T17:00"}`
+    expect later.patch("/badges/V1/grants/1", moved).status() == 204
+    expect refusal(later.patch("/badges/V1/grants/{visit(later, "V1", 2)}", `{"until": null}`))
+      == "It overlaps grant 1, which is upcoming."
+  })
+}
+
 test "at the limit, an overlap with the visit that would make room still stops the transfer" {
   with_badges(["O1", "O2"], (admin, _) => {
     _ = try_grant(admin, "O1", "lobby", until: "2027-03-02T09:00")
