@@ -85,13 +85,24 @@ type Actions = List<Action> where it.size <= 12
 data PlainGrant { id: Int, door: Door, shift: Shift?, visit: Visit }
 data PlainBadge { grants: List<PlainGrant> = [], revocations: List<Int> = [] }
 
-// The status of a request to make or change this grant.
-fn PlainBadge.status_for(self, new: PlainGrant, if_saved: Int) -> Int {
-  if new.visit.ticks().is_empty() { return 400 }
+// The oldest grant that keeps the badge from having this one, as a refusal names it.
+fn PlainBadge.obstacle(self, new: PlainGrant, now: Tick) -> Text? {
   rivals =
     @grants.filter(held => held.id != new.id and held.door == new.door and held.shift == new.shift)
-  taken = rivals.flat_map(held => held.visit.ticks())
-  if new.visit.ticks().any(tick => taken.has(tick)) { 409 } else { if_saved }
+  oldest =
+    try rivals.first_where(held => held.visit.ticks().any(tick => new.visit.ticks().has(tick)))
+  ticks = oldest.visit.ticks()
+  state = if ticks.has(now) { "current" } else if ticks[0] > now { "upcoming" } else { "expired" }
+  "grant {oldest.id}, which is {state}"
+}
+
+// Checks the reply to a request to make or change this grant.
+fn PlainBadge.expect_reply(self, reply: Reply, new: PlainGrant, now: Tick, if_saved: Int) {
+  if @obstacle(new, now) is some(named) {
+    expect reply.status() == 409 and reply.text_at("error") == "It overlaps {named}."
+  } else {
+    expect reply.status() == if new.visit.ticks().is_empty() { 400 } else { if_saved }
+  }
 }
 
 type PlainSite {
@@ -120,7 +131,7 @@ fn PlainSite.act(edit self, admin: TestClient, action: Action) {
         date_of(visit.from),
         date_of(visit.until),
       )
-      expect reply.status() == badge.status_for(new, if_saved: 201)
+      badge.expect_reply(reply, new, @now, if_saved: 201)
       if reply.status() == 201 {
         badge.grants.push(PlainGrant { ..new, id: reply.int_at("id") })
       }
@@ -136,9 +147,9 @@ fn PlainSite.act(edit self, admin: TestClient, action: Action) {
         until: until.map(tick => date_of(tick)),
       }
 
-      status = admin.patch("/badges/{who}/grants/{new.id}", json.encode(sent)).status()
-      expect status == badge.status_for(new, if_saved: 204)
-      if status == 204 { badge.grants[at] = new }
+      reply = admin.patch("/badges/{who}/grants/{new.id}", json.encode(sent))
+      badge.expect_reply(reply, new, @now, if_saved: 204)
+      if reply.status() == 204 { badge.grants[at] = new }
     }
     :delete_grant(who, is_oldest) => {
       edit badge = @badges.get(who) else return
@@ -182,8 +193,10 @@ fn PlainSite.transfer(edit self, reply: Reply, who: Who, to: Who) {
   }
 
   moving = @badges[who].grants.filter(held => held.visit.ticks().any(tick => tick >= @now))
-  if moving.any(held => @badges[to].status_for(held, if_saved: 200) == 409) {
+  for held in moving {
+    named = @badges[to].obstacle(held, @now) else continue
     expect reply.status() == 409
+      and reply.text_at("error") == "Grant {held.id} overlaps the other badge's {named}."
     return
   }
 
