@@ -1,11 +1,7 @@
 # Notes
 
 ## Open questions
-- **What should a transfer do with a grant that overlaps one of the other badge's?** The ticket says
-  that the other badge keeps its grants and gets these as well, but rule 9 forbids holding both. Until
-  the owner decides otherwise, the whole transfer gets 409, `granted`, and nothing is merged, skipped
-  or deleted. As in a booking, an expired grant counts. So a spare card's old visit to the lobby
-  blocks an undated lobby grant with the same schedule, until an administrator deletes that visit.
+None.
 
 ## Rules that must always hold
 1. A revoked badge gets in nowhere, whatever it has been granted.

@@ -76,7 +76,7 @@ A grant's `state` is `upcoming` before `from`, `expired` from `until` on, and ot
 
 A date is `YYYY-MM-DDTHH:MM`, from 2000 to 2099, optionally with `:SS`, and optionally ending in `Z` or an offset such as `+01:00`. Without that ending it's read by the clock at the door, and is refused if that clock skips or repeats it. A bad date gets 400, with its `field`. Once saved it's a fixed moment, and replies give it in the zone's present time zone, as in `2027-03-01T09:00:00+01:00`.
 
-A badge can have several grants with one zone and schedule, and one may start just as another ends. An overlap gets 409, `granted`. A badge's 21st grant for a zone replaces the one that expired first, and gets 409, `too_many_grants`, if none has.
+A badge can have several grants with one zone and schedule, and one may start just as another ends. An overlap gets 409, `granted`, which names the oldest grant that's in the way and its `state`, as in "It overlaps grant 2, which is expired." A badge's 21st grant for a zone replaces the one that expired first, and gets 409, `too_many_grants`, if none has.
 
 `GET /badges/:id` gives each grant's `from`, `until` and `state`. A zone's list has its oldest grant first, and gives those too, with the `id`, `badge`, `holder`, `revoked` and `schedule`.
 
@@ -86,7 +86,7 @@ A badge can have several grants with one zone and schedule, and one may start ju
 
 That moves the badge's current and upcoming grants, each with its id, zone, schedule and dates, and replies with how many, as in `{"moved": 2}`. Expired grants stay behind. Each badge keeps its own holder and revocations, and either may be revoked. The old badge isn't revoked or deleted.
 
-The other badge keeps its own grants, apart from expired ones that make room at the limit of 20 for a zone, as for a booking. If too few have expired, the transfer gets 409, `too_many_grants`. If a grant would overlap one that the other badge has with the same zone and schedule, even an expired one, it gets 409, `granted`, and the message says which grant couldn't move. A `to` that's missing, unregistered or the same badge gets 400. A refused transfer changes nothing.
+The other badge keeps its own grants, apart from expired ones that make room at the limit of 20 for a zone, as for a booking. If too few have expired, the transfer gets 409, `too_many_grants`. If a grant would overlap one that the other badge has with the same zone and schedule, even an expired one, it gets 409, `granted`, which names the oldest grant that can't move and the oldest that's in its way, as in "Grant 1 overlaps the other badge's grant 2, which is expired." A `to` that's missing, unregistered or the same badge gets 400. A refused transfer changes nothing.
 
 Moving 10,000 grants in place of as many expired ones takes about 0.6 s.
 

@@ -190,9 +190,11 @@ fn checked_period(from: Moment?, until: Moment?) -> Period {
 }
 
 fn refuse_overlap(held: [Held], schedule: Text?, period: Period) {
-  if bookings.overlaps_any(held, schedule, period) {
-    fail error.conflict("The badge has that grant already.", code: "granted")
-  }
+  other = bookings.oldest_overlap(held, schedule, period) else return
+  fail error.conflict(
+    "It overlaps grant {other.id}, which is {other.period.state_at(Clock.now())}.",
+    code: "granted",
+  )
 }
 
 // Returns the ids of the grants that have to be deleted first.
@@ -246,7 +248,7 @@ fn other_badge(edit tx: Tx, than: Code, named: Str?) -> Code? {
   if id == than { none } else { id }
 }
 
-// Like `room_for`, at each zone. Fails too if a grant would overlap one that's held.
+// Like `room_for`, at each zone. Fails too at the first grant that would overlap one that's held.
 fn room_for_all(moving: [WholeGrant], held: [WholeGrant], now: Moment) -> List<Int> {
   // No grant that moves is ever current together with a held one that has its zone and schedule.
   claim if succeeds {
@@ -291,12 +293,12 @@ fn room_for_all(moving: [WholeGrant], held: [WholeGrant], now: Moment) -> List<I
 
   for row in moving {
     others = held_at.get(row.zone) else continue
-    if bookings.overlaps_any(others, row.grant.schedule, row.grant.period) {
-      fail error.conflict(
-        "Grant {row.grant.id} overlaps one that the other badge has.",
-        code: "granted",
-      )
-    }
+    other = bookings.oldest_overlap(others, row.grant.schedule, row.grant.period) else continue
+    state = other.period.state_at(now)
+    fail error.conflict(
+      "Grant {row.grant.id} overlaps the other badge's grant {other.id}, which is {state}.",
+      code: "granted",
+    )
   }
 
   replaced

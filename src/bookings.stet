@@ -4,9 +4,10 @@ import ./dates { Period }
 
 pub data Held is Row { id: Int, schedule: Text?, period: Period }
 
-pub fn overlaps_any(held: [Held], schedule: Text?, period: Period) -> Bool {
+// Returns the oldest of the grants that one with this schedule and these dates would overlap.
+pub fn oldest_overlap(held: [Held], schedule: Text?, period: Period) -> Held? {
   // A grant that's accepted is never current together with another that has its schedule.
-  claim if not result {
+  claim if result is none {
     every other in held {
       every now: Moment {
         not (other.schedule == schedule
@@ -16,17 +17,22 @@ pub fn overlaps_any(held: [Held], schedule: Text?, period: Period) -> Bool {
     }
   }
 
-  // And it's only refused for one that has its schedule, and neither ends before it nor starts
-  // after.
-  claim if result {
-    any other in held {
-      other.schedule == schedule
-        and not ends_by_start(other.period, period)
-        and not ends_by_start(period, other.period)
+  // And it's only refused for one that's really in its way, with none older that is.
+  claim if result is some(named) {
+    held.has(named) and is_in_the_way(named, schedule, period) and every other in held {
+      if is_in_the_way(other, schedule, period) { named.id <= other.id }
     }
   }
 
-  held.any(other => other.schedule == schedule and other.period.overlaps(period))
+  overlapped = held.filter(other => other.schedule == schedule and other.period.overlaps(period))
+  overlapped.min_by(other => other.id)
+}
+
+// It has that schedule, and neither ends before the period nor starts after.
+spec fn is_in_the_way(other: Held, schedule: Text?, period: Period) -> Bool {
+  other.schedule == schedule
+    and not ends_by_start(other.period, period)
+    and not ends_by_start(period, other.period)
 }
 
 spec fn ends_by_start(earlier: Period, later: Period) -> Bool {
