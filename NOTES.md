@@ -85,7 +85,7 @@ None.
 - While the database is down, a scan gets 503, and never a cached answer. `/healthz` doesn't fail.
 - A database is read-only if it's a standby, or has `default_transaction_read_only` on. Administrators
   can still read from one, and a copy that gets no scans may go on reading it for a minute after a
-  switchover. While there's no other, a token that isn't a session's gets 503 on any route.
+  switchover. While there's no other, an unknown token gets 503 and not 401.
 - A former chief keeps every power until a later one removes them. The order of the chiefs goes by
   the database. But those who were added before it kept one go by the clocks of the machines that
   added them.

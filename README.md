@@ -1,6 +1,6 @@
 # Guard Tablet Clearance Answers
 
-An HTTP service on Postgres that tells a guard's tablet whether a badge may enter a zone now, and which rule says so. Administrators manage the grants, revocations and weekly schedules, book visits by giving a grant a start and an end, and move a lost badge's grants to its replacement. Each badge's rules are cached, and dropped when they change. Any number of copies can share one database.
+An HTTP service on Postgres that tells a guard's tablet whether a badge may enter a zone now, and which rule says so. Administrators manage the grants, revocations and weekly schedules, book visits by giving a grant a start and an end, and move a lost badge's grants to its replacement. Each badge's rules are cached, and dropped when they change. Any number of copies can share one database, and so can several sites, each with its own `schema=` in `DATABASE_URL`.
 
 ## Running it
 With Postgres 14 or later installed, this builds it and serves http://127.0.0.1:8080 on a development database:
@@ -108,14 +108,14 @@ The proofs are about calls that return, and none can see what a SQL statement do
 - If the rules were read oldest first, it names the oldest revocation or grant that the table says, including in a tie.
 
 **Proved of a booking,** for any grants that were read for its badge and zone (src/bookings.stet):
-- The check for overlaps finds one exactly when the dates share a moment with a grant on the same schedule.
+- The check for overlaps finds one exactly when the dates share a moment with a grant on the same schedule, and the one that it finds is the oldest such grant.
 - At the limit of 20, each new grant replaces one expired grant, and those that ended first go first. Below the limit, none is replaced. The limit refuses a grant only if too few have expired.
 
 **Proved of a transfer that passes its checks,** for any grants that were read for the two badges (src/badges.stet):
 - No grant that moves overlaps one that the other badge has with the same zone and schedule.
 - Each grant that's chosen to make room is the other badge's, has expired, and is for a zone where that badge gets one.
 
-The rest of a transfer is only tested: which grants move, how many expired ones make room and in what order, that each zone keeps to its limit, and that no transfer is refused without cause.
+The rest of a transfer is only tested: which grants move, how many expired ones make room and in what order, that each zone keeps to its limit, and that no transfer is refused without cause. So are the words of a refusal, the state that they give, and which grant a transfer says can't move.
 
 **Proved of the cache,** for any order of changes, reads of the log and loads of rules (src/rule_cache.stet):
 - Any answer that it gives is the one that the database's rules gave just after the last change that it has heard. So it lets in no badge that had been revoked or deleted by then, and none by a grant that had been deleted, or that isn't current at the time it's given.
@@ -128,15 +128,20 @@ The first two assume that what the cache is told is true, as src/rule_history.st
 **Proved of the steps around the cache,** each by itself. That they add up to "no answer from before a change is returned after it" is tested, and isn't one proof.
 - A tablet is only signed in after a read of the log has succeeded that began after it asked for one, given that one task does the reading. The cache hears all that such a read returns (src/tablet_keys.stet, src/freshness.stet).
 - The cache's place in the log is noted before any rules or a key are loaded, so that it can tell what changed meanwhile. The log is read again before those rules are cached (src/filling.stet, src/tablet_keys.stet).
+- A key is only cached once a check of our own has found it too, as well as the library's lookup (src/tablet_keys.stet).
 - The cache is only told that it has every badge once all that were listed have been loaded (src/filling.stet).
 - A scan returns, unaltered, an answer that the cache or the database has just given for its own badge and zone. A card that can't be a badge's is denied (src/scans.stet).
 - No other code fills the cache, tells it of changes or answers from it (src/main.stet).
 
 **Proved of who may call,** trusting the HTTP library (src/main.stet): every route is for administrators alone, with six left out of the proof. Logging out, changing a password and adding a tablet need an administrator too, and a scan needs a tablet, but that's only tested. Logging in and `/healthz` are open to anyone.
 
+**Proved of removing a chief,** for any order of chiefs that was read (src/admins.stet, src/main.stet): the library's rule that nobody may remove an equal is only passed over for a chief who comes before the caller, and no other code passes it over. It's only tested that the order is right, that the library keeps its rule, and that an earlier chief is then removed. That includes clocks that are behind, chiefs from an earlier build, and two who remove each other at once (src/admins.tests).
+
 **Only tested:**
 - That the triggers log every insert, update and delete of a rule and each edit to a key, and that no change's number is committed behind a higher one (src/changes.tests).
-- That a truncate, a restore by pg_restore, and turning a trigger off and on each begin a new edition. A restart of Postgres has only been tried by hand, and a failover hasn't been tried.
+- That a transaction which edits two sites is logged at both, and writes each row of a log once, in any order of edits (src/changes.tests, test/two_sites.py).
+- That no scan is answered from a read-only database, whichever one of its reads goes there, and that every copy moves to the new host within 10 s (test/switchover.py, test/stray_reads.py). The hosts there are proxies that turn on `default_transaction_read_only`. A real standby hasn't been tried.
+- That a truncate, a restore by pg_restore, and turning a trigger off and on each begin a new edition. A restart of Postgres has only been tried by hand, and a failover only with the proxies above.
 - That the statements read the right rules, oldest first. The whole server is compared with a plain list of rules, under generated changes, dates and crashes (src/main.tests).
 - That each scan reads the clock, finding the time at the door, reading and writing dates, and the words and JSON of an answer.
 - That no overlap is saved when administrators act at once, even on two real copies, and that the database refuses one that's made by SQL. That the limit of 20 holds in a race, and a tie for room goes to the oldest grant (src/visits.tests).
@@ -147,4 +152,4 @@ The first two assume that what the cache is told is true, as src/rule_history.st
 - That only the chief adds and removes administrators, and that a scan's tablet is signed in by the code that's proved. A deleted tablet gets no answer, wherever the deletion falls in its first scan.
 - That only administrators can tell who holds a badge, and that a tablet's key or a password is never logged or sent to the database (src/access.tests).
 - That a caller who loses access while sending a request is refused, on each route but logging out.
-- Speed: that a cached answer doesn't wait for requests that a lock is holding up, that 600 scans at once are answered within seconds, that a site too large for the cache still gets its answers, that badges with hundreds of grants are cached in a small server, and that 10,000 grants are transferred within seconds (test/shift_change.py, test/large_imports.py, test/large_transfer.py).
+- Speed: that a cached answer doesn't wait for requests that a lock is holding up, that 600 scans at once are answered within seconds, that a site too large for the cache still gets its answers, that badges with hundreds of grants are cached in a small server, that 10,000 grants are transferred within seconds, and that an import of 100,000 grants by date or by door holds up a revocation or a tablet's deletion for under 10 s (test/shift_change.py, test/large_imports.py, test/large_transfer.py, test/import_order.py).
