@@ -72,6 +72,13 @@ test "a session ends at logout, and when the password changes" {
   })
 }
 
+test "a 21st login ends the first session, and no other" {
+  with_server(() => {
+    sessions = List.filled_by(21, _ => chief())
+    expect sessions.map(admin => admin.get("/admins").status()) == [401] + List.filled(20, 200)
+  })
+}
+
 // ## Former chiefs
 
 // Starts the service again with this `ADMIN_NAME`.

@@ -109,6 +109,16 @@ test "a zone or a schedule can't be deleted while it's granted" {
   })
 }
 
+test "even an expired grant keeps its zone and its schedule, until it's deleted" {
+  with_badge(admin => {
+    id = try_grant(admin, "b1", "lobby", "nights", until: "2020-06-01T00:00").int_at("id")
+    paths = ["/zones/lobby", "/schedules/nights"]
+    for path in paths { expect admin.delete(path).status() == 409 }
+    expect admin.delete("/badges/b1/grants/{id}").status() == 204
+    for path in paths { expect admin.delete(path).status() == 204 }
+  })
+}
+
 test "a grant that's sent three times at once is made once" {
   with_badge(admin => {
     statuses = tasks.map_index(3, _ => try_grant(admin, "b1", "lobby").status())

@@ -9,6 +9,7 @@ import ./changes { edit_by_hand }
 import ./main { with_server }
 import ./schedules { set_schedule }
 import ./tablets { new_tablet }
+import ./visits { expect_bad }
 import ./week { window }
 import ./zones { set_zone }
 
@@ -105,6 +106,21 @@ test "a foreign card is denied, and an unknown zone is an error" {
 
     reply = tablet.get("/clearance?badge=b1&zone=attic")
     expect reply.status() == 404 and reply.contains("unknown_zone")
+  })
+}
+
+test "a foreign card is denied even at an unknown zone, and a scan that can't be read gets 400" {
+  at_the_door((_, tablet) => {
+    for query in ["badge=%3F&zone=attic", "badge=&zone=lobby"] {
+      denied = tablet.get("/clearance?{query}")
+      expect denied.status() == 200 and denied.text_at("rule.kind") == "unknown_badge"
+    }
+
+    reply = tablet.get("/clearance?badge=nobody&zone=attic")
+    expect reply.status() == 404 and reply.text_at("code") == "unknown_zone"
+    expect_bad("badge", tablet.get("/clearance?badge=%FF&zone=lobby"))
+    expect_bad("badge", tablet.get("/clearance?zone=lobby"))
+    expect_bad("zone", tablet.get("/clearance?badge=b1&zone=main%20hall"))
   })
 }
 

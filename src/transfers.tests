@@ -284,6 +284,24 @@ test "at the limit, an overlap with the visit that would make room still stops t
   })
 }
 
+test "past the limit and overlapping, a booking is told of the overlap, and a transfer of the limit" {
+  with_badges(["A", "B"], (admin, _) => {
+    for day in 1..=20 {
+      date = "2090-03-{day.zero_pad(2)}"
+      expect try_grant(admin, "A", "lobby", none, "{date}T09:00", "{date}T17:00").int_at("id")
+        == day
+    }
+
+    (from, until) = ("2090-03-05T09:00", "2090-03-05T17:00")
+    expect refusal(try_grant(admin, "A", "lobby", none, from, until))
+      == "It overlaps grant 5, which is upcoming."
+    expect try_grant(admin, "B", "lobby", none, from, until).status() == 201
+    refused = try_transfer(admin, "B", "A")
+    expect outcome(refused) == "too_many_grants"
+    expect refused.text_at("error") == "A badge can have 20 grants for one zone."
+  })
+}
+
 // ## Administrators who act at once
 
 fn counts_of(admin: TestClient, badges: [Str]) -> List<Int> {

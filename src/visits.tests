@@ -105,6 +105,25 @@ test "a bad date is refused by its field's name, and so is an end that isn't aft
   })
 }
 
+test "a booking with several faults is told of them one at a time, in order" {
+  in_berlin((admin, _) => {
+    worst = `{"zone":"attic","from":"soon","until":"later"}`
+    expect admin.post("/badges/nobody/grants", worst).status() == 404
+    for (field, body) in [
+      ("schedule", worst),
+      ("zone", `{"zone":"attic","schedule":"never","from":"soon","until":"later"}`),
+      ("schedule", `{"zone":"lobby","schedule":"never","from":"soon","until":"later"}`),
+      ("from", `{"zone":"lobby","schedule":null,"from":"soon","until":"later"}`),
+      ("until", `{"zone":"lobby","schedule":null,"from":null,"until":"later"}`),
+    ] {
+      expect_bad(field, admin.post("/badges/b1/grants", body))
+    }
+
+    mended = `{"zone":"lobby","schedule":null,"from":null,"until":null}`
+    expect admin.post("/badges/b1/grants", mended).status() == 201
+  })
+}
+
 test "a grant that ends in a repeated hour doesn't come back" {
   in_berlin((admin, tablet) => {
     expect book(admin, none, "2027-10-31T02:30+02:00").status() == 201
@@ -431,6 +450,21 @@ test "a grant is listed under just the state that it's shown with, even on its s
 
       expect admin.get("/badges/b1").text_at("grants.0.state") == expected
     }
+  })
+}
+
+test "a scan's rule and both lists give a date with its seconds, and a reason leaves them out" {
+  in_berlin((admin, tablet) => {
+    set_zone(admin, "lab", "Europe/Berlin")
+    expect try_grant(admin, "b1", "lab", from: "2090-03-01T09:00:30").status() == 201
+    expect tablet.get("/clearance?badge=b1&zone=lab").body
+      == `{"allowed":false,"rule":{"kind":"not_started","grant":1,"from":"2090-03-01T09:00:30+01:00"},`
+        + `"reason":"This badge's grant starts on 2090-03-01 at 09:00."}`
+
+    terms = `"schedule":null,"from":"2090-03-01T09:00:30+01:00","until":null,"state":"upcoming"`
+    expect admin.get("/badges/b1").json_at("grants") == `[{"id":1,"zone":"lab",` + terms + `}]`
+    expect admin.get("/zones/lab/grants").json_at("items")
+      == `[{"id":1,"badge":"b1","holder":"Ada","revoked":false,` + terms + `}]`
   })
 }
 
