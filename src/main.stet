@@ -19,11 +19,14 @@ import ./badges
 import ./database
 import ./filling
 import ./freshness { Cache, LogReads, Reads }
+import ./grants
+import ./revocations
 import ./rule_cache { RuleCache }
 import ./scans
 import ./schedules
 import ./tablet_keys { KeyLookups }
 import ./tablets
+import ./transfers
 import ./zones
 
 // What's proved of the cache depends on these, since each function has claims about its calls.
@@ -56,6 +59,9 @@ fn add_routes(edit router: http.Router<Text>, read_log: concurrent fn()) {
   zones.add_routes(edit router)
   schedules.add_routes(edit router)
   badges.add_routes(edit router)
+  grants.add_routes(edit router)
+  transfers.add_routes(edit router)
+  revocations.add_routes(edit router)
   tablets.add_routes(edit router)
   scans.add_routes(edit router)
   router.health("/healthz", () => true)

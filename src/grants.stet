@@ -1,0 +1,109 @@
+// The routes that book a grant, change its dates and delete it.
+import error
+import json { Json }
+import server/db { Tx }
+import server/http { Created }
+import server/row
+import server/verbs { Verbs }
+import ./access { Admin }
+import ./badges { Added, GrantRow, grant_rows, locked_badge }
+import ./bookings { Held }
+import ./dates { Period }
+import ./names { Code }
+import ./schedules { SavedSchedule }
+import ./zones { Zone }
+
+pub fn add_routes(edit router: http.Router<Text>) {
+  router.change("POST /badges/:id/grants", add_grant)
+  router.change("PATCH /badges/:id/grants/:grant_id", change_dates)
+  router.change("DELETE /badges/:id/grants/:grant_id", delete_grant)
+}
+
+// `schedule` has to be sent, so that nobody is let in at all hours because it was forgotten.
+data NewGrant is Json { zone: Code, schedule: Code??, from: Text?, until: Text? }
+
+fn add_grant(admin: Admin, edit tx: Tx, id: Code, new: NewGrant) -> Created<Added> {
+  badge = locked_badge(admin, edit tx, id)
+  schedule = error.check_field("schedule", new.schedule, "is needed, or null for all hours")
+  door = error.check_field("zone", tx.find<Zone>(access.zones(), new.zone), "doesn't exist")
+  if schedule is some(name) {
+    _ = error.check_field(
+      "schedule",
+      tx.find<SavedSchedule>(access.schedules(), name),
+      "doesn't exist",
+    )
+  }
+
+  period = checked_period(
+    checked_date("from", new.from, door.time_zone),
+    checked_date("until", new.until, door.time_zone),
+  )
+
+  grants = access.grants_to_change(admin, badge)
+  held = tx.all<Held>("select * from {grants} where zone = {new.zone} order by id")
+  refuse_overlap(held, schedule, period)
+  for expired in room_for(1, held, Clock.now()) {
+    tx.must_change("delete from {grants} where id = {expired}")
+  }
+
+  Created(row.required(tx.execute_one<Added>("""
+    insert into {grants} (zone, schedule, valid_from, valid_until)
+    values ({new.zone}, {schedule}, {period.from}, {period.until}) returning id
+    """)))
+}
+
+// A field that's missing stays as it is, and null removes that bound.
+data NewDates is Json { from: Text??, until: Text?? }
+
+fn change_dates(admin: Admin, edit tx: Tx, id: Code, grant_id: Int, new: NewDates) {
+  badge = locked_badge(admin, edit tx, id)
+  grant = error.found(tx.find<GrantRow>(grant_rows(badge), grant_id))
+  from = new.from.map(text => checked_date("from", text, grant.time_zone)) else grant.period.from
+  until =
+    new.until.map(text => checked_date("until", text, grant.time_zone)) else grant.period.until
+  period = if new.until is none {
+    error.check_field("from", Period.between(from, until), "must be earlier than until")
+  } else {
+    checked_period(from, until)
+  }
+
+  grants = access.grants_to_change(admin, badge)
+  others = tx.all<Held>("select * from {grants} where zone = {grant.zone} and id <> {grant_id}")
+  refuse_overlap(others, grant.schedule, period)
+  tx.must_change("""
+    update {grants} set valid_from = {period.from}, valid_until = {period.until} where id = {grant_id}
+    """)
+}
+
+fn checked_date(field: Str, text: Str?, time_zone: Str) -> Moment? {
+  dates.read(try text, zones.clock_of(time_zone)) catch bad {
+    error.check_field<Moment>(field, none, bad.message)
+  }
+}
+
+fn checked_period(from: Moment?, until: Moment?) -> Period {
+  error.check_field("until", Period.between(from, until), "must be later than from")
+}
+
+fn refuse_overlap(held: [Held], schedule: Text?, period: Period) {
+  other = bookings.oldest_overlap(held, schedule, period) else return
+  fail error.conflict(
+    "It overlaps grant {other.id}, which is {other.period.state_at(Clock.now())}.",
+    code: "granted",
+  )
+}
+
+// Returns the ids of the grants that have to be deleted first.
+pub fn room_for(arriving: Size, held: [Held], now: Moment) -> List<Int> {
+  expired = bookings.make_room(held, arriving, now) else fail error.conflict(
+    "A badge can have {bookings.max_per_zone} grants for one zone.",
+    code: "too_many_grants",
+  )
+
+  expired.map(grant => grant.id)
+}
+
+fn delete_grant(admin: Admin, edit tx: Tx, id: Code, grant_id: Int) {
+  grants = access.grants_to_change(admin, access.badge(id))
+  tx.must_change("delete from {grants} where id = {grant_id}")
+}
