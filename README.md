@@ -107,11 +107,11 @@ The proofs are about calls that return, and none can see what a SQL statement do
 - `not_started` names the upcoming grant that starts first, and `expired` the one that ended last, each with its own date.
 - If the rules were read oldest first, it names the oldest revocation or grant that the table says, including in a tie.
 
-**Proved of a booking,** for any grants that were read for its badge and zone (src/bookings.stet):
+**Proved of a booking,** for any grants that were read for its badge and zone (src/grant_checks.stet):
 - The check for overlaps finds one exactly when the dates share a moment with a grant on the same schedule, and the one that it finds is the oldest such grant.
 - At the limit of 20, each new grant replaces one expired grant, and those that ended first go first. Below the limit, none is replaced. The limit refuses a grant only if too few have expired.
 
-**Proved of a transfer that passes its checks,** for any grants that were read for the two badges (src/badges.stet):
+**Proved of a transfer that passes its checks,** for any grants that were read for the two badges (src/grant_checks.stet):
 - No grant that moves overlaps one that the other badge has with the same zone and schedule.
 - Each grant that's chosen to make room is the other badge's, has expired, and is for a zone where that badge gets one.
 

@@ -7,7 +7,7 @@ import server/row
 import server/verbs { Verbs }
 import ./access { Admin }
 import ./badges { Added, GrantRow, grant_rows, locked_badge }
-import ./bookings { Held }
+import ./grant_checks { Held, refuse_overlap, room_for }
 import ./dates { Period }
 import ./names { Code }
 import ./schedules { SavedSchedule }
@@ -41,8 +41,9 @@ fn add_grant(admin: Admin, edit tx: Tx, id: Code, new: NewGrant) -> Created<Adde
 
   grants = access.grants_to_change(admin, badge)
   held = tx.all<Held>("select * from {grants} where zone = {new.zone} order by id")
-  refuse_overlap(held, schedule, period)
-  for expired in room_for(1, held, Clock.now()) {
+  now = Clock.now()
+  refuse_overlap(held, schedule, period, now)
+  for expired in room_for(1, held, now) {
     tx.must_change("delete from {grants} where id = {expired}")
   }
 
@@ -69,7 +70,7 @@ fn change_dates(admin: Admin, edit tx: Tx, id: Code, grant_id: Int, new: NewDate
 
   grants = access.grants_to_change(admin, badge)
   others = tx.all<Held>("select * from {grants} where zone = {grant.zone} and id <> {grant_id}")
-  refuse_overlap(others, grant.schedule, period)
+  refuse_overlap(others, grant.schedule, period, Clock.now())
   tx.must_change("""
     update {grants} set valid_from = {period.from}, valid_until = {period.until} where id = {grant_id}
     """)
@@ -83,24 +84,6 @@ fn checked_date(field: Str, text: Str?, time_zone: Str) -> Moment? {
 
 fn checked_period(from: Moment?, until: Moment?) -> Period {
   error.check_field("until", Period.between(from, until), "must be later than from")
-}
-
-fn refuse_overlap(held: [Held], schedule: Text?, period: Period) {
-  other = bookings.oldest_overlap(held, schedule, period) else return
-  fail error.conflict(
-    "It overlaps grant {other.id}, which is {other.period.state_at(Clock.now())}.",
-    code: "granted",
-  )
-}
-
-// Returns the ids of the grants that have to be deleted first.
-pub fn room_for(arriving: Size, held: [Held], now: Moment) -> List<Int> {
-  expired = bookings.make_room(held, arriving, now) else fail error.conflict(
-    "A badge can have {bookings.max_per_zone} grants for one zone.",
-    code: "too_many_grants",
-  )
-
-  expired.map(grant => grant.id)
 }
 
 fn delete_grant(admin: Admin, edit tx: Tx, id: Code, grant_id: Int) {
