@@ -10,7 +10,7 @@ import server/tables
 import server/verbs
 import ./changes { Change }
 import ./database { accounts }
-import ./filling { BadgeId, GrantOfBadge, RevocationOfBadge }
+import ./filling { BadgeId, GrantToCache, RevocationToCache }
 import ./names { Code }
 import ./schedules { SavedSchedule }
 import ./zones { Zone }
@@ -175,11 +175,11 @@ pub fn badges_to_cache() -> sql.Rows<BadgeId> {
   Badges.whole().any_owner_read("require_writable()")
 }
 
-pub fn grants_to_cache() -> sql.Rows<GrantOfBadge> {
+pub fn grants_to_cache() -> sql.Rows<GrantToCache> {
   Grants.whole().any_owner_read("require_writable()")
 }
 
-pub fn revocations_to_cache() -> sql.Rows<RevocationOfBadge> {
+pub fn revocations_to_cache() -> sql.Rows<RevocationToCache> {
   Revocations.whole().any_owner_read("require_writable()")
 }
 

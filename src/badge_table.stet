@@ -6,9 +6,7 @@ import leb128
 import xxh
 import ./clearance { Revocation }
 import ./dates { Period }
-
-// A grant as it's saved, which only names its schedule.
-pub data SavedGrant { id: Int, zone: Text, schedule: Text?, period: Period }
+import ./saved_grant { SavedGrant }
 
 // One badge's rows. `revocation` is its oldest, and `grants` has the oldest first.
 pub data BadgeRules { is_registered: Bool, revocation: Revocation?, grants: List<SavedGrant> }

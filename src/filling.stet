@@ -4,12 +4,12 @@ import runtime
 import sql { Row }
 import tasks
 import ./access
-import ./badge_table { BadgeRules, SavedGrant }
+import ./badge_table { BadgeRules }
 import ./changes { Kind }
 import ./clearance { Revocation }
-import ./dates { Period }
 import ./freshness { Cache, cache_changed }
 import ./rule_cache { Saved }
+import ./saved_grant { SavedGrant }
 import ./schedules { SavedSchedule }
 import ./writable
 import ./zones { Zone }
@@ -189,8 +189,8 @@ fn read_schedules(ids: [Text]) -> List<(Text, Saved)> {
 }
 
 pub data BadgeId is Row { id: Text }
-pub data GrantOfBadge is Row { badge: Text, id: Int, zone: Text, schedule: Text?, period: Period }
-pub data RevocationOfBadge is Row { badge: Text, id: Int, note: Text }
+pub data GrantToCache is Row { badge: Text, grant: SavedGrant }
+pub data RevocationToCache is Row { badge: Text, revocation: Revocation }
 
 fn read_badges(ids: [Text]) -> List<(Text, Saved)> {
   var by_id =
@@ -199,22 +199,17 @@ fn read_badges(ids: [Text]) -> List<(Text, Saved)> {
     by_id[id].is_registered = true
   }
 
-  for row in writable.all<RevocationOfBadge>("""
+  for row in writable.all<RevocationToCache>("""
     select distinct on (badge) * from {access.revocations_to_cache()}
     where badge = any({ids}) order by badge, id
     """) {
-    by_id[row.badge].revocation = Revocation { id: row.id, note: row.note }
+    by_id[row.badge].revocation = row.revocation
   }
 
-  for row in writable.all<GrantOfBadge>(
+  for row in writable.all<GrantToCache>(
     "select * from {access.grants_to_cache()} where badge = any({ids}) order by id"
   ) {
-    by_id[row.badge].grants.push(SavedGrant {
-      id: row.id,
-      zone: row.zone,
-      schedule: row.schedule,
-      period: row.period,
-    })
+    by_id[row.badge].grants.push(row.grant)
   }
 
   by_id.map((id, rules) => (id, Saved.badge(rules)))

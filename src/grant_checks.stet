@@ -1,13 +1,8 @@
 // Decides whether a badge can be given more grants, by a booking, new dates or a transfer. None may
 // overlap one that it holds, and each zone has a limit.
 import error
-import sql { Row }
 import ./dates { Period }
-
-pub data Held is Row { id: Int, schedule: Text?, period: Period }
-
-// This has to have every column but the badge, since a grant is moved by saving it again.
-pub data WholeGrant is Row { zone: Text, grant: Held }
+import ./saved_grant { SavedGrant }
 
 // ## Overlaps
 // Here and under the limit, `held` is what one badge holds for one zone.
@@ -15,7 +10,7 @@ pub data WholeGrant is Row { zone: Text, grant: Held }
 // Fails with 409 if a grant with this schedule and these dates would overlap one that's held. A
 // transfer gives the grant's id as `moving`, so that the refusal can name it.
 pub fn refuse_overlap(
-  held: [Held],
+  held: [SavedGrant],
   schedule: Text?,
   period: Period,
   now: Moment,
@@ -36,7 +31,7 @@ pub fn refuse_overlap(
 }
 
 // Returns the oldest of the grants that one with this schedule and these dates would overlap.
-fn oldest_overlap(held: [Held], schedule: Text?, period: Period) -> Held? {
+fn oldest_overlap(held: [SavedGrant], schedule: Text?, period: Period) -> SavedGrant? {
   // A grant that's accepted is never current together with another that has its schedule.
   claim if result is none {
     every other in held {
@@ -60,7 +55,7 @@ fn oldest_overlap(held: [Held], schedule: Text?, period: Period) -> Held? {
 }
 
 // It has that schedule, and neither ends before the period nor starts after.
-spec fn is_in_the_way(other: Held, schedule: Text?, period: Period) -> Bool {
+spec fn is_in_the_way(other: SavedGrant, schedule: Text?, period: Period) -> Bool {
   other.schedule == schedule
     and not ends_by_start(other.period, period)
     and not ends_by_start(period, other.period)
@@ -77,7 +72,7 @@ const max_per_zone = 20
 
 // Returns the ids of the grants that have to be deleted first, or fails with 409 if there's no
 // room.
-pub fn room_for(arriving: Size, held: [Held], now: Moment) -> List<Int> {
+pub fn room_for(arriving: Size, held: [SavedGrant], now: Moment) -> List<Int> {
   expired = make_room(held, arriving, now) else fail error.conflict(
     "A badge can have {max_per_zone} grants for one zone.",
     code: "too_many_grants",
@@ -88,7 +83,7 @@ pub fn room_for(arriving: Size, held: [Held], now: Moment) -> List<Int> {
 
 // Returns the grants that are deleted to make room for `arriving` more, or none if too few have
 // expired. `held` has its oldest first.
-fn make_room(held: [Held], arriving: Size, now: Moment) -> List<Held>? {
+fn make_room(held: [SavedGrant], arriving: Size, now: Moment) -> List<SavedGrant>? {
   // No visit that's under way or still to come is lost, and none that's kept ended earlier.
   claim if result is some(deleted) {
     every grant in deleted { held.has(grant) and dates.has_ended(grant.period, now) }
@@ -135,16 +130,16 @@ spec fn ends_earlier(one: Period, other: Period) -> Bool {
 
 // Applies the limit at each zone, and then refuses the first grant that would overlap. Returns the
 // ids of the held grants that have to be deleted to make room.
-pub fn check_transfer(moving: [WholeGrant], held: [WholeGrant], now: Moment) -> List<Int> {
+pub fn check_transfer(moving: [SavedGrant], held: [SavedGrant], now: Moment) -> List<Int> {
   // No grant that moves is ever current together with a held one that has its zone and schedule.
   claim if succeeds {
-    every row in moving {
+    every grant in moving {
       every other in held {
         every at: Moment {
-          not (other.zone == row.zone
-            and other.grant.schedule == row.grant.schedule
-            and dates.is_current(other.grant.period, at)
-            and dates.is_current(row.grant.period, at))
+          not (other.zone == grant.zone
+            and other.schedule == grant.schedule
+            and dates.is_current(other.period, at)
+            and dates.is_current(grant.period, at))
         }
       }
     }
@@ -155,40 +150,26 @@ pub fn check_transfer(moving: [WholeGrant], held: [WholeGrant], now: Moment) -> 
     every id in result { is_replaceable(id, moving, held, now) }
   }
 
-  var held_at = Map<Text, List<Held>>()
-  for i, row in held {
-    invariant every done in held[..i] {
-      held_at.get(done.zone) is some(grants) and grants.has(done.grant)
-    }
-
-    invariant every zone_id, grants in held_at {
-      every grant in grants {
-        any other in held { other.zone == zone_id and other.grant == grant }
-      }
-    }
-
-    held_at.get_or_insert(row.zone, []).push(row.grant)
-  }
-
+  held_at = held.group_by(grant => grant.zone)
   var replaced = List<Int>()
-  for zone_id, arriving in moving.group_by(row => row.zone) {
+  for zone_id, arriving in moving.group_by(grant => grant.zone) {
     invariant every id in replaced { is_replaceable(id, moving, held, now) }
 
     replaced += room_for(arriving.size, held_at.get(zone_id) else [], now)
   }
 
-  for row in moving {
-    others = held_at.get(row.zone) else continue
-    refuse_overlap(others, row.grant.schedule, row.grant.period, now, moving: row.grant.id)
+  for grant in moving {
+    others = held_at.get(grant.zone) else continue
+    refuse_overlap(others, grant.schedule, grant.period, now, moving: grant.id)
   }
 
   replaced
 }
 
-spec fn is_replaceable(id: Int, moving: [WholeGrant], held: [WholeGrant], now: Moment) -> Bool {
+spec fn is_replaceable(id: Int, moving: [SavedGrant], held: [SavedGrant], now: Moment) -> Bool {
   any other in held {
-    other.grant.id == id
-      and dates.has_ended(other.grant.period, now)
-      and any row in moving { row.zone == other.zone }
+    other.id == id
+      and dates.has_ended(other.period, now)
+      and any grant in moving { grant.zone == other.zone }
   }
 }

@@ -3,15 +3,16 @@ import ./dates { utc }
 fn noon_on(day: Int) -> Moment { utc("2027-03-01T12:00:00Z") + 24h * (day - 1) }
 
 // The grants' ids count from 1, and each ends at noon on its day, if it has one.
-fn ending_on(days: [Int?]) -> List<Held> {
-  List.filled_by(days.size, i => Held {
+fn ending_on(days: [Int?]) -> List<SavedGrant> {
+  List.filled_by(days.size, i => SavedGrant {
     id: i + 1,
+    zone: "lobby",
     schedule: none,
     period: Period { from: none, until: days[i].map(day => noon_on(day)) },
   })
 }
 
-fn deleted_ids(held: [Held], arriving: Size) -> List<Int>? {
+fn deleted_ids(held: [SavedGrant], arriving: Size) -> List<Int>? {
   (try make_room(held, arriving, noon_on(3))).map(grant => grant.id)
 }
 

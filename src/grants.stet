@@ -7,9 +7,10 @@ import server/row
 import server/verbs { Verbs }
 import ./access { Admin }
 import ./badges { Added, GrantRow, grant_rows, locked_badge }
-import ./grant_checks { Held, refuse_overlap, room_for }
+import ./grant_checks { refuse_overlap, room_for }
 import ./dates { Period }
 import ./names { Code }
+import ./saved_grant { SavedGrant }
 import ./schedules { SavedSchedule }
 import ./zones { Zone }
 
@@ -40,7 +41,7 @@ fn add_grant(admin: Admin, edit tx: Tx, id: Code, new: NewGrant) -> Created<Adde
   )
 
   grants = access.grants_to_change(admin, badge)
-  held = tx.all<Held>("select * from {grants} where zone = {new.zone} order by id")
+  held = tx.all<SavedGrant>("select * from {grants} where zone = {new.zone} order by id")
   now = Clock.now()
   refuse_overlap(held, schedule, period, now)
   for expired in room_for(1, held, now) {
@@ -69,7 +70,8 @@ fn change_dates(admin: Admin, edit tx: Tx, id: Code, grant_id: Int, new: NewDate
   }
 
   grants = access.grants_to_change(admin, badge)
-  others = tx.all<Held>("select * from {grants} where zone = {grant.zone} and id <> {grant_id}")
+  others =
+    tx.all<SavedGrant>("select * from {grants} where zone = {grant.zone} and id <> {grant_id}")
   refuse_overlap(others, grant.schedule, period, Clock.now())
   tx.must_change("""
     update {grants} set valid_from = {period.from}, valid_until = {period.until} where id = {grant_id}

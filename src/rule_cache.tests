@@ -1,6 +1,6 @@
-import ./badge_table { SavedGrant }
 import ./clearance { Revocation, plain_answer }
 import ./dates { Period, State, unbounded }
+import ./saved_grant { SavedGrant }
 import ./week { window }
 
 // The plain version: a database in memory, with the scan as it was before there was a RuleCache.

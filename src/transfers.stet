@@ -6,8 +6,9 @@ import server/http
 import server/verbs { Verbs }
 import ./access { Admin }
 import ./badges { find_badge, locked_badge, registered_badge }
-import ./grant_checks { WholeGrant, check_transfer }
+import ./grant_checks { check_transfer }
 import ./names { Code }
+import ./saved_grant { SavedGrant }
 
 pub fn add_routes(edit router: http.Router<Text>) {
   router.change("POST /badges/:id/transfer", transfer)
@@ -30,13 +31,13 @@ fn transfer(admin: Admin, edit tx: Tx, id: Code, asked: Transfer) -> Transferred
   for badge in [id, to].sorted() { _ = locked_badge(admin, edit tx, badge) }
 
   now = Clock.now()
-  var moving = tx.all<WholeGrant>("select * from {source} order by id")
-  moving.retain(row => row.grant.period.state_at(now) is not :expired)
-  replaced = check_transfer(moving, tx.all<WholeGrant>("select * from {target} order by id"), now)
+  var moving = tx.all<SavedGrant>("select * from {source} order by id")
+  moving.retain(grant => grant.period.state_at(now) is not :expired)
+  replaced = check_transfer(moving, tx.all<SavedGrant>("select * from {target} order by id"), now)
 
   // A statement reaches only one badge's rows, so an update couldn't move them.
   tx.execute("delete from {target} where id = any({replaced})")
-  tx.execute("delete from {source} where id = any({moving.map(row => row.grant.id)})")
+  tx.execute("delete from {source} where id = any({moving.map(grant => grant.id)})")
   Transferred { moved: tx.insert_all(target, moving) }
 }
 

@@ -120,7 +120,7 @@ test "a moved grant keeps every column but its badge" {
     expect outcome(try_transfer(admin, "A1", "A2")) == "moved 1"
     expect saved_grants() == expected
 
-    // A new column needs a value above, and a field in `WholeGrant`.
+    // A new column needs a value above, and a field in `SavedGrant`.
     expect expected[0].size == 6
   })
 }
