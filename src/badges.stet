@@ -2,15 +2,13 @@
 import error
 import json { Json }
 import sql { Row }
-import zone
 import server/db { Page, Tx }
 import server/http
 import server/verbs { Verbs }
 import ./access { Admin }
 import ./database { Paging }
-import ./dates { Period, State }
+import ./grant_lists { ShownForBadge }
 import ./names { Code, Label }
-import ./zones
 
 pub fn add_routes(edit router: http.Router<Text>) {
   router.read("GET /badges", list_badges)
@@ -25,24 +23,12 @@ fn list_badges(admin: Admin, paging: Paging) -> Page<Listed> {
   db.page<Listed>(access.all_badges(admin), "id", paging.page())
 }
 
-pub data GrantRow is Row { id: Int, zone: Text, time_zone: Text, schedule: Text?, period: Period }
-
-pub fn grant_rows(badge: access.Badge) -> sql.Rows<GrantRow> {
-  """
-    select g.id, g.zone, z.time_zone, g.schedule, g.valid_from, g.valid_until
-    from {access.grants(badge)} g join {access.zones()} z on z.id = g.zone
-    """
-}
-
-data ShownGrant { id: Int, zone: Text, schedule: Text?, from: Text?, until: Text?, state: State }
-ShownGrant is Json { writes_null = true }
-
 data RevocationRow is Json, Row { id: Int, note: Text, created_at: Moment }
 
 data BadgeWithRules is Json {
   id: Text,
   holder: Text,
-  grants: List<ShownGrant>,
+  grants: List<ShownForBadge>,
   revocations: List<RevocationRow>,
 }
 
@@ -52,29 +38,9 @@ fn show_badge(_: Admin, edit tx: Tx, id: Code) -> BadgeWithRules {
   BadgeWithRules {
     id: found.id,
     holder: found.holder,
-    grants: shown_grants(edit tx, badge),
+    grants: grant_lists.for_badge(edit tx, badge),
     revocations: tx.all<RevocationRow>("select * from {access.revocations(badge)} order by id"),
   }
-}
-
-fn shown_grants(edit tx: Tx, badge: access.Badge) -> List<ShownGrant> {
-  rows = tx.all<GrantRow>("select * from {grant_rows(badge)} g order by id")
-
-  // A badge can have thousands of dates, so each time zone is loaded once.
-  var clocks = Map<Text, zone.Zone>()
-  now = Clock.now()
-  rows.map(row => ShownGrant {
-    id: row.id,
-    zone: row.zone,
-    schedule: row.schedule,
-    from: row.period.from.map(date => written(date, row.time_zone, edit clocks)),
-    until: row.period.until.map(date => written(date, row.time_zone, edit clocks)),
-    state: row.period.state_at(now),
-  })
-}
-
-fn written(date: Moment, time_zone: Str, edit clocks: Map<Text, zone.Zone>) -> Text {
-  dates.written(date, clocks.get_or_insert_by(time_zone, () => zones.clock_of(time_zone)))
 }
 
 data NewBadge is Json { holder: Label }

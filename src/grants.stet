@@ -1,12 +1,13 @@
 // The routes that book a grant, change its dates and delete it.
 import error
 import json { Json }
+import sql { Row }
 import server/db { Tx }
 import server/http { Created }
 import server/row
 import server/verbs { Verbs }
 import ./access { Admin }
-import ./badges { Added, GrantRow, grant_rows, locked_badge }
+import ./badges { Added, locked_badge }
 import ./grant_checks { refuse_overlap, room_for }
 import ./dates { Period }
 import ./names { Code }
@@ -54,15 +55,25 @@ fn add_grant(admin: Admin, edit tx: Tx, id: Code, new: NewGrant) -> Created<Adde
     """)))
 }
 
+// A grant's dates are read and written by the clock at its door.
+pub data GrantWithTimeZone is Row { grant: SavedGrant, time_zone: Text }
+
+pub fn with_time_zones(badge: access.Badge) -> sql.Rows<GrantWithTimeZone> {
+  """
+    select g.id, g.zone, z.time_zone, g.schedule, g.valid_from, g.valid_until
+    from {access.grants(badge)} g join {access.zones()} z on z.id = g.zone
+    """
+}
+
 // A field that's missing stays as it is, and null removes that bound.
 data NewDates is Json { from: Text??, until: Text?? }
 
 fn change_dates(admin: Admin, edit tx: Tx, id: Code, grant_id: Int, new: NewDates) {
   badge = locked_badge(admin, edit tx, id)
-  grant = error.found(tx.find<GrantRow>(grant_rows(badge), grant_id))
-  from = new.from.map(text => checked_date("from", text, grant.time_zone)) else grant.period.from
-  until =
-    new.until.map(text => checked_date("until", text, grant.time_zone)) else grant.period.until
+  GrantWithTimeZone { grant, time_zone } =
+    error.found(tx.find<GrantWithTimeZone>(with_time_zones(badge), grant_id))
+  from = new.from.map(text => checked_date("from", text, time_zone)) else grant.period.from
+  until = new.until.map(text => checked_date("until", text, time_zone)) else grant.period.until
   period = if new.until is none {
     error.check_field("from", Period.between(from, until), "must be earlier than until")
   } else {

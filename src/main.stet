@@ -19,6 +19,7 @@ import ./badges
 import ./database
 import ./filling
 import ./freshness { Cache, LogReads, Reads }
+import ./grant_lists
 import ./grants
 import ./revocations
 import ./rule_cache { RuleCache }
@@ -60,6 +61,7 @@ fn add_routes(edit router: http.Router<Text>, read_log: concurrent fn()) {
   schedules.add_routes(edit router)
   badges.add_routes(edit router)
   grants.add_routes(edit router)
+  grant_lists.add_routes(edit router)
   transfers.add_routes(edit router)
   revocations.add_routes(edit router)
   tablets.add_routes(edit router)
