@@ -1,11 +1,9 @@
-import server/scenarios { anonymous, checkpoint, count_writes_containing }
+import server/scenarios { anonymous, checkpoint }
 import server/two_worlds
-import ./admins { chief }
-import ./badges { register, try_grant, try_transfer }
-import ./main { with_server }
-import ./schedules { try_schedule }
-import ./tablets { new_tablet, try_tablet }
-import ./zones { set_zone }
+import ./helpers {
+  chief, new_tablet, register, set_zone, try_grant, try_schedule, try_tablet, try_transfer,
+  with_server,
+}
 
 with scenarios
 

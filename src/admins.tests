@@ -1,21 +1,14 @@
-import json
 import sql
 import tasks
-import server/scenarios { Reply, TestClient, anonymous, as_user }
+import server/scenarios { TestClient, as_user }
 import server/test_db
-import ./changes { edit_by_hand }
-import ./main { chief_settings, with_server }
-import ./tablets { new_tablet }
+import ./helpers {
+  chief, chief_settings, edit_by_hand, log_in_as, login, new_admin, new_tablet, try_password,
+  with_server,
+}
+import ./main
 
 with scenarios
-
-fn login(name: Str, password: Str) -> Text {
-  json.object().put("name", name).put("password", password).finish()
-}
-
-fn try_password(name: Str, password: Str) -> Reply {
-  anonymous().post("/login", login(name, password))
-}
 
 test "the chief logs in with the password from the settings" {
   with_server(() => {
@@ -23,18 +16,6 @@ test "the chief logs in with the password from the settings" {
     expect try_password("chief", "a wrong guess").status() == 401
     expect try_password("nobody", "chief's password").status() == 401
   })
-}
-
-fn log_in_as(name: Str, password: Str) -> TestClient {
-  as_user(name).with_login(try_password(name, password))
-}
-
-pub fn chief() -> TestClient { log_in_as("chief", "chief's password") }
-
-// Returns the new administrator's id, and a client who is logged in as them.
-pub fn new_admin(name: Str) -> (Text, TestClient) {
-  id = chief().post("/admins", login(name, "{name}'s password")).text_at("id")
-  (id, log_in_as(name, "{name}'s password"))
 }
 
 test "only the chief adds and removes administrators" {

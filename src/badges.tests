@@ -1,44 +1,10 @@
-import json { Json }
 import tasks
-import server/scenarios { Reply, TestClient }
-import ./admins { chief }
-import ./main { with_server }
-import ./schedules { set_schedule }
-import ./zones { set_zone }
+import server/scenarios { TestClient }
+import ./helpers {
+  chief, grant, register, revoke_badge, set_schedule, set_zone, try_grant, with_server,
+}
 
 with scenarios
-
-pub fn register(admin: TestClient, badge: Str) {
-  expect admin.put("/badges/{badge}", `{"holder":"Ada"}`).status() == 204
-}
-
-// A null schedule is sent, and a missing date isn't.
-data Booking is Json { zone: Text, schedule: Text??, from: Text?, until: Text? }
-
-pub fn try_grant(
-  admin: TestClient,
-  badge: Str,
-  zone: Str,
-  schedule: Str? = none,
-  from: Str? = none,
-  until: Str? = none,
-) -> Reply {
-  body = Booking { zone, schedule: some(schedule), from, until }
-  admin.post("/badges/{badge}/grants", json.encode(body))
-}
-
-// These two return the new rule's id.
-pub fn grant(admin: TestClient, badge: Str, zone: Str, schedule: Str? = none) -> Int {
-  try_grant(admin, badge, zone, schedule).int_at("id")
-}
-
-pub fn revoke_badge(admin: TestClient, badge: Str) -> Int {
-  admin.post("/badges/{badge}/revocations", `{"note":"lost"}`).int_at("id")
-}
-
-pub fn try_transfer(admin: TestClient, from: Str, to: Str) -> Reply {
-  admin.post("/badges/{from}/transfer", json.object().put("to", to).finish())
-}
 
 // Runs a scene in which there's a zone "lobby", a schedule "nights" and a badge "b1".
 fn with_badge(scene: fn(TestClient)) {

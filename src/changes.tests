@@ -5,13 +5,11 @@ import server/db
 import server/row
 import server/scenarios { wait }
 import server/test_db
-import ./admins { chief }
-import ./badges { grant, register, revoke_badge }
-import ./main { with_server }
-import ./schedules { set_schedule }
-import ./tablets { new_tablet }
-import ./zones { set_zone }
 import ./database
+import ./helpers {
+  chief, edit_by_hand, grant, new_tablet, register, revoke_badge, set_schedule, set_zone,
+  with_server,
+}
 
 with scenarios
 
@@ -24,10 +22,6 @@ fn logged_by(act: fn()) -> List<Text> {
   before = logged_after(0).first()?.number else 0
   act()
   logged_after(before).map(change => "{change.kind.name} {change.id}")
-}
-
-pub fn edit_by_hand(statement: sql.Statement) {
-  with db.Pool = db.new_pool(), db.Db = test_db.of_scene() { _ = db.execute(statement) }
 }
 
 test "each change is logged under what it changed" {

@@ -1,14 +1,10 @@
 import server/db
 import server/scenarios { wait }
 import server/test_db
-import ./admins { chief }
-import ./badges { grant, register }
-import ./changes { edit_by_hand }
 import ./clearance { DecidingRule }
 import ./freshness { LogReads, Reads }
-import ./main { with_server }
+import ./helpers { chief, edit_by_hand, register, set_zone, with_server }
 import ./rule_cache { RuleCache }
-import ./zones { set_zone }
 
 // These tests fill a cache of their own, from the scene's database.
 with scenarios, Cache = RuleCache.new(Clock.monotonic()), Reads = LogReads.new()

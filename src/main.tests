@@ -1,24 +1,15 @@
-// A scene runs the real server beside an empty database, on a simulated network and clock. The
-// clock starts on Monday 2027-03-01, just after 09:00 UTC.
 import json { Json }
 import sql
 import zone
 import server/db { Schema }
 import server/scenarios { Reply, TestClient }
 import server/test_db
-import ./admins { chief }
-import ./badges { register, revoke_badge, try_grant, try_transfer }
 import ./dates { clock_of, utc }
-import ./schedules { set_schedule }
-import ./tablets { new_tablet }
-import ./week { Day, window }
-import ./zones { set_zone }
-
-pub const chief_settings: [Str] = ["ADMIN_NAME=chief", "ADMIN_PASSWORD=chief's password"]
-
-pub fn with_server(scene: fn()) {
-  test_db.run(main, database.Migrations.steps, settings: chief_settings, scene)
+import ./helpers {
+  chief, chief_settings, grant, new_tablet, register, revoke_badge, set_clock, set_schedule,
+  set_zone, try_grant, try_transfer, with_server,
 }
+import ./week { Day, window }
 
 test "a grant from before there were dates has no bounds, and keeps its answers" with scenarios {
   inserts: [Sql] = [

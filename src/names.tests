@@ -1,6 +1,6 @@
 import json
 import server/scenarios
-import ./visits { expect_bad, in_berlin }
+import ./helpers { expect_bad, in_berlin }
 
 with scenarios
 

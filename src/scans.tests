@@ -3,15 +3,11 @@ import time
 import server/db
 import server/scenarios { TestClient, anonymous, served_routes, wait }
 import server/test_db
-import ./admins { chief, new_admin }
-import ./badges { grant, register, revoke_badge }
-import ./changes { edit_by_hand }
-import ./main { with_server }
-import ./schedules { set_schedule }
-import ./tablets { new_tablet }
-import ./visits { expect_bad }
+import ./helpers {
+  chief, decided_by, decided_twice, edit_by_hand, expect_bad, grant, new_admin, new_tablet,
+  register, revoke_badge, set_schedule, set_zone, with_server,
+}
 import ./week { window }
-import ./zones { set_zone }
 
 with scenarios
 
@@ -23,23 +19,6 @@ fn at_the_door(scene: fn(TestClient, TestClient)) {
     register(admin, "b1")
     scene(admin, new_tablet(admin).1)
   })
-}
-
-// Returns the kind of rule that decides a scan.
-fn decided_by(tablet: TestClient, badge: Str = "b1", zone: Str = "lobby") -> Text {
-  reply = tablet.get("/clearance?badge={badge}&zone={zone}")
-  kind = reply.text_at("rule.kind")
-  expect reply.json_at("allowed") == "{kind == "grant"}"
-  kind
-}
-
-// Like `decided_by`, but scans again once the cache has been filled, and expects the same answer.
-pub fn decided_twice(tablet: TestClient, badge: Str = "b1", zone: Str = "lobby") -> Text {
-  path = "/clearance?badge={badge}&zone={zone}"
-  first = tablet.get(path).body
-  wait(2s)
-  expect tablet.get(path).body == first
-  decided_by(tablet, badge, zone)
 }
 
 fn wait_until(utc: Str) {

@@ -1,17 +1,8 @@
-import server/scenarios { Reply, TestClient }
-import ./admins { chief }
-import ./main { with_server }
+import server/scenarios
+import ./helpers { chief, set_schedule, try_schedule, with_server }
 import ./week { window }
 
 with scenarios
-
-pub fn try_schedule(admin: TestClient, id: Str, windows: [Window]) -> Reply {
-  admin.put("/schedules/{id}", json.object().put("windows", windows).finish())
-}
-
-pub fn set_schedule(admin: TestClient, id: Str, windows: [Window]) {
-  expect try_schedule(admin, id, windows).status() == 204
-}
 
 test "a schedule is added, replaced and deleted" {
   with_server(() => {

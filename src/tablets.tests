@@ -1,20 +1,8 @@
-import server/scenarios { Reply, TestClient, as_user }
+import server/scenarios
 import server/test_db
-import ./admins { chief }
-import ./main { with_server }
+import ./helpers { chief, new_tablet, try_tablet, with_server }
 
 with scenarios
-
-pub fn try_tablet(admin: TestClient, password: Str) -> Reply {
-  admin.post("/tablets", json.object().put("name", "front door").put("password", password).finish())
-}
-
-// Returns the new tablet's id, and a client that has its key.
-pub fn new_tablet(admin: TestClient) -> (Int, TestClient) {
-  added = try_tablet(admin, "{admin.name}'s password")
-  client = as_user("tablet").with_header("authorization", "Bearer {added.text_at("key")}")
-  (added.int_at("id"), client)
-}
 
 test "a key takes the administrator's password, and is shown once" {
   with_server(() => {

@@ -2,12 +2,10 @@
 import tasks
 import server/scenarios { Reply, TestClient }
 import server/test_db
-import ./admins { chief }
-import ./badges { grant, register, revoke_badge, try_grant, try_transfer }
-import ./changes { edit_by_hand }
-import ./scans { decided_twice }
-import ./visits { expect_bad, in_berlin, listed, set_clock }
-import ./zones { set_zone }
+import ./helpers {
+  chief, decided_twice, edit_by_hand, expect_bad, grant, in_berlin, listed, register, revoke_badge,
+  set_clock, set_zone, try_grant, try_transfer,
+}
 
 with scenarios
 

@@ -3,36 +3,13 @@ import error
 import json
 import sql
 import tasks
-import server/scenarios { Reply, TestClient, move_clock, wait }
-import ./admins { chief }
-import ./badges { register, revoke_badge, try_grant }
-import ./changes { edit_by_hand }
-import ./dates { clock_of }
-import ./main { with_server }
-import ./scans { decided_twice }
-import ./schedules { set_schedule }
-import ./tablets { new_tablet }
-import ./week { window }
-import ./zones { set_zone }
+import server/scenarios { Reply, TestClient }
+import ./helpers {
+  chief, decided_twice, edit_by_hand, expect_bad, in_berlin, listed, register, revoke_badge,
+  set_clock, set_zone, try_grant,
+}
 
 with scenarios
-
-// Runs a scene with an administrator and a tablet. The zone "lobby" is in Berlin, the schedule
-// "nights" is Monday to Friday from 22:00 to 06:00, and the badge "b1" exists.
-pub fn in_berlin(scene: fn(TestClient, TestClient)) {
-  with_server(() => {
-    admin = chief()
-    set_zone(admin, "lobby", "Europe/Berlin")
-    set_schedule(admin, "nights", [window([:mon, :tue, :wed, :thu, :fri], "22:00", "06:00")])
-    register(admin, "b1")
-    scene(admin, new_tablet(admin).1)
-  })
-}
-
-// The cache's lifetime goes by another clock, so it's kept. An administrator's session may end.
-pub fn set_clock(date: Str) {
-  move_clock(dates.read(date, clock_of("Europe/Berlin")) - Clock.now())
-}
 
 fn scan_at(date: Str, tablet: TestClient, zone: Str = "lobby") -> Reply {
   set_clock(date)
@@ -85,10 +62,6 @@ test "a grant with dates and a schedule needs both, even in the middle of a wind
       expect kind_at("2027-03-{date}", tablet) == expected
     }
   })
-}
-
-pub fn expect_bad(field: Str, reply: Reply) {
-  expect reply.status() == 400 and reply.text_at("field") == field
 }
 
 test "a bad date is refused by its field's name, and so is an end that isn't after the start" {
@@ -395,10 +368,6 @@ test "a new start and a new end that are sent at once are both kept" {
 }
 
 // ## Reviewing
-
-pub fn listed(page: Reply, field: Str) -> List<Text> {
-  List.filled_by(page.int_at("items.size"), i => page.text_at("items.{i}.{field}"))
-}
 
 test "a zone's grants are listed oldest first, and by state" {
   in_berlin((admin, tablet) => {

@@ -1,14 +1,7 @@
-import json
-import server/scenarios { TestClient }
-import ./admins { chief }
-import ./main { with_server }
+import server/scenarios
+import ./helpers { chief, set_zone, with_server }
 
 with scenarios
-
-pub fn set_zone(admin: TestClient, id: Str, time_zone: Str = "UTC") {
-  body = json.object().put("time_zone", time_zone).finish()
-  expect admin.put("/zones/{id}", body).status() == 204
-}
 
 test "a zone is added, changed and deleted" {
   with_server(() => {

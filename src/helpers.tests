@@ -1,0 +1,151 @@
+// What the tests of the whole server share. Each of those is a scene, which runs the real server
+// beside an empty database, on a simulated network and clock. The clock starts on Monday
+// 2027-03-01, just after 09:00 UTC.
+import json { Json }
+import sql
+import server/db { Schema }
+import server/scenarios { Reply, TestClient, anonymous, as_user, move_clock, wait }
+import server/test_db
+import ./database
+import ./dates { clock_of }
+import ./main
+import ./week { Window, window }
+
+// ## Scenes
+
+pub const chief_settings: [Str] = ["ADMIN_NAME=chief", "ADMIN_PASSWORD=chief's password"]
+
+pub fn with_server(scene: fn()) {
+  test_db.run(main.main, database.Migrations.steps, settings: chief_settings, scene)
+}
+
+// Runs a scene with an administrator and a tablet. The zone "lobby" is in Berlin, the schedule
+// "nights" is Monday to Friday from 22:00 to 06:00, and the badge "b1" exists.
+pub fn in_berlin(scene: fn(TestClient, TestClient)) {
+  with_server(() => {
+    admin = chief()
+    set_zone(admin, "lobby", "Europe/Berlin")
+    set_schedule(admin, "nights", [window([:mon, :tue, :wed, :thu, :fri], "22:00", "06:00")])
+    register(admin, "b1")
+    scene(admin, new_tablet(admin).1)
+  })
+}
+
+// The cache's lifetime goes by another clock, so it's kept. An administrator's session may end.
+pub fn set_clock(date: Str) {
+  move_clock(dates.read(date, clock_of("Europe/Berlin")) - Clock.now())
+}
+
+pub fn edit_by_hand(statement: sql.Statement) {
+  with db.Pool = db.new_pool(), db.Db = test_db.of_scene() { _ = db.execute(statement) }
+}
+
+// ## Administrators and tablets
+
+pub fn login(name: Str, password: Str) -> Text {
+  json.object().put("name", name).put("password", password).finish()
+}
+
+pub fn try_password(name: Str, password: Str) -> Reply {
+  anonymous().post("/login", login(name, password))
+}
+
+pub fn log_in_as(name: Str, password: Str) -> TestClient {
+  as_user(name).with_login(try_password(name, password))
+}
+
+pub fn chief() -> TestClient { log_in_as("chief", "chief's password") }
+
+// Returns the new administrator's id, and a client who is logged in as them.
+pub fn new_admin(name: Str) -> (Text, TestClient) {
+  id = chief().post("/admins", login(name, "{name}'s password")).text_at("id")
+  (id, log_in_as(name, "{name}'s password"))
+}
+
+pub fn try_tablet(admin: TestClient, password: Str) -> Reply {
+  admin.post("/tablets", json.object().put("name", "front door").put("password", password).finish())
+}
+
+// Returns the new tablet's id, and a client that has its key.
+pub fn new_tablet(admin: TestClient) -> (Int, TestClient) {
+  added = try_tablet(admin, "{admin.name}'s password")
+  client = as_user("tablet").with_header("authorization", "Bearer {added.text_at("key")}")
+  (added.int_at("id"), client)
+}
+
+// ## Changing the rules
+// A helper whose name begins with `try_` returns the reply. The others expect it to succeed.
+
+pub fn set_zone(admin: TestClient, id: Str, time_zone: Str = "UTC") {
+  body = json.object().put("time_zone", time_zone).finish()
+  expect admin.put("/zones/{id}", body).status() == 204
+}
+
+pub fn try_schedule(admin: TestClient, id: Str, windows: [Window]) -> Reply {
+  admin.put("/schedules/{id}", json.object().put("windows", windows).finish())
+}
+
+pub fn set_schedule(admin: TestClient, id: Str, windows: [Window]) {
+  expect try_schedule(admin, id, windows).status() == 204
+}
+
+pub fn register(admin: TestClient, badge: Str) {
+  expect admin.put("/badges/{badge}", `{"holder":"Ada"}`).status() == 204
+}
+
+// A null schedule is sent, and a missing date isn't.
+data Booking is Json { zone: Text, schedule: Text??, from: Text?, until: Text? }
+
+pub fn try_grant(
+  admin: TestClient,
+  badge: Str,
+  zone: Str,
+  schedule: Str? = none,
+  from: Str? = none,
+  until: Str? = none,
+) -> Reply {
+  body = Booking { zone, schedule: some(schedule), from, until }
+  admin.post("/badges/{badge}/grants", json.encode(body))
+}
+
+// These two return the new rule's id.
+pub fn grant(admin: TestClient, badge: Str, zone: Str, schedule: Str? = none) -> Int {
+  try_grant(admin, badge, zone, schedule).int_at("id")
+}
+
+pub fn revoke_badge(admin: TestClient, badge: Str) -> Int {
+  admin.post("/badges/{badge}/revocations", `{"note":"lost"}`).int_at("id")
+}
+
+pub fn try_transfer(admin: TestClient, from: Str, to: Str) -> Reply {
+  admin.post("/badges/{from}/transfer", json.object().put("to", to).finish())
+}
+
+// ## Scanning
+
+// Returns the kind of rule that decides a scan.
+pub fn decided_by(tablet: TestClient, badge: Str = "b1", zone: Str = "lobby") -> Text {
+  reply = tablet.get("/clearance?badge={badge}&zone={zone}")
+  kind = reply.text_at("rule.kind")
+  expect reply.json_at("allowed") == "{kind == "grant"}"
+  kind
+}
+
+// Like `decided_by`, but scans again once the cache has been filled, and expects the same answer.
+pub fn decided_twice(tablet: TestClient, badge: Str = "b1", zone: Str = "lobby") -> Text {
+  path = "/clearance?badge={badge}&zone={zone}"
+  first = tablet.get(path).body
+  wait(2s)
+  expect tablet.get(path).body == first
+  decided_by(tablet, badge, zone)
+}
+
+// ## Reading replies
+
+pub fn expect_bad(field: Str, reply: Reply) {
+  expect reply.status() == 400 and reply.text_at("field") == field
+}
+
+pub fn listed(page: Reply, field: Str) -> List<Text> {
+  List.filled_by(page.int_at("items.size"), i => page.text_at("items.{i}.{field}"))
+}
