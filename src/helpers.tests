@@ -19,14 +19,15 @@ pub fn with_server(scene: fn()) {
   test_db.run(main.main, database.Migrations.steps, settings: chief_settings, scene)
 }
 
-// Runs a scene with an administrator and a tablet. The zone "lobby" is in Berlin, the schedule
-// "nights" is Monday to Friday from 22:00 to 06:00, and the badge "b1" exists.
-pub fn in_berlin(scene: fn(TestClient, TestClient)) {
+// Gives the scene an administrator and a tablet, and registers these badges. The zones "lobby" and
+// "lab" are in Berlin, where it's just after 10:00. The schedule "nights" is Monday to Friday from
+// 22:00 to 06:00.
+pub fn with_site(badges: [Str] = ["b1"], scene: fn(TestClient, TestClient)) {
   with_server(() => {
     admin = chief()
-    set_zone(admin, "lobby", "Europe/Berlin")
+    for zone in ["lobby", "lab"] { set_zone(admin, zone, "Europe/Berlin") }
     set_schedule(admin, "nights", [window([:mon, :tue, :wed, :thu, :fri], "22:00", "06:00")])
-    register(admin, "b1")
+    for badge in badges { register(admin, badge) }
     scene(admin, new_tablet(admin).1)
   })
 }

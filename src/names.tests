@@ -1,11 +1,11 @@
 import json
 import server/scenarios
-import ./helpers { expect_bad, in_berlin }
+import ./helpers { expect_bad, with_site }
 
 with scenarios
 
 test "a holder, a revocation's note and a tablet's name have 1 to 200 characters" {
-  in_berlin((admin, _) => {
+  with_site((admin, _) => {
     for count in [0, 200, 201] {
       label = "é".repeat(count)
       tablet = json.object().put("name", label).put("password", "chief's password").finish()

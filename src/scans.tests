@@ -5,35 +5,24 @@ import server/scenarios { TestClient, anonymous, served_routes, wait }
 import server/test_db
 import ./helpers {
   chief, decided_by, decided_twice, edit_by_hand, expect_bad, grant, new_admin, new_tablet,
-  register, revoke_badge, set_schedule, set_zone, with_server,
+  register, revoke_badge, set_schedule, set_zone, with_site,
 }
 import ./week { window }
 
 with scenarios
-
-// Runs a scene with an administrator and a tablet. The zone "lobby" and the badge "b1" exist.
-fn at_the_door(scene: fn(TestClient, TestClient)) {
-  with_server(() => {
-    admin = chief()
-    set_zone(admin, "lobby")
-    register(admin, "b1")
-    scene(admin, new_tablet(admin).1)
-  })
-}
 
 fn wait_until(utc: Str) {
   wait((time.parse(utc) else panic("a test's time is valid")) - Clock.now())
 }
 
 test "each answer names its one rule, and gives its reason" {
-  at_the_door((admin, tablet) => {
+  with_site((admin, tablet) => {
     path = "/clearance?badge=b1&zone=lobby"
     expect tablet.get("/clearance?badge=b2&zone=lobby").body
       == `{"allowed":false,"rule":{"kind":"unknown_badge"},"reason":"This badge isn't registered."}`
     expect tablet.get(path).body
       == `{"allowed":false,"rule":{"kind":"no_grant"},"reason":"This badge has no grant for this zone."}`
 
-    set_schedule(admin, "nights", [window([:mon], "22:00", "06:00")])
     _ = grant(admin, "b1", "lobby", "nights")
     expect tablet.get(path).body
       == `{"allowed":false,"rule":{"kind":"outside_schedule","grant":1,"schedule":"nights"},`
@@ -53,7 +42,7 @@ test "each answer names its one rule, and gives its reason" {
 }
 
 test "a grant is for one badge and one zone" {
-  at_the_door((admin, tablet) => {
+  with_site((admin, tablet) => {
     set_zone(admin, "vault")
     register(admin, "b2")
     _ = grant(admin, "b1", "lobby")
@@ -64,7 +53,7 @@ test "a grant is for one badge and one zone" {
 }
 
 test "a revocation beats later grants too, until every revocation is lifted" {
-  at_the_door((admin, tablet) => {
+  with_site((admin, tablet) => {
     ids = [revoke_badge(admin, "b1"), revoke_badge(admin, "b1")]
     _ = grant(admin, "b1", "lobby")
     for id in ids {
@@ -77,7 +66,7 @@ test "a revocation beats later grants too, until every revocation is lifted" {
 }
 
 test "a foreign card is denied, and an unknown zone is an error" {
-  at_the_door((admin, tablet) => {
+  with_site((admin, tablet) => {
     _ = grant(admin, "b1", "lobby")
     for card in ["B1", "b1%20", "b1%00", "https%3A%2F%2Fexample.com", "b".repeat(65)] {
       expect decided_by(tablet, card) == "unknown_badge"
@@ -89,7 +78,7 @@ test "a foreign card is denied, and an unknown zone is an error" {
 }
 
 test "a foreign card is denied even at an unknown zone, and a scan that can't be read gets 400" {
-  at_the_door((_, tablet) => {
+  with_site((_, tablet) => {
     for query in ["badge=%3F&zone=attic", "badge=&zone=lobby"] {
       denied = tablet.get("/clearance?{query}")
       expect denied.status() == 200 and denied.text_at("rule.kind") == "unknown_badge"
@@ -105,7 +94,7 @@ test "a foreign card is denied even at an unknown zone, and a scan that can't be
 
 // Tokyo is 9 hours ahead of UTC, so the scene begins there on Monday at 18:00.
 test "a night cleaner gets in from 22:00 until 06:00, by the clock at the door" {
-  at_the_door((admin, tablet) => {
+  with_site((admin, tablet) => {
     set_zone(admin, "lobby", "Asia/Tokyo")
     set_schedule(admin, "nights", [window([:mon], "22:00", "06:00")])
     _ = grant(admin, "b1", "lobby", "nights")
@@ -123,7 +112,7 @@ test "a night cleaner gets in from 22:00 until 06:00, by the clock at the door" 
 }
 
 test "a lost tablet gets no answer once it's deleted, and the others still do" {
-  at_the_door((admin, tablet) => {
+  with_site((admin, tablet) => {
     (id, lost) = new_tablet(admin)
     expect decided_by(lost) == "no_grant"
     expect admin.delete("/tablets/{id}").status() == 204
@@ -135,7 +124,7 @@ test "a lost tablet gets no answer once it's deleted, and the others still do" {
 // The danger is a scan that finds the key, and caches it after it has been revoked.
 test "scans that race with their tablet's deletion leave no key behind" {
   set_time_limit(120s)
-  at_the_door((admin, _) => {
+  with_site((admin, _) => {
     (id, lost) = new_tablet(admin)
     path = "/clearance?badge=b1&zone=lobby"
     simulate(only: [], () => {
@@ -158,7 +147,7 @@ test "scans that race with their tablet's deletion leave no key behind" {
 // statement takes 10 ms, and each round deletes a new tablet a little later in its first scan.
 test "wherever a deletion falls in a tablet's first scan, it leaves no key behind" {
   set_time_limit(120s)
-  at_the_door((admin, other) => {
+  with_site((admin, other) => {
     path = "/clearance?badge=b1&zone=lobby"
     var statuses = Set<Int>()
     for round in 0..40 {
@@ -197,7 +186,7 @@ fn gate_key_lookups() {
 
 test "a key that's deleted just after it was found isn't kept" {
   is_heard = each(true, false)
-  at_the_door((admin, other) => {
+  with_site((admin, other) => {
     (id, lost) = new_tablet(admin)
     expect decided_by(other) == "no_grant"
     gate_key_lookups()
@@ -218,7 +207,7 @@ test "a key that's deleted just after it was found isn't kept" {
 }
 
 test "a key that's expired by hand gets no answer" {
-  at_the_door((_, tablet) => {
+  with_site((_, tablet) => {
     expect decided_twice(tablet) == "no_grant"
     edit_by_hand("update st_key set until = now()")
     expect tablet.get("/clearance?badge=b1&zone=lobby").status() == 401
@@ -226,7 +215,7 @@ test "a key that's expired by hand gets no answer" {
 }
 
 test "a key's last use is still recorded while it's cached" {
-  at_the_door((_, tablet) => {
+  with_site((_, tablet) => {
     for _ in 0..10 {
       expect decided_by(tablet) == "no_grant"
       wait(30s)
@@ -238,7 +227,7 @@ test "a key's last use is still recorded while it's cached" {
 }
 
 test "a tablet outlasts the administrator who added it" {
-  at_the_door((admin, _) => {
+  with_site((admin, _) => {
     (id, ann) = new_admin("ann")
     (_, tablet) = new_tablet(ann)
     register(ann, "b2")
@@ -261,7 +250,7 @@ fn hold_open(client: TestClient, method: Str, path: Str, meanwhile: fn()) -> Tex
 
 // The library signs a caller in before it waits for the body, even on a route that takes none.
 test "a scan that's held open by its body gets no answer from before a revocation" {
-  at_the_door((admin, tablet) => {
+  with_site((admin, tablet) => {
     _ = grant(admin, "b1", "lobby")
     expect decided_twice(tablet) == "grant"
     reply = hold_open(tablet, "GET", "/clearance?badge=b1&zone=lobby", () => {
@@ -292,7 +281,7 @@ fn new_caller(pattern: Str, name: Str) -> (Text, TestClient) {
 
 test "whoever loses access before they finish sending a request is refused, on every route" {
   set_time_limit(120s)
-  at_the_door((_, _) => {
+  with_site((_, _) => {
     var served = List<Text>()
     for i, (method, pattern) in guarded_routes() {
       // Ending a session that has ended tells nobody anything.
@@ -312,7 +301,7 @@ test "whoever loses access before they finish sending a request is refused, on e
 }
 
 test "only tablets get answers, and only administrators do anything else" {
-  at_the_door((admin, tablet) => {
+  with_site((admin, tablet) => {
     forger = anonymous().with_header("authorization", "Bearer tablet_{"0".repeat(32)}")
     for (method, pattern) in guarded_routes() {
       wrong_kind = if pattern == "/clearance" { admin } else { tablet }
@@ -340,7 +329,7 @@ fn delete_grants_unheard() {
 }
 
 test "answers are cached, and a change to a badge drops all of its own and no other's" {
-  at_the_door((admin, tablet) => {
+  with_site((admin, tablet) => {
     set_zone(admin, "vault")
     register(admin, "b2")
     scans = [("b1", "lobby"), ("b1", "vault"), ("b2", "lobby")]
@@ -361,7 +350,7 @@ test "answers are cached, and a change to a badge drops all of its own and no ot
 
 // Each scan caches the answer that the next change has to drop.
 test "every kind of change shows in the very next scan" {
-  at_the_door((admin, tablet) => {
+  with_site((admin, tablet) => {
     set_schedule(admin, "shift", [window([:mon], "08:00", "16:00")])
     expect decided_twice(tablet, "b2") == "unknown_badge"
     register(admin, "b2")
@@ -386,7 +375,7 @@ test "every kind of change shows in the very next scan" {
 }
 
 test "an edit by hand shows in the very next scan" {
-  at_the_door((admin, tablet) => {
+  with_site((admin, tablet) => {
     _ = grant(admin, "b1", "lobby")
     expect decided_twice(tablet) == "grant"
     edit_by_hand("delete from zone_grant")
@@ -395,7 +384,7 @@ test "an edit by hand shows in the very next scan" {
 }
 
 test "dates that are set by hand show in the very next scan, and the cache keeps to them" {
-  at_the_door((admin, tablet) => {
+  with_site((admin, tablet) => {
     _ = grant(admin, "b1", "lobby")
     expect decided_twice(tablet) == "grant"
     edit_by_hand("""
@@ -417,7 +406,7 @@ test "dates that are set by hand show in the very next scan, and the cache keeps
 }
 
 test "a truncate shows in the very next scan" {
-  at_the_door((admin, tablet) => {
+  with_site((admin, tablet) => {
     _ = grant(admin, "b1", "lobby")
     expect decided_twice(tablet) == "grant"
     edit_by_hand("truncate zone_grant")
@@ -473,7 +462,7 @@ fn replies_to(tablet: TestClient) -> List<Text> {
 test "after an edit that the log misses, a scan is told what a new server would tell it" {
   set_time_limit(120s)
   unlogged = each(Unlogged.all)
-  at_the_door((admin, tablet) => {
+  with_site((admin, tablet) => {
     set_schedule(admin, "shift", [window([:mon], "08:00", "16:00")])
     register(admin, "b2")
     _ = (grant(admin, "b1", "lobby", "shift"), revoke_badge(admin, "b2"))
@@ -493,7 +482,7 @@ test "after an edit that the log misses, a scan is told what a new server would 
 test "every badge of an import is cached, however many there are" {
   set_time_limit(120s)
   count = each(501, 2001)
-  at_the_door((_, tablet) => {
+  with_site((_, tablet) => {
     expect decided_twice(tablet, "n1") == "unknown_badge"
     edit_by_hand("""
       with added as (
@@ -509,7 +498,7 @@ test "every badge of an import is cached, however many there are" {
 }
 
 test "the cache and the database both name the oldest rule" {
-  at_the_door((admin, tablet) => {
+  with_site((admin, tablet) => {
     for name in ["z", "a"] { set_schedule(admin, name, []) }
     ids = ["z", "a"].map(name => grant(admin, "b1", "lobby", name))
     expect decided_twice(tablet) == "outside_schedule"
@@ -524,7 +513,7 @@ test "the cache and the database both name the oldest rule" {
 
 // Postgres tends to return rows as they're stored, which can hide a missing `order by`.
 test "the oldest rule is named, even if it was stored last" {
-  at_the_door((admin, tablet) => {
+  with_site((admin, tablet) => {
     path = "/clearance?badge=b1&zone=lobby"
     for name in ["a", "m", "z"] { set_schedule(admin, name, []) }
     edit_by_hand("""
@@ -571,7 +560,7 @@ fn Shutout.make(self, admin: TestClient) {
 test "scans that race with a change leave no old answer behind" {
   set_time_limit(120s)
   (change, is_cached) = (each(Shutout.all), each(true, false))
-  at_the_door((admin, tablet) => {
+  with_site((admin, tablet) => {
     set_schedule(admin, "shift", [window([:mon], "08:00", "16:00")])
     _ = grant(admin, "b1", "lobby", "shift")
     if is_cached { expect decided_twice(tablet) == "grant" }
@@ -592,7 +581,7 @@ test "scans that race with a change leave no old answer behind" {
 }
 
 test "scans that arrive together each get their own answer" {
-  at_the_door((admin, tablet) => {
+  with_site((admin, tablet) => {
     _ = grant(admin, "b1", "lobby")
     expect decided_twice(tablet) == "grant"
     tasks.each_index(40, i => {
@@ -603,7 +592,7 @@ test "scans that arrive together each get their own answer" {
 
 test "whatever fails during a revocation, scans go by what was saved" {
   set_time_limit(300s)
-  at_the_door((admin, tablet) => {
+  with_site((admin, tablet) => {
     _ = grant(admin, "b1", "lobby")
     expect decided_twice(tablet) == "grant"
     reply = simulate(() => admin.post("/badges/b1/revocations", `{"note":"lost"}`))
@@ -615,7 +604,7 @@ test "whatever fails during a revocation, scans go by what was saved" {
 }
 
 test "without the database, a scan gets an error and not a cached answer" {
-  at_the_door((admin, tablet) => {
+  with_site((admin, tablet) => {
     _ = grant(admin, "b1", "lobby")
     expect decided_twice(tablet) == "grant"
     scenarios.set_peer("sql", each(:down, :stall))
@@ -652,7 +641,7 @@ fn expect_prompt_answer(tablet: TestClient) {
 }
 
 test "a tablet's first scan isn't held up by changes that wait for an import" {
-  at_the_door((admin, tablet) => {
+  with_site((admin, tablet) => {
     _ = tasks.all(
       () => with_locks_of("insert into badge values ('imported', 'Ada')", () => wait(2500ms)),
       () => {
@@ -673,7 +662,7 @@ type Waiter = change | listing | uncached_scan
 test "a cached answer is prompt, whoever is waiting for the database" {
   set_time_limit(120s)
   (waiter, is_key_cached) = (each(Waiter.all), each(true, false))
-  at_the_door((admin, other) => {
+  with_site((admin, other) => {
     (_, tablet) = new_tablet(admin)
     expect decided_twice(if is_key_cached { tablet } else { other }) == "no_grant"
     _ = tasks.all(

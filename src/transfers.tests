@@ -3,20 +3,11 @@ import tasks
 import server/scenarios { Reply, TestClient }
 import server/test_db
 import ./helpers {
-  chief, decided_twice, edit_by_hand, expect_bad, grant, in_berlin, listed, register, revoke_badge,
-  set_clock, set_zone, try_grant, try_transfer,
+  chief, decided_twice, edit_by_hand, expect_bad, grant, listed, revoke_badge, set_clock, try_grant,
+  try_transfer, with_site,
 }
 
 with scenarios
-
-// Like `in_berlin`, with the zone "lab" and these badges as well.
-fn with_badges(badges: [Str], scene: fn(TestClient, TestClient)) {
-  in_berlin((admin, tablet) => {
-    set_zone(admin, "lab", "Europe/Berlin")
-    for badge in badges { register(admin, badge) }
-    scene(admin, tablet)
-  })
-}
 
 // Books 09:00 to 17:00 on a day of March 2027.
 fn try_visit(admin: TestClient, badge: Str, day: Int, zone: Str = "lobby") -> Reply {
@@ -55,7 +46,7 @@ fn saved_grants() -> List<List<Text?>> { test_db.rows("select * from zone_grant 
 // ## What moves
 
 test "a transfer shows in the very next scans of both badges" {
-  with_badges(["A1", "A2"], (admin, tablet) => {
+  with_site(["A1", "A2"], (admin, tablet) => {
     (lobby, lab) = (grant(admin, "A1", "lobby"), grant(admin, "A1", "lab", "nights"))
     set_clock("2027-03-01T12:00")
     expect decided_twice(tablet, "A1") == "grant" and decided_twice(tablet, "A2") == "no_grant"
@@ -78,7 +69,7 @@ test "a transfer shows in the very next scans of both badges" {
 }
 
 test "current and upcoming visits move, and an expired one stays behind" {
-  with_badges(["V1", "V2"], (admin, tablet) => {
+  with_site(["V1", "V2"], (admin, tablet) => {
     ids = [1, 8, 10].map(day => visit(admin, "V1", day))
     later = admin_at("2027-03-08T12:00")
     expect outcome(try_transfer(later, "V1", "V2")) == "moved 2"
@@ -100,7 +91,7 @@ test "current and upcoming visits move, and an expired one stays behind" {
 
 test "a visit moves until the moment that it ends" {
   (clock, expected) = each(("16:59:59", "moved 1"), ("17:00:00", "moved 0"))
-  with_badges(["V1", "V2"], (admin, _) => {
+  with_site(["V1", "V2"], (admin, _) => {
     _ = visit(admin, "V1", 1)
     set_clock("2027-03-01T{clock}")
     expect outcome(try_transfer(admin, "V1", "V2")) == expected
@@ -108,7 +99,7 @@ test "a visit moves until the moment that it ends" {
 }
 
 test "a moved grant keeps every column but its badge" {
-  with_badges(["A1", "A2"], (admin, _) => {
+  with_site(["A1", "A2"], (admin, _) => {
     edit_by_hand("""
       insert into zone_grant values
         (7, 'A1', 'lab', 'nights', '2027-02-01 09:00:00.000001Z', '2099-01-01 09:00:00.999999Z')
@@ -124,7 +115,7 @@ test "a moved grant keeps every column but its badge" {
 }
 
 test "a lost badge keeps its holder and its revocation, and its replacement keeps its own grant" {
-  with_badges(["L1"], (admin, tablet) => {
+  with_site(["L1"], (admin, tablet) => {
     expect admin.put("/badges/L2", `{"holder":"Ada Byron"}`).status() == 204
     _ = (grant(admin, "L1", "lobby"), revoke_badge(admin, "L1"), grant(admin, "L2", "lab"))
     expect outcome(try_transfer(admin, "L1", "L2")) == "moved 1"
@@ -140,7 +131,7 @@ test "a lost badge keeps its holder and its revocation, and its replacement keep
 }
 
 test "a revoked badge can be given grants, and stays revoked" {
-  with_badges(["R1", "R2"], (admin, tablet) => {
+  with_site(["R1", "R2"], (admin, tablet) => {
     _ = grant(admin, "R1", "lobby")
     revocation = revoke_badge(admin, "R2")
     expect outcome(try_transfer(admin, "R1", "R2")) == "moved 1"
@@ -153,7 +144,7 @@ test "a revoked badge can be given grants, and stays revoked" {
 // ## Refusals
 
 test "a transfer takes an administrator, and two different badges that are registered" {
-  with_badges(["E1", "E2"], (admin, tablet) => {
+  with_site(["E1", "E2"], (admin, tablet) => {
     _ = grant(admin, "E1", "lobby")
     for body in [`{}`, `{"to":null}`, `{"to":2}`] {
       expect_bad("to", admin.post("/badges/E1/transfer", body))
@@ -171,7 +162,7 @@ test "a transfer takes an administrator, and two different badges that are regis
 }
 
 test "at the limit, the visits that ended first make room, or else nothing moves" {
-  with_badges(["F1", "F2"], (admin, _) => {
+  with_site(["F1", "F2"], (admin, _) => {
     moving = [grant(admin, "F1", "lab"), visit(admin, "F1", 25), visit(admin, "F1", 26)]
     held = List.filled_by(20, i => visit(admin, "F2", i + 1))
     before = saved_grants()
@@ -185,7 +176,7 @@ test "at the limit, the visits that ended first make room, or else nothing moves
 }
 
 test "each zone makes its own room, and one that has too little stops them all" {
-  with_badges(["F1", "F2"], (admin, _) => {
+  with_site(["F1", "F2"], (admin, _) => {
     lobby = List.filled_by(19, i => visit(admin, "F2", i + 1))
     lab = List.filled_by(20, i => visit(admin, "F2", i + 5, "lab"))
     stays = visit(admin, "F1", 1, "lab")
@@ -202,7 +193,7 @@ test "each zone makes its own room, and one that has too little stops them all" 
 
 test "a grant that overlaps one of the other badge's stops the transfer, even if that has expired" {
   day = each(1, 5, 9)
-  with_badges(["O1", "O2"], (admin, _) => {
+  with_site(["O1", "O2"], (admin, _) => {
     _ = grant(admin, "O1", "lab")
     (clashing, in_the_way) = (grant(admin, "O1", "lobby"), visit(admin, "O2", day))
     before = saved_grants()
@@ -217,7 +208,7 @@ test "a grant that overlaps one of the other badge's stops the transfer, even if
 }
 
 test "it's no overlap to touch, to have another zone or schedule, or to stay behind" {
-  with_badges(["O1", "O2"], (admin, _) => {
+  with_site(["O1", "O2"], (admin, _) => {
     for badge in ["O1", "O2"] { _ = visit(admin, badge, 1) }
     _ = (visit(admin, "O1", 8), try_grant(admin, "O2", "lobby", from: "2027-03-08T17:00"))
     _ = (grant(admin, "O2", "lobby", "nights"), grant(admin, "O2", "lab"))
@@ -231,7 +222,7 @@ fn refusal(reply: Reply) -> Text {
 }
 
 test "a refused transfer names the oldest grant that's in the way, and its state" {
-  with_badges(["A1", "A2"], (admin, _) => {
+  with_site(["A1", "A2"], (admin, _) => {
     expect [grant(admin, "A1", "lobby"), visit(admin, "A2", 8), visit(admin, "A2", 1)] == [1, 2, 3]
     later = admin_at("2027-03-04T12:00")
     for (id, state) in [(2, "upcoming"), (3, "expired")] {
@@ -245,7 +236,7 @@ test "a refused transfer names the oldest grant that's in the way, and its state
 }
 
 test "a refused transfer names the oldest grant that can't move" {
-  with_badges(["A1", "A2"], (admin, _) => {
+  with_site(["A1", "A2"], (admin, _) => {
     _ = (visit(admin, "A2", 1, "lab"), visit(admin, "A2", 8))
     _ = (visit(admin, "A1", 2), visit(admin, "A1", 8), visit(admin, "A1", 1, "lab"))
     expect refusal(try_transfer(admin, "A1", "A2"))
@@ -254,7 +245,7 @@ test "a refused transfer names the oldest grant that can't move" {
 }
 
 test "a refused booking or PATCH names the oldest grant that's in the way, and its state" {
-  with_badges(["V1"], (admin, _) => {
+  with_site(["V1"], (admin, _) => {
     expect [visit(admin, "V1", 1), visit(admin, "V1", 8)] == [1, 2]
     before = saved_grants()
     later = admin_at("2027-03-08T12:00")
@@ -272,7 +263,7 @@ test "a refused booking or PATCH names the oldest grant that's in the way, and i
 }
 
 test "at the limit, an overlap with the visit that would make room still stops the transfer" {
-  with_badges(["O1", "O2"], (admin, _) => {
+  with_site(["O1", "O2"], (admin, _) => {
     _ = try_grant(admin, "O1", "lobby", until: "2027-03-02T09:00")
     for day in 1..=20 { _ = visit(admin, "O2", day) }
     before = saved_grants()
@@ -283,7 +274,7 @@ test "at the limit, an overlap with the visit that would make room still stops t
 }
 
 test "past the limit and overlapping, a booking is told of the overlap, and a transfer of the limit" {
-  with_badges(["A", "B"], (admin, _) => {
+  with_site(["A", "B"], (admin, _) => {
     for day in 1..=20 {
       date = "2090-03-{day.zero_pad(2)}"
       expect try_grant(admin, "A", "lobby", none, "{date}T09:00", "{date}T17:00").int_at("id")
@@ -319,7 +310,7 @@ table Rivals | first: Str | second: Str | in_order: [Int; 3] | reversed: [Int; 3
 test "transfers that race end as if one had followed the other" {
   set_time_limit(120s)
   rivals = each(Rivals.all)
-  with_badges(["A", "B", "C"], (admin, _) => {
+  with_site(["A", "B", "C"], (admin, _) => {
     for i, badge in ["A", "B", "C"] {
       for zone in ["lobby", "lab"] { _ = visit(admin, badge, i + 1, zone) }
     }
@@ -337,7 +328,7 @@ test "transfers that race end as if one had followed the other" {
 test "of two transfers and a booking that race for one place, one gets it" {
   set_time_limit(120s)
   is_overlap = each(true, false)
-  with_badges(["A", "B", "C"], (admin, _) => {
+  with_site(["A", "B", "C"], (admin, _) => {
     if not is_overlap {
       for day in 1..=19 { _ = visit(admin, "C", day) }
     }
@@ -364,7 +355,7 @@ type Meddler = deletes_grant | ends_grant | deletes_source | deletes_target
 test "a change that races with a transfer isn't undone by it" {
   set_time_limit(120s)
   meddler = each(Meddler.all)
-  with_badges(["A", "B"], (admin, _) => {
+  with_site(["A", "B"], (admin, _) => {
     path = "/badges/A/grants/{grant(admin, "A", "lobby")}"
     (moved, meddled) = simulate(
       only: [],
@@ -397,7 +388,7 @@ test "a change that races with a transfer isn't undone by it" {
 test "once a scan shows a transfer, no later scan of either badge is from before it" {
   set_time_limit(120s)
   is_cached = each(true, false)
-  with_badges(["A", "B"], (admin, tablet) => {
+  with_site(["A", "B"], (admin, tablet) => {
     _ = grant(admin, "A", "lobby")
     if is_cached { expect decided_twice(tablet, "A") == "grant" }
     simulate(only: [], () => tasks.each_index(3, i => {
@@ -416,7 +407,7 @@ test "once a scan shows a transfer, no later scan of either badge is from before
 
 test "whatever fails during a transfer, all of it is saved or none, and scans go by that" {
   set_time_limit(300s)
-  with_badges(["A", "B"], (admin, tablet) => {
+  with_site(["A", "B"], (admin, tablet) => {
     moving = [grant(admin, "A", "lab"), visit(admin, "A", 25)]
     held = List.filled_by(20, i => visit(admin, "B", i + 1))
     set_clock("2027-03-01T18:00")

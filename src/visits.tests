@@ -5,8 +5,8 @@ import sql
 import tasks
 import server/scenarios { Reply, TestClient }
 import ./helpers {
-  chief, decided_twice, edit_by_hand, expect_bad, in_berlin, listed, register, revoke_badge,
-  set_clock, set_zone, try_grant,
+  chief, decided_twice, edit_by_hand, expect_bad, listed, register, revoke_badge, set_clock,
+  set_zone, try_grant, with_site,
 }
 
 with scenarios
@@ -34,7 +34,7 @@ fn book_day(admin: TestClient, day: Int) -> Reply {
 // ## Booking
 
 test "a visitor gets in from the start until the end, with no change between the scans" {
-  in_berlin((admin, tablet) => {
+  with_site((admin, tablet) => {
     expect book_day(admin, 1).status() == 201
     expect decided_twice(tablet) == "grant"
     expect scan_at("2027-03-01T08:59:59", tablet).body
@@ -49,7 +49,7 @@ test "a visitor gets in from the start until the end, with no change between the
 }
 
 test "a grant with dates and a schedule needs both, even in the middle of a window" {
-  in_berlin((admin, tablet) => {
+  with_site((admin, tablet) => {
     expect book(admin, "2027-03-02T00:00", "2027-03-04T02:00", "nights").status() == 201
     for (date, expected) in [
       ("01T23:00", "not_started"),
@@ -65,7 +65,7 @@ test "a grant with dates and a schedule needs both, even in the middle of a wind
 }
 
 test "a bad date is refused by its field's name, and so is an end that isn't after the start" {
-  in_berlin((admin, _) => {
+  with_site((admin, _) => {
     for bad in ["2027-03-28T02:30", "2027-10-31T02:30", "2027-02-30T09:00", "2027-03-01", ""] {
       expect_bad("from", book(admin, bad, none))
       expect_bad("until", book(admin, none, bad))
@@ -79,7 +79,7 @@ test "a bad date is refused by its field's name, and so is an end that isn't aft
 }
 
 test "a booking with several faults is told of them one at a time, in order" {
-  in_berlin((admin, _) => {
+  with_site((admin, _) => {
     worst = `{"zone":"attic","from":"soon","until":"later"}`
     expect admin.post("/badges/nobody/grants", worst).status() == 404
     for (field, body) in [
@@ -98,7 +98,7 @@ test "a booking with several faults is told of them one at a time, in order" {
 }
 
 test "a grant that ends in a repeated hour doesn't come back" {
-  in_berlin((admin, tablet) => {
+  with_site((admin, tablet) => {
     expect book(admin, none, "2027-10-31T02:30+02:00").status() == 201
     expect kind_at("2027-10-31T00:29:59Z", tablet) == "grant"
     expect kind_at("2027-10-31T00:30:00Z", tablet) == "expired"
@@ -107,7 +107,7 @@ test "a grant that ends in a repeated hour doesn't come back" {
 }
 
 test "a date is a fixed moment, and is shown in the zone's present time zone" {
-  in_berlin((admin, tablet) => {
+  with_site((admin, tablet) => {
     set_zone(admin, "annex", "Europe/Berlin")
     body = `{"zone":"annex","schedule":null,"from":null,"until":"2027-03-01T17:00"}`
     expect admin.post("/badges/b1/grants", body).status() == 201
@@ -121,7 +121,7 @@ test "a date is a fixed moment, and is shown in the zone's present time zone" {
 }
 
 test "the earliest and latest dates are saved, and each is shown by its own door's clock" {
-  in_berlin((admin, _) => {
+  with_site((admin, _) => {
     set_zone(admin, "annex", "Asia/Tokyo")
     expect book(admin, "2000-01-01T00:00+23:59", "2000-01-01T00:00").status() == 201
     expect try_grant(admin, "b1", "annex", from: "2099-12-31T23:59:59-23:59").status() == 201
@@ -148,7 +148,7 @@ fn denial_at(date: Str, tablet: TestClient) -> (Text, Int) {
 }
 
 test "a visitor with several grants is told of a current one, or the next, or the last" {
-  in_berlin((admin, tablet) => {
+  with_site((admin, tablet) => {
     ids = [1, 10, 8].map(day => book_day(admin, day).int_at("id"))
     expect denial_at("2027-03-05T12:00", tablet) == ("not_started", ids[2])
     expect denial_at("2027-03-11T12:00", tablet) == ("expired", ids[1])
@@ -161,7 +161,7 @@ test "a visitor with several grants is told of a current one, or the next, or th
 }
 
 test "grants with one zone and schedule can't overlap, but one may start as another ends" {
-  in_berlin((admin, _) => {
+  with_site((admin, _) => {
     for day in [1, 10, 8] { expect outcome(book_day(admin, day)) == "done" }
     expect outcome(book(admin, "2027-03-01T16:00", "2027-03-01T18:00")) == "granted"
     expect outcome(book(admin, "2027-03-01T17:00", "2027-03-01T18:00")) == "done"
@@ -174,7 +174,7 @@ test "grants with one zone and schedule can't overlap, but one may start as anot
 }
 
 test "of overlapping grants that are sent at once, one is made" {
-  in_berlin((admin, _) => {
+  with_site((admin, _) => {
     outcomes = tasks.map_index(4, i => outcome(book(admin, "2027-03-0{i + 1}T09:00", none)))
     expect outcomes.sorted() == ["done", "granted", "granted", "granted"]
   })
@@ -186,7 +186,7 @@ fn grant_ids(admin: TestClient) -> List<Int> {
 }
 
 test "at the limit, a new grant deletes the one that expired first, and a refused one deletes none" {
-  in_berlin((admin, _) => {
+  with_site((admin, _) => {
     ids = List.filled_by(20, i => book_day(admin, 20 - i).int_at("id"))
     set_clock("2027-03-01T12:00")
     expect outcome(book_day(admin, 21)) == "too_many_grants"
@@ -203,7 +203,7 @@ test "at the limit, a new grant deletes the one that expired first, and a refuse
 }
 
 test "room is made from the badge's own grants for that zone, and by the oldest in a tie" {
-  in_berlin((admin, _) => {
+  with_site((admin, _) => {
     set_zone(admin, "annex")
     register(admin, "b2")
     others = [("b1", "annex"), ("b2", "lobby")].map(
@@ -223,7 +223,7 @@ test "room is made from the badge's own grants for that zone, and by the oldest 
 }
 
 test "grants that race at the limit can't share the room that one expired grant leaves" {
-  in_berlin((admin, _) => {
+  with_site((admin, _) => {
     for day in 1..=20 { _ = book_day(admin, day) }
     set_clock("2027-03-01T17:00")
     outcomes = tasks.map_index(3, i => outcome(book_day(admin, 21 + i)))
@@ -233,7 +233,7 @@ test "grants that race at the limit can't share the room that one expired grant 
 }
 
 test "the database itself refuses an overlap, and dates that no request could set" {
-  in_berlin((admin, _) => {
+  with_site((admin, _) => {
     _ = (book_day(admin, 1), book_day(admin, 2), book(admin, none, none, "nights"))
     expect refused_by("update zone_grant set valid_until = null where id = 1") == "granted_once"
     expect refused_by("insert into zone_grant (badge, zone) values ('b1', 'lobby')")
@@ -267,7 +267,7 @@ fn first_dates(admin: TestClient) -> List<Text> {
 }
 
 test "an expired visit is extended by the very next scan, and a revocation still beats it" {
-  in_berlin((admin, tablet) => {
+  with_site((admin, tablet) => {
     id = book_day(admin, 1).int_at("id")
     set_clock("2027-03-01T17:05")
     expect decided_twice(tablet) == "expired"
@@ -289,7 +289,7 @@ test "a visit that's cut short or put off shuts its visitor out by the very next
     (`{"until":"2027-03-01T10:00"}`, "expired"),
     (`{"from":"2027-03-01T16:00"}`, "not_started"),
   )
-  in_berlin((admin, tablet) => {
+  with_site((admin, tablet) => {
     id = book_day(admin, 1).int_at("id")
     expect decided_twice(tablet) == "grant"
     expect extend(admin, id, body).status() == 204
@@ -298,7 +298,7 @@ test "a visit that's cut short or put off shuts its visitor out by the very next
 }
 
 test "a missing date stays as it is, and null removes it" {
-  in_berlin((admin, _) => {
+  with_site((admin, _) => {
     id = book_day(admin, 1).int_at("id")
     (start, end) = (`"2027-04-01T09:00:00+02:00"`, `"2027-04-02T09:00:00+02:00"`)
     for (body, [from, until]) in [
@@ -315,7 +315,7 @@ test "a missing date stays as it is, and null removes it" {
 }
 
 test "new dates are checked as a new grant's are, and a refusal changes nothing" {
-  in_berlin((admin, _) => {
+  with_site((admin, _) => {
     ids = [8, 1, 10].map(day => book_day(admin, day).int_at("id"))
     _ = book(admin, none, none, "nights")
     before = admin.get("/badges/b1").body
@@ -333,7 +333,7 @@ test "new dates are checked as a new grant's are, and a refusal changes nothing"
 }
 
 test "a grant is extended only through its own badge" {
-  in_berlin((admin, _) => {
+  with_site((admin, _) => {
     register(admin, "b2")
     id = book_day(admin, 1).int_at("id")
     for path in ["b2/grants/{id}", "b3/grants/{id}", "b1/grants/{id + 1}"] {
@@ -344,7 +344,7 @@ test "a grant is extended only through its own badge" {
 
 test "of two extensions and a booking that race for one gap, one gets it" {
   set_time_limit(120s)
-  in_berlin((admin, _) => {
+  with_site((admin, _) => {
     ids = [1, 3].map(day => book_day(admin, day).int_at("id"))
     outcomes = simulate(only: [], () => tasks.map_index(3, i => outcome(match i {
       0 => extend(admin, ids[0], `{"until":"2027-03-02T17:00"}`)
@@ -357,7 +357,7 @@ test "of two extensions and a booking that race for one gap, one gets it" {
 }
 
 test "a new start and a new end that are sent at once are both kept" {
-  in_berlin((admin, _) => {
+  with_site((admin, _) => {
     id = book_day(admin, 1).int_at("id")
     tasks.each_index(2, i => {
       expect extend(admin, id, [`{"from":null}`, `{"until":null}`][i]).status() == 204
@@ -370,8 +370,7 @@ test "a new start and a new end that are sent at once are both kept" {
 // ## Reviewing
 
 test "a zone's grants are listed oldest first, and by state" {
-  in_berlin((admin, tablet) => {
-    set_zone(admin, "lab", "Europe/Berlin")
+  with_site((admin, tablet) => {
     for name in ["Cy", "Ben", "Ada"] {
       _ = admin.put("/badges/{name.lower_ascii()}", json.object().put("holder", name).finish())
     }
@@ -403,7 +402,7 @@ test "a zone's grants are listed oldest first, and by state" {
 }
 
 test "a grant is listed under just the state that it's shown with, even on its start and its end" {
-  in_berlin((admin, _) => {
+  with_site((admin, _) => {
     _ = book_day(admin, 1)
     for (clock, expected) in [
       ("08:59:59", "upcoming"),
@@ -423,8 +422,7 @@ test "a grant is listed under just the state that it's shown with, even on its s
 }
 
 test "a scan's rule and both lists give a date with its seconds, and a reason leaves them out" {
-  in_berlin((admin, tablet) => {
-    set_zone(admin, "lab", "Europe/Berlin")
+  with_site((admin, tablet) => {
     expect try_grant(admin, "b1", "lab", from: "2090-03-01T09:00:30").status() == 201
     expect tablet.get("/clearance?badge=b1&zone=lab").body
       == `{"allowed":false,"rule":{"kind":"not_started","grant":1,"from":"2090-03-01T09:00:30+01:00"},`
@@ -438,7 +436,7 @@ test "a scan's rule and both lists give a date with its seconds, and a reason le
 }
 
 test "a zone's grants are paged after they're filtered" {
-  in_berlin((admin, _) => {
+  with_site((admin, _) => {
     edit_by_hand("insert into badge select 'n' || n, 'Ada' from generate_series(1, 250) n")
     edit_by_hand("""
       insert into zone_grant (id, badge, zone, valid_until)
