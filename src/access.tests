@@ -1,8 +1,8 @@
 import server/scenarios { anonymous, checkpoint }
 import server/two_worlds
 import ./helpers {
-  chief, new_tablet, register, set_zone, try_grant, try_schedule, try_tablet, try_transfer,
-  with_server,
+  chief, new_tablet, register, set_zone, try_grant, try_scan, try_schedule, try_tablet,
+  try_transfer, with_server,
 }
 
 with scenarios
@@ -36,9 +36,9 @@ test "a tablet's key and a password are never logged or saved" {
     added = try_tablet(admin, "chief's password")
     key = added.text_at("key")
     tablet = anonymous().with_header("authorization", "Bearer {key}")
-    expect tablet.get("/clearance?badge=b1&zone=attic").status() == 404
+    expect try_scan(tablet, "b1", "attic").status() == 404
     expect admin.delete("/tablets/{added.int_at("id")}").status() == 204
-    expect tablet.get("/clearance?badge=b1&zone=attic").status() == 401
+    expect try_scan(tablet, "b1", "attic").status() == 401
     scenarios.wait(10s)
 
     for secret in [key, "chief's password"] { expect since.places_reached(secret).is_empty() }

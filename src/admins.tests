@@ -4,7 +4,7 @@ import server/scenarios { TestClient, as_user }
 import server/test_db
 import ./helpers {
   chief, chief_settings, edit_by_hand, log_in_as, login, new_admin, new_tablet, try_password,
-  with_server,
+  try_scan, with_server,
 }
 import ./main
 
@@ -87,7 +87,7 @@ test "a new chief removes the former one, whose tablet keeps working" {
     expect bea.delete("/admins/{ann_id}").status() == 204
     expect ann.get("/admins").status() == 401
     expect try_password("ann", "ann's password").status() == 401
-    expect tablet.get("/clearance?badge=%3F&zone=lobby").status() == 200
+    expect try_scan(tablet, "%3F").status() == 200
     expect bea.delete("/admins/{ann_id}").status() == 404
 
     start_with_chief("ann")

@@ -1,6 +1,8 @@
 // What the tests of the whole server share. Each of those is a scene, which runs the real server
 // beside an empty database, on a simulated network and clock. The clock starts on Monday
 // 2027-03-01, just after 09:00 UTC.
+//
+// A helper whose name begins with `try_` returns its reply, whatever the status.
 import json { Json }
 import sql
 import server/db { Schema }
@@ -57,6 +59,12 @@ pub fn log_in_as(name: Str, password: Str) -> TestClient {
 
 pub fn chief() -> TestClient { log_in_as("chief", "chief's password") }
 
+// Sets the clock, and returns a new session, since the last one may have ended.
+pub fn admin_at(date: Str) -> TestClient {
+  set_clock(date)
+  chief()
+}
+
 // Returns the new administrator's id, and a client who is logged in as them.
 pub fn new_admin(name: Str) -> (Text, TestClient) {
   id = chief().post("/admins", login(name, "{name}'s password")).text_at("id")
@@ -75,7 +83,7 @@ pub fn new_tablet(admin: TestClient) -> (Int, TestClient) {
 }
 
 // ## Changing the rules
-// A helper whose name begins with `try_` returns the reply. The others expect it to succeed.
+// `grant`, `visit` and `revoke_badge` return the new rule's id.
 
 pub fn set_zone(admin: TestClient, id: Str, time_zone: Str = "UTC") {
   body = json.object().put("time_zone", time_zone).finish()
@@ -109,9 +117,18 @@ pub fn try_grant(
   admin.post("/badges/{badge}/grants", json.encode(body))
 }
 
-// These two return the new rule's id.
 pub fn grant(admin: TestClient, badge: Str, zone: Str, schedule: Str? = none) -> Int {
   try_grant(admin, badge, zone, schedule).int_at("id")
+}
+
+// Books 09:00 to 17:00 on a day of March 2027.
+pub fn try_visit(admin: TestClient, badge: Str, day: Int, zone: Str = "lobby") -> Reply {
+  date = "2027-03-{day.zero_pad(2)}"
+  try_grant(admin, badge, zone, from: "{date}T09:00", until: "{date}T17:00")
+}
+
+pub fn visit(admin: TestClient, badge: Str, day: Int, zone: Str = "lobby") -> Int {
+  try_visit(admin, badge, day, zone).int_at("id")
 }
 
 pub fn revoke_badge(admin: TestClient, badge: Str) -> Int {
@@ -124,9 +141,25 @@ pub fn try_transfer(admin: TestClient, from: Str, to: Str) -> Reply {
 
 // ## Scanning
 
+// If `at` is given, the clock is first set to that date, as by `set_clock`.
+pub fn try_scan(
+  tablet: TestClient,
+  badge: Str = "b1",
+  zone: Str = "lobby",
+  at: Str? = none,
+) -> Reply {
+  if at is some(date) { set_clock(date) }
+  tablet.get("/clearance?badge={badge}&zone={zone}")
+}
+
 // Returns the kind of rule that decides a scan.
-pub fn decided_by(tablet: TestClient, badge: Str = "b1", zone: Str = "lobby") -> Text {
-  reply = tablet.get("/clearance?badge={badge}&zone={zone}")
+pub fn decided_by(
+  tablet: TestClient,
+  badge: Str = "b1",
+  zone: Str = "lobby",
+  at: Str? = none,
+) -> Text {
+  reply = try_scan(tablet, badge, zone, at)
   kind = reply.text_at("rule.kind")
   expect reply.json_at("allowed") == "{kind == "grant"}"
   kind
@@ -134,10 +167,9 @@ pub fn decided_by(tablet: TestClient, badge: Str = "b1", zone: Str = "lobby") ->
 
 // Like `decided_by`, but scans again once the cache has been filled, and expects the same answer.
 pub fn decided_twice(tablet: TestClient, badge: Str = "b1", zone: Str = "lobby") -> Text {
-  path = "/clearance?badge={badge}&zone={zone}"
-  first = tablet.get(path).body
+  first = try_scan(tablet, badge, zone).body
   wait(2s)
-  expect tablet.get(path).body == first
+  expect try_scan(tablet, badge, zone).body == first
   decided_by(tablet, badge, zone)
 }
 
@@ -147,6 +179,29 @@ pub fn expect_bad(field: Str, reply: Reply) {
   expect reply.status() == 400 and reply.text_at("field") == field
 }
 
+// Returns "done", or "moved" and a transfer's count, or the code with which a change was refused
+// for a conflict.
+pub fn outcome(reply: Reply) -> Text {
+  if reply.status() is 201 | 204 { return "done" }
+  if reply.status() == 200 { return "moved {reply.int_at("moved")}" }
+  expect reply.status() == 409
+  reply.text_at("code")
+}
+
+// Returns the words with which a change was refused for an overlap.
+pub fn refusal(reply: Reply) -> Text {
+  expect outcome(reply) == "granted"
+  reply.text_at("error")
+}
+
+// Returns this field of each item in a list.
 pub fn listed(page: Reply, field: Str) -> List<Text> {
   List.filled_by(page.int_at("items.size"), i => page.text_at("items.{i}.{field}"))
 }
+
+pub fn grant_ids(admin: TestClient, badge: Str = "b1") -> List<Int> {
+  shown = admin.get("/badges/{badge}")
+  List.filled_by(shown.int_at("grants.size"), i => shown.int_at("grants.{i}.id"))
+}
+
+pub fn saved_grants() -> List<List<Text?>> { test_db.rows("select * from zone_grant order by id") }

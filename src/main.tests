@@ -7,7 +7,7 @@ import server/test_db
 import ./dates { clock_of, utc }
 import ./helpers {
   chief, chief_settings, grant, new_tablet, register, revoke_badge, set_clock, set_schedule,
-  set_zone, try_grant, try_transfer, with_server,
+  set_zone, try_grant, try_scan, try_transfer, with_server,
 }
 import ./week { Day, window }
 
@@ -23,8 +23,7 @@ test "a grant from before there were dates has no bounds, and keeps its answers"
     admin = chief()
     expect admin.get("/badges/b1").json_at("grants")
       == `[{"id":1,"zone":"lobby","schedule":null,"from":null,"until":null,"state":"current"}]`
-    expect new_tablet(admin).1.get("/clearance?badge=b1&zone=lobby").json_at("rule")
-      == `{"kind":"grant","id":1}`
+    expect try_scan(new_tablet(admin).1).json_at("rule") == `{"kind":"grant","id":1}`
     expect try_grant(admin, "b1", "lobby", from: "2027-03-01T09:00").status() == 409
   })
 }
@@ -241,7 +240,7 @@ fn denial(kind: Str, grant: Int, field: Str, value: Str?) -> Text {
 fn PlainSite.expect_answers(self, tablet: TestClient) {
   for who in Who.all {
     for door in Door.all {
-      reply = tablet.get("/clearance?badge={who}&zone={door}")
+      reply = try_scan(tablet, who.name, door.name)
       expect reply.json_at("rule") == @rule(who, door)
       expect reply.json_at("allowed") == "{reply.text_at("rule.kind") == "grant"}"
     }

@@ -5,7 +5,7 @@ import server/scenarios { TestClient, anonymous, served_routes, wait }
 import server/test_db
 import ./helpers {
   chief, decided_by, decided_twice, edit_by_hand, expect_bad, grant, new_admin, new_tablet,
-  register, revoke_badge, set_schedule, set_zone, with_site,
+  register, revoke_badge, set_schedule, set_zone, try_scan, with_site,
 }
 import ./week { window }
 
@@ -17,27 +17,26 @@ fn wait_until(utc: Str) {
 
 test "each answer names its one rule, and gives its reason" {
   with_site((admin, tablet) => {
-    path = "/clearance?badge=b1&zone=lobby"
-    expect tablet.get("/clearance?badge=b2&zone=lobby").body
+    expect try_scan(tablet, "b2").body
       == `{"allowed":false,"rule":{"kind":"unknown_badge"},"reason":"This badge isn't registered."}`
-    expect tablet.get(path).body
+    expect try_scan(tablet).body
       == `{"allowed":false,"rule":{"kind":"no_grant"},"reason":"This badge has no grant for this zone."}`
 
     _ = grant(admin, "b1", "lobby", "nights")
-    expect tablet.get(path).body
+    expect try_scan(tablet).body
       == `{"allowed":false,"rule":{"kind":"outside_schedule","grant":1,"schedule":"nights"},`
         + `"reason":"It's outside this badge's schedule, nights."}`
 
     _ = grant(admin, "b1", "lobby")
-    expect tablet.get(path).body
+    expect try_scan(tablet).body
       == `{"allowed":true,"rule":{"kind":"grant","id":2},"reason":"This badge has a grant for this zone."}`
 
     _ = (revoke_badge(admin, "b1"), revoke_badge(admin, "b1"))
-    expect tablet.get(path).body
+    expect try_scan(tablet).body
       == `{"allowed":false,"rule":{"kind":"revocation","id":1,"note":"lost"},"reason":"This badge is revoked: lost"}`
 
     // Nothing between the server and the tablet may keep an answer.
-    expect tablet.get(path).header("cache-control").contains("no-store")
+    expect try_scan(tablet).header("cache-control").contains("no-store")
   })
 }
 
@@ -72,23 +71,23 @@ test "a foreign card is denied, and an unknown zone is an error" {
       expect decided_by(tablet, card) == "unknown_badge"
     }
 
-    reply = tablet.get("/clearance?badge=b1&zone=attic")
+    reply = try_scan(tablet, "b1", "attic")
     expect reply.status() == 404 and reply.contains("unknown_zone")
   })
 }
 
 test "a foreign card is denied even at an unknown zone, and a scan that can't be read gets 400" {
   with_site((_, tablet) => {
-    for query in ["badge=%3F&zone=attic", "badge=&zone=lobby"] {
-      denied = tablet.get("/clearance?{query}")
+    for (card, zone) in [("%3F", "attic"), ("", "lobby")] {
+      denied = try_scan(tablet, card, zone)
       expect denied.status() == 200 and denied.text_at("rule.kind") == "unknown_badge"
     }
 
-    reply = tablet.get("/clearance?badge=nobody&zone=attic")
+    reply = try_scan(tablet, "nobody", "attic")
     expect reply.status() == 404 and reply.text_at("code") == "unknown_zone"
-    expect_bad("badge", tablet.get("/clearance?badge=%FF&zone=lobby"))
+    expect_bad("badge", try_scan(tablet, "%FF"))
     expect_bad("badge", tablet.get("/clearance?zone=lobby"))
-    expect_bad("zone", tablet.get("/clearance?badge=b1&zone=main%20hall"))
+    expect_bad("zone", try_scan(tablet, "b1", "main%20hall"))
   })
 }
 
@@ -116,7 +115,7 @@ test "a lost tablet gets no answer once it's deleted, and the others still do" {
     (id, lost) = new_tablet(admin)
     expect decided_by(lost) == "no_grant"
     expect admin.delete("/tablets/{id}").status() == 204
-    expect lost.get("/clearance?badge=b1&zone=lobby").status() == 401
+    expect try_scan(lost).status() == 401
     expect decided_by(tablet) == "no_grant"
   })
 }
@@ -126,20 +125,19 @@ test "scans that race with their tablet's deletion leave no key behind" {
   set_time_limit(120s)
   with_site((admin, _) => {
     (id, lost) = new_tablet(admin)
-    path = "/clearance?badge=b1&zone=lobby"
     simulate(only: [], () => {
       tasks.each_index(3, i => {
         if i > 0 {
-          for _ in 0..2 { expect lost.get(path).status() is 200 | 401 }
+          for _ in 0..2 { expect try_scan(lost).status() is 200 | 401 }
           return
         }
 
         expect admin.delete("/tablets/{id}").status() == 204
-        expect lost.get(path).status() == 401
+        expect try_scan(lost).status() == 401
       })
     })
 
-    expect lost.get(path).status() == 401
+    expect try_scan(lost).status() == 401
   })
 }
 
@@ -148,24 +146,23 @@ test "scans that race with their tablet's deletion leave no key behind" {
 test "wherever a deletion falls in a tablet's first scan, it leaves no key behind" {
   set_time_limit(120s)
   with_site((admin, other) => {
-    path = "/clearance?badge=b1&zone=lobby"
     var statuses = Set<Int>()
     for round in 0..40 {
       (id, lost) = new_tablet(admin)
       scenarios.set_peer("sql", :slow(10ms))
       _ = tasks.all(
-        () => statuses.add(lost.get(path).status()),
+        () => statuses.add(try_scan(lost).status()),
         () => {
           wait(2ms * round)
           expect admin.delete("/tablets/{id}").status() == 204
-          expect lost.get(path).status() == 401
+          expect try_scan(lost).status() == 401
         },
         // This keeps the server reading the log.
-        () => for _ in 0..15 { expect other.get(path).status() == 200 },
+        () => for _ in 0..15 { expect try_scan(other).status() == 200 },
       )
 
       scenarios.set_peer("sql", :ok)
-      expect lost.get(path).status() == 401
+      expect try_scan(lost).status() == 401
     }
 
     // The deletion came first in some rounds, and last in others.
@@ -202,7 +199,7 @@ test "a key that's deleted just after it was found isn't kept" {
       },
     )
 
-    expect lost.get("/clearance?badge=b1&zone=lobby").status() == 401
+    expect try_scan(lost).status() == 401
   })
 }
 
@@ -210,7 +207,7 @@ test "a key that's expired by hand gets no answer" {
   with_site((_, tablet) => {
     expect decided_twice(tablet) == "no_grant"
     edit_by_hand("update st_key set until = now()")
-    expect tablet.get("/clearance?badge=b1&zone=lobby").status() == 401
+    expect try_scan(tablet).status() == 401
   })
 }
 
@@ -370,7 +367,7 @@ test "every kind of change shows in the very next scan" {
     _ = admin.delete("/badges/b2")
     expect decided_twice(tablet, "b2") == "unknown_badge"
     _ = admin.delete("/zones/lobby")
-    expect tablet.get("/clearance?badge=b2&zone=lobby").status() == 404
+    expect try_scan(tablet, "b2").status() == 404
   })
 }
 
@@ -502,38 +499,37 @@ test "the cache and the database both name the oldest rule" {
     for name in ["z", "a"] { set_schedule(admin, name, []) }
     ids = ["z", "a"].map(name => grant(admin, "b1", "lobby", name))
     expect decided_twice(tablet) == "outside_schedule"
-    expect tablet.get("/clearance?badge=b1&zone=lobby").int_at("rule.grant") == ids[0]
+    expect try_scan(tablet).int_at("rule.grant") == ids[0]
 
     oldest = revoke_badge(admin, "b1")
     _ = revoke_badge(admin, "b1")
     expect decided_twice(tablet) == "revocation"
-    expect tablet.get("/clearance?badge=b1&zone=lobby").int_at("rule.id") == oldest
+    expect try_scan(tablet).int_at("rule.id") == oldest
   })
 }
 
 // Postgres tends to return rows as they're stored, which can hide a missing `order by`.
 test "the oldest rule is named, even if it was stored last" {
   with_site((admin, tablet) => {
-    path = "/clearance?badge=b1&zone=lobby"
     for name in ["a", "m", "z"] { set_schedule(admin, name, []) }
     edit_by_hand("""
       insert into zone_grant values
         (3, 'b1', 'lobby', 'a'), (2, 'b1', 'lobby', 'm'), (1, 'b1', 'lobby', 'z')
       """)
     expect decided_twice(tablet) == "outside_schedule"
-    expect tablet.get(path).int_at("rule.grant") == 1
+    expect try_scan(tablet).int_at("rule.grant") == 1
 
     for name in ["a", "m"] {
       set_schedule(admin, name, [window([:mon], "00:00", "24:00")])
     }
 
     expect decided_twice(tablet) == "grant"
-    expect tablet.get(path).int_at("rule.id") == 2
+    expect try_scan(tablet).int_at("rule.id") == 2
 
     edit_by_hand("drop index revocation_by_badge")
     edit_by_hand("insert into revocation (id, badge, note) values (2, 'b1', 'a'), (1, 'b1', 'z')")
     expect decided_twice(tablet) == "revocation"
-    expect tablet.get(path).int_at("rule.id") == 1
+    expect try_scan(tablet).int_at("rule.id") == 1
   })
 }
 
@@ -608,7 +604,7 @@ test "without the database, a scan gets an error and not a cached answer" {
     _ = grant(admin, "b1", "lobby")
     expect decided_twice(tablet) == "grant"
     scenarios.set_peer("sql", each(:down, :stall))
-    expect tablet.get("/clearance?badge=b1&zone=lobby").status() == 503
+    expect try_scan(tablet).status() == 503
 
     scenarios.set_peer("sql", :ok)
     wait(1m)
@@ -672,7 +668,7 @@ test "a cached answer is prompt, whoever is waiting for the database" {
         tasks.each_index(crowd, i => match waiter {
           :change => register(admin, "n{i}")
           :listing => expect admin.get("/badges").status() == 200
-          :uncached_scan => expect other.get("/clearance?badge=b1&zone=attic").status() == 404
+          :uncached_scan => expect try_scan(other, "b1", "attic").status() == 404
         })
       },
       () => {

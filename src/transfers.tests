@@ -1,47 +1,13 @@
 // Moving a badge's grants to its replacement, through the whole server.
 import tasks
-import server/scenarios { Reply, TestClient }
-import server/test_db
+import server/scenarios { TestClient }
 import ./helpers {
-  chief, decided_twice, edit_by_hand, expect_bad, grant, listed, revoke_badge, set_clock, try_grant,
-  try_transfer, with_site,
+  admin_at, decided_by, decided_twice, edit_by_hand, expect_bad, grant, grant_ids, listed, outcome,
+  refusal, revoke_badge, saved_grants, set_clock, try_grant, try_scan, try_transfer, try_visit,
+  visit, with_site,
 }
 
 with scenarios
-
-// Books 09:00 to 17:00 on a day of March 2027.
-fn try_visit(admin: TestClient, badge: Str, day: Int, zone: Str = "lobby") -> Reply {
-  date = "2027-03-{day.zero_pad(2)}"
-  try_grant(admin, badge, zone, from: "{date}T09:00", until: "{date}T17:00")
-}
-
-fn visit(admin: TestClient, badge: Str, day: Int, zone: Str = "lobby") -> Int {
-  try_visit(admin, badge, day, zone).int_at("id")
-}
-
-// Sets the clock, and returns a new session, since the last one may have ended.
-fn admin_at(date: Str) -> TestClient {
-  set_clock(date)
-  chief()
-}
-
-// Returns "moved" and a count, or the code with which a transfer was refused for a conflict.
-fn outcome(reply: Reply) -> Text {
-  if reply.status() == 200 { return "moved {reply.int_at("moved")}" }
-  expect reply.status() == 409
-  reply.text_at("code")
-}
-
-fn scan(tablet: TestClient, badge: Str, zone: Str = "lobby") -> Reply {
-  tablet.get("/clearance?badge={badge}&zone={zone}")
-}
-
-fn ids_of(admin: TestClient, badge: Str) -> List<Int> {
-  shown = admin.get("/badges/{badge}")
-  List.filled_by(shown.int_at("grants.size"), i => shown.int_at("grants.{i}.id"))
-}
-
-fn saved_grants() -> List<List<Text?>> { test_db.rows("select * from zone_grant order by id") }
 
 // ## What moves
 
@@ -50,17 +16,15 @@ test "a transfer shows in the very next scans of both badges" {
     (lobby, lab) = (grant(admin, "A1", "lobby"), grant(admin, "A1", "lab", "nights"))
     set_clock("2027-03-01T12:00")
     expect decided_twice(tablet, "A1") == "grant" and decided_twice(tablet, "A2") == "no_grant"
-    expect scan(tablet, "A1").int_at("rule.id") == lobby
+    expect try_scan(tablet, "A1").int_at("rule.id") == lobby
 
     reply = try_transfer(admin, "A1", "A2")
     expect reply.status() == 200 and reply.body == `{"moved":2}`
     for _ in 0..2 {
-      for zone in ["lobby", "lab"] {
-        expect scan(tablet, "A1", zone).text_at("rule.kind") == "no_grant"
-      }
+      for zone in ["lobby", "lab"] { expect decided_by(tablet, "A1", zone) == "no_grant" }
 
-      expect scan(tablet, "A2").json_at("rule") == "\{\"kind\":\"grant\",\"id\":{lobby}}"
-      at_lab = scan(tablet, "A2", "lab")
+      expect try_scan(tablet, "A2").json_at("rule") == "\{\"kind\":\"grant\",\"id\":{lobby}}"
+      at_lab = try_scan(tablet, "A2", "lab")
       expect at_lab.text_at("rule.kind") == "outside_schedule"
         and at_lab.int_at("rule.grant") == lab
       scenarios.wait(2s)  // The second round is answered from the cache.
@@ -73,12 +37,12 @@ test "current and upcoming visits move, and an expired one stays behind" {
     ids = [1, 8, 10].map(day => visit(admin, "V1", day))
     later = admin_at("2027-03-08T12:00")
     expect outcome(try_transfer(later, "V1", "V2")) == "moved 2"
-    left = scan(tablet, "V1")
+    left = try_scan(tablet, "V1")
     expect left.text_at("rule.kind") == "expired" and left.int_at("rule.grant") == ids[0]
     expect decided_twice(tablet, "V2") == "grant"
 
     set_clock("2027-03-08T17:00")
-    next = scan(tablet, "V2")
+    next = try_scan(tablet, "V2")
     expect next.text_at("rule.kind") == "not_started"
     expect next.text_at("rule.from") == "2027-03-10T09:00:00+01:00"
 
@@ -120,7 +84,7 @@ test "a lost badge keeps its holder and its revocation, and its replacement keep
     _ = (grant(admin, "L1", "lobby"), revoke_badge(admin, "L1"), grant(admin, "L2", "lab"))
     expect outcome(try_transfer(admin, "L1", "L2")) == "moved 1"
     expect decided_twice(tablet, "L1") == "revocation"
-    expect scan(tablet, "L1").text_at("rule.note") == "lost"
+    expect try_scan(tablet, "L1").text_at("rule.note") == "lost"
     expect admin.get("/badges/L1").text_at("holder") == "Ada"
     for zone in ["lobby", "lab"] { expect decided_twice(tablet, "L2", zone) == "grant" }
 
@@ -171,7 +135,7 @@ test "at the limit, the visits that ended first make room, or else nothing moves
 
     later = admin_at("2027-03-04T12:00")
     expect outcome(try_transfer(later, "F1", "F2")) == "moved 3"
-    expect ids_of(later, "F1") == [] and ids_of(later, "F2") == moving + held[2..]
+    expect grant_ids(later, "F1") == [] and grant_ids(later, "F2") == moving + held[2..]
   })
 }
 
@@ -187,7 +151,8 @@ test "each zone makes its own room, and one that has too little stops them all" 
 
     later = admin_at("2027-03-07T12:00")
     expect outcome(try_transfer(later, "F1", "F2")) == "moved 3"
-    expect ids_of(later, "F1") == [stays] and ids_of(later, "F2") == lobby[1..] + lab[1..] + moving
+    expect grant_ids(later, "F1") == [stays]
+      and grant_ids(later, "F2") == lobby[1..] + lab[1..] + moving
   })
 }
 
@@ -214,11 +179,6 @@ test "it's no overlap to touch, to have another zone or schedule, or to stay beh
     _ = (grant(admin, "O2", "lobby", "nights"), grant(admin, "O2", "lab"))
     expect outcome(try_transfer(admin_at("2027-03-05T12:00"), "O1", "O2")) == "moved 1"
   })
-}
-
-fn refusal(reply: Reply) -> Text {
-  expect outcome(reply) == "granted"
-  reply.text_at("error")
 }
 
 test "a refused transfer names the oldest grant that's in the way, and its state" {
@@ -294,7 +254,7 @@ test "past the limit and overlapping, a booking is told of the overlap, and a tr
 // ## Administrators who act at once
 
 fn counts_of(admin: TestClient, badges: [Str]) -> List<Int> {
-  badges.map(badge => ids_of(admin, badge).size)
+  badges.map(badge => grant_ids(admin, badge).size)
 }
 
 // Two transfers, and how many grants the badges A, B and C have once both are done, if the first
@@ -395,7 +355,7 @@ test "once a scan shows a transfer, no later scan of either badge is from before
       var has_moved = i == 0 and outcome(try_transfer(admin, "A", "B")) == "moved 1"
       for turn in i..i + 3 {
         badge = ["A", "B"][turn % 2]
-        is_new = (scan(tablet, badge).text_at("rule.kind") == "grant") == (badge == "B")
+        is_new = (decided_by(tablet, badge) == "grant") == (badge == "B")
         expect is_new or not has_moved
         has_moved = is_new
       }
@@ -414,11 +374,11 @@ test "whatever fails during a transfer, all of it is saved or none, and scans go
     expect decided_twice(tablet, "A", "lab") == "grant"
     reply = simulate(() => try_transfer(admin, "A", "B"))
 
-    is_saved = ids_of(admin, "A").is_empty()
+    is_saved = grant_ids(admin, "A").is_empty()
     if reply.end is :status(200) { expect is_saved }
-    if not is_saved { expect ids_of(admin, "A") == moving }
-    expect ids_of(admin, "B") == if is_saved { moving + held[1..] } else { held }
-    expect ["A", "B"].map(badge => scan(tablet, badge, "lab").text_at("rule.kind"))
+    if not is_saved { expect grant_ids(admin, "A") == moving }
+    expect grant_ids(admin, "B") == if is_saved { moving + held[1..] } else { held }
+    expect ["A", "B"].map(badge => decided_by(tablet, badge, "lab"))
       == if is_saved { ["no_grant", "grant"] } else { ["grant", "no_grant"] }
   })
 }

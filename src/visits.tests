@@ -5,44 +5,28 @@ import sql
 import tasks
 import server/scenarios { Reply, TestClient }
 import ./helpers {
-  chief, decided_twice, edit_by_hand, expect_bad, listed, register, revoke_badge, set_clock,
-  set_zone, try_grant, with_site,
+  chief, decided_by, decided_twice, edit_by_hand, expect_bad, grant_ids, listed, outcome, register,
+  revoke_badge, set_clock, set_zone, try_grant, try_scan, try_visit, visit, with_site,
 }
 
 with scenarios
 
-fn scan_at(date: Str, tablet: TestClient, zone: Str = "lobby") -> Reply {
-  set_clock(date)
-  tablet.get("/clearance?badge=b1&zone={zone}")
-}
-
-fn kind_at(date: Str, tablet: TestClient, zone: Str = "lobby") -> Text {
-  reply = scan_at(date, tablet, zone)
-  expect reply.json_at("allowed") == "{reply.text_at("rule.kind") == "grant"}"
-  reply.text_at("rule.kind")
-}
-
 fn book(admin: TestClient, from: Str?, until: Str?, schedule: Str? = none) -> Reply {
   try_grant(admin, "b1", "lobby", schedule, from, until)
-}
-
-// Books 09:00 to 17:00 on a day of March 2027.
-fn book_day(admin: TestClient, day: Int) -> Reply {
-  book(admin, "2027-03-{day.zero_pad(2)}T09:00", "2027-03-{day.zero_pad(2)}T17:00")
 }
 
 // ## Booking
 
 test "a visitor gets in from the start until the end, with no change between the scans" {
   with_site((admin, tablet) => {
-    expect book_day(admin, 1).status() == 201
+    expect try_visit(admin, "b1", 1).status() == 201
     expect decided_twice(tablet) == "grant"
-    expect scan_at("2027-03-01T08:59:59", tablet).body
+    expect try_scan(tablet, at: "2027-03-01T08:59:59").body
       == `{"allowed":false,"rule":{"kind":"not_started","grant":1,"from":"2027-03-01T09:00:00+01:00"},`
         + `"reason":"This badge's grant starts on 2027-03-01 at 09:00."}`
-    expect kind_at("2027-03-01T09:00:00", tablet) == "grant"
-    expect kind_at("2027-03-01T16:59:59", tablet) == "grant"
-    expect scan_at("2027-03-01T17:00:00", tablet).body
+    expect decided_by(tablet, at: "2027-03-01T09:00:00") == "grant"
+    expect decided_by(tablet, at: "2027-03-01T16:59:59") == "grant"
+    expect try_scan(tablet, at: "2027-03-01T17:00:00").body
       == `{"allowed":false,"rule":{"kind":"expired","grant":1,"until":"2027-03-01T17:00:00+01:00"},`
         + `"reason":"This badge's grant ended on 2027-03-01 at 17:00."}`
   })
@@ -59,7 +43,7 @@ test "a grant with dates and a schedule needs both, even in the middle of a wind
       ("04T02:00", "expired"),
       ("04T12:00", "expired"),
     ] {
-      expect kind_at("2027-03-{date}", tablet) == expected
+      expect decided_by(tablet, at: "2027-03-{date}") == expected
     }
   })
 }
@@ -100,9 +84,9 @@ test "a booking with several faults is told of them one at a time, in order" {
 test "a grant that ends in a repeated hour doesn't come back" {
   with_site((admin, tablet) => {
     expect book(admin, none, "2027-10-31T02:30+02:00").status() == 201
-    expect kind_at("2027-10-31T00:29:59Z", tablet) == "grant"
-    expect kind_at("2027-10-31T00:30:00Z", tablet) == "expired"
-    expect kind_at("2027-10-31T01:15:00Z", tablet) == "expired"
+    expect decided_by(tablet, at: "2027-10-31T00:29:59Z") == "grant"
+    expect decided_by(tablet, at: "2027-10-31T00:30:00Z") == "expired"
+    expect decided_by(tablet, at: "2027-10-31T01:15:00Z") == "expired"
   })
 }
 
@@ -114,8 +98,8 @@ test "a date is a fixed moment, and is shown in the zone's present time zone" {
     set_zone(admin, "annex", "Europe/London")
     expect admin.get("/badges/b1").json_at("grants.0")
       == `{"id":1,"zone":"annex","schedule":null,"from":null,"until":"2027-03-01T16:00:00+00:00","state":"current"}`
-    expect kind_at("2027-03-01T15:59:59Z", tablet, "annex") == "grant"
-    expect scan_at("2027-03-01T16:00:00Z", tablet, "annex").text_at("reason")
+    expect decided_by(tablet, zone: "annex", at: "2027-03-01T15:59:59Z") == "grant"
+    expect try_scan(tablet, zone: "annex", at: "2027-03-01T16:00:00Z").text_at("reason")
       == "This badge's grant ended on 2027-03-01 at 16:00."
   })
 }
@@ -134,22 +118,15 @@ test "the earliest and latest dates are saved, and each is shown by its own door
 
 // ## Repeat visits
 
-// Returns "done", or the code with which a change was refused for a conflict.
-fn outcome(reply: Reply) -> Text {
-  if reply.status() is 201 | 204 { return "done" }
-  expect reply.status() == 409
-  reply.text_at("code")
-}
-
 // Returns the kind of denial, and the grant that it names.
 fn denial_at(date: Str, tablet: TestClient) -> (Text, Int) {
-  reply = scan_at(date, tablet)
+  reply = try_scan(tablet, at: date)
   (reply.text_at("rule.kind"), reply.int_at("rule.grant"))
 }
 
 test "a visitor with several grants is told of a current one, or the next, or the last" {
   with_site((admin, tablet) => {
-    ids = [1, 10, 8].map(day => book_day(admin, day).int_at("id"))
+    ids = [1, 10, 8].map(day => visit(admin, "b1", day))
     expect denial_at("2027-03-05T12:00", tablet) == ("not_started", ids[2])
     expect denial_at("2027-03-11T12:00", tablet) == ("expired", ids[1])
 
@@ -162,7 +139,7 @@ test "a visitor with several grants is told of a current one, or the next, or th
 
 test "grants with one zone and schedule can't overlap, but one may start as another ends" {
   with_site((admin, _) => {
-    for day in [1, 10, 8] { expect outcome(book_day(admin, day)) == "done" }
+    for day in [1, 10, 8] { expect outcome(try_visit(admin, "b1", day)) == "done" }
     expect outcome(book(admin, "2027-03-01T16:00", "2027-03-01T18:00")) == "granted"
     expect outcome(book(admin, "2027-03-01T17:00", "2027-03-01T18:00")) == "done"
     expect outcome(book(admin, none, none)) == "granted"
@@ -180,24 +157,19 @@ test "of overlapping grants that are sent at once, one is made" {
   })
 }
 
-fn grant_ids(admin: TestClient) -> List<Int> {
-  shown = admin.get("/badges/b1")
-  List.filled_by(shown.int_at("grants.size"), i => shown.int_at("grants.{i}.id"))
-}
-
 test "at the limit, a new grant deletes the one that expired first, and a refused one deletes none" {
   with_site((admin, _) => {
-    ids = List.filled_by(20, i => book_day(admin, 20 - i).int_at("id"))
+    ids = List.filled_by(20, i => visit(admin, "b1", 20 - i))
     set_clock("2027-03-01T12:00")
-    expect outcome(book_day(admin, 21)) == "too_many_grants"
+    expect outcome(try_visit(admin, "b1", 21)) == "too_many_grants"
 
     set_clock("2027-03-03T12:00")
     later = chief()
-    for day in [10, 1] { expect outcome(book_day(later, day)) == "granted" }
+    for day in [10, 1] { expect outcome(try_visit(later, "b1", day)) == "granted" }
     expect_bad("until", book(later, "2027-03-21T09:00", "2027-03-21"))
     expect grant_ids(later) == ids
 
-    added = book_day(later, 21).int_at("id")
+    added = visit(later, "b1", 21)
     expect grant_ids(later) == ids[..19] + [added]
   })
 }
@@ -213,10 +185,10 @@ test "room is made from the badge's own grants for that zone, and by the oldest 
       book(admin, none, "2027-02-01T00:00", "nights"),
       book(admin, none, "2027-02-01T00:00"),
     ].map(reply => reply.int_at("id"))
-    rest = List.filled_by(18, i => book_day(admin, 2 + i).int_at("id"))
+    rest = List.filled_by(18, i => visit(admin, "b1", 2 + i))
     expect grant_ids(admin) == [others[0]] + tied + rest
 
-    added = book_day(admin, 20).int_at("id")
+    added = visit(admin, "b1", 20)
     expect grant_ids(admin) == [others[0], tied[1]] + rest + [added]
     expect admin.get("/badges/b2").int_at("grants.size") == 1
   })
@@ -224,9 +196,9 @@ test "room is made from the badge's own grants for that zone, and by the oldest 
 
 test "grants that race at the limit can't share the room that one expired grant leaves" {
   with_site((admin, _) => {
-    for day in 1..=20 { _ = book_day(admin, day) }
+    for day in 1..=20 { _ = try_visit(admin, "b1", day) }
     set_clock("2027-03-01T17:00")
-    outcomes = tasks.map_index(3, i => outcome(book_day(admin, 21 + i)))
+    outcomes = tasks.map_index(3, i => outcome(try_visit(admin, "b1", 21 + i)))
     expect outcomes.sorted() == ["done", "too_many_grants", "too_many_grants"]
     expect grant_ids(admin).size == 20
   })
@@ -234,7 +206,7 @@ test "grants that race at the limit can't share the room that one expired grant 
 
 test "the database itself refuses an overlap, and dates that no request could set" {
   with_site((admin, _) => {
-    _ = (book_day(admin, 1), book_day(admin, 2), book(admin, none, none, "nights"))
+    _ = (try_visit(admin, "b1", 1), try_visit(admin, "b1", 2), book(admin, none, none, "nights"))
     expect refused_by("update zone_grant set valid_until = null where id = 1") == "granted_once"
     expect refused_by("insert into zone_grant (badge, zone) values ('b1', 'lobby')")
       == "granted_once"
@@ -268,19 +240,19 @@ fn first_dates(admin: TestClient) -> List<Text> {
 
 test "an expired visit is extended by the very next scan, and a revocation still beats it" {
   with_site((admin, tablet) => {
-    id = book_day(admin, 1).int_at("id")
+    id = visit(admin, "b1", 1)
     set_clock("2027-03-01T17:05")
     expect decided_twice(tablet) == "expired"
     expect extend(admin, id, `{"until": "2027-03-01T19:00"}`).status() == 204
-    expect scan_at("2027-03-01T17:06", tablet).json_at("rule") == `{"kind":"grant","id":1}`
+    expect try_scan(tablet, at: "2027-03-01T17:06").json_at("rule") == `{"kind":"grant","id":1}`
     expect first_dates(admin) == [`"2027-03-01T09:00:00+01:00"`, `"2027-03-01T19:00:00+01:00"`]
 
     expect_bad("until", extend(admin, id, `{"until": "2027-03-01T09:00"}`))
     expect decided_twice(tablet) == "grant"
 
     _ = revoke_badge(admin, "b1")
-    expect kind_at("2027-03-01T18:00", tablet) == "revocation"
-    expect kind_at("2027-03-01T20:00", tablet) == "revocation"
+    expect decided_by(tablet, at: "2027-03-01T18:00") == "revocation"
+    expect decided_by(tablet, at: "2027-03-01T20:00") == "revocation"
   })
 }
 
@@ -290,7 +262,7 @@ test "a visit that's cut short or put off shuts its visitor out by the very next
     (`{"from":"2027-03-01T16:00"}`, "not_started"),
   )
   with_site((admin, tablet) => {
-    id = book_day(admin, 1).int_at("id")
+    id = visit(admin, "b1", 1)
     expect decided_twice(tablet) == "grant"
     expect extend(admin, id, body).status() == 204
     expect decided_twice(tablet) == expected
@@ -299,7 +271,7 @@ test "a visit that's cut short or put off shuts its visitor out by the very next
 
 test "a missing date stays as it is, and null removes it" {
   with_site((admin, _) => {
-    id = book_day(admin, 1).int_at("id")
+    id = visit(admin, "b1", 1)
     (start, end) = (`"2027-04-01T09:00:00+02:00"`, `"2027-04-02T09:00:00+02:00"`)
     for (body, [from, until]) in [
       (`{"from":"2027-04-01T09:00","until":"2027-04-02T07:00Z"}`, [start, end]),
@@ -316,7 +288,7 @@ test "a missing date stays as it is, and null removes it" {
 
 test "new dates are checked as a new grant's are, and a refusal changes nothing" {
   with_site((admin, _) => {
-    ids = [8, 1, 10].map(day => book_day(admin, day).int_at("id"))
+    ids = [8, 1, 10].map(day => visit(admin, "b1", day))
     _ = book(admin, none, none, "nights")
     before = admin.get("/badges/b1").body
     expect outcome(extend(admin, ids[0], `{"until":null}`)) == "granted"
@@ -335,7 +307,7 @@ test "new dates are checked as a new grant's are, and a refusal changes nothing"
 test "a grant is extended only through its own badge" {
   with_site((admin, _) => {
     register(admin, "b2")
-    id = book_day(admin, 1).int_at("id")
+    id = visit(admin, "b1", 1)
     for path in ["b2/grants/{id}", "b3/grants/{id}", "b1/grants/{id + 1}"] {
       expect admin.patch("/badges/{path}", `{"until":null}`).status() == 404
     }
@@ -345,11 +317,11 @@ test "a grant is extended only through its own badge" {
 test "of two extensions and a booking that race for one gap, one gets it" {
   set_time_limit(120s)
   with_site((admin, _) => {
-    ids = [1, 3].map(day => book_day(admin, day).int_at("id"))
+    ids = [1, 3].map(day => visit(admin, "b1", day))
     outcomes = simulate(only: [], () => tasks.map_index(3, i => outcome(match i {
       0 => extend(admin, ids[0], `{"until":"2027-03-02T17:00"}`)
       1 => extend(admin, ids[1], `{"from":"2027-03-02T09:00"}`)
-      else => book_day(admin, 2)
+      else => try_visit(admin, "b1", 2)
     })))
 
     expect outcomes.sorted() == ["done", "granted", "granted"]
@@ -358,7 +330,7 @@ test "of two extensions and a booking that race for one gap, one gets it" {
 
 test "a new start and a new end that are sent at once are both kept" {
   with_site((admin, _) => {
-    id = book_day(admin, 1).int_at("id")
+    id = visit(admin, "b1", 1)
     tasks.each_index(2, i => {
       expect extend(admin, id, [`{"from":null}`, `{"until":null}`][i]).status() == 204
     })
@@ -403,7 +375,7 @@ test "a zone's grants are listed oldest first, and by state" {
 
 test "a grant is listed under just the state that it's shown with, even on its start and its end" {
   with_site((admin, _) => {
-    _ = book_day(admin, 1)
+    _ = try_visit(admin, "b1", 1)
     for (clock, expected) in [
       ("08:59:59", "upcoming"),
       ("09:00:00", "current"),
@@ -424,7 +396,7 @@ test "a grant is listed under just the state that it's shown with, even on its s
 test "a scan's rule and both lists give a date with its seconds, and a reason leaves them out" {
   with_site((admin, tablet) => {
     expect try_grant(admin, "b1", "lab", from: "2090-03-01T09:00:30").status() == 201
-    expect tablet.get("/clearance?badge=b1&zone=lab").body
+    expect try_scan(tablet, "b1", "lab").body
       == `{"allowed":false,"rule":{"kind":"not_started","grant":1,"from":"2090-03-01T09:00:30+01:00"},`
         + `"reason":"This badge's grant starts on 2090-03-01 at 09:00."}`
 
