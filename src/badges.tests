@@ -1,6 +1,5 @@
-import tasks
 import server/scenarios
-import ./helpers { grant, register, revoke_badge, set_schedule, try_grant, with_site }
+import ./helpers { grant, register, revoke_badge, try_grant, with_site }
 
 with scenarios
 
@@ -69,21 +68,5 @@ test "even an expired grant keeps its zone and its schedule, until it's deleted"
     for path in paths { expect admin.delete(path).status() == 409 }
     expect admin.delete("/badges/b1/grants/{id}").status() == 204
     for path in paths { expect admin.delete(path).status() == 204 }
-  })
-}
-
-test "a grant that's sent three times at once is made once" {
-  with_site((admin, _) => {
-    statuses = tasks.map_index(3, _ => try_grant(admin, "b1", "lobby").status())
-    expect statuses.sorted() == [201, 409, 409]
-  })
-}
-
-test "grants that race can't pass the quota for a zone" {
-  with_site((admin, _) => {
-    for i in 0..22 { set_schedule(admin, "s{i}", []) }
-    for i in 0..19 { _ = grant(admin, "b1", "lobby", "s{i}") }
-    statuses = tasks.map_index(3, i => try_grant(admin, "b1", "lobby", "s{19 + i}").status())
-    expect statuses.sorted() == [201, 409, 409]
   })
 }

@@ -9,7 +9,7 @@ import server/db { Schema }
 import server/scenarios { Reply, TestClient, anonymous, as_user, move_clock, wait }
 import server/test_db
 import ./database
-import ./dates { clock_of }
+import ./dates { clock_of, utc }
 import ./main
 import ./week { Window, window }
 
@@ -39,8 +39,24 @@ pub fn set_clock(date: Str) {
   move_clock(dates.read(date, clock_of("Europe/Berlin")) - Clock.now())
 }
 
+// Unlike `set_clock`, this lets the time pass.
+pub fn wait_until(date: Str) { wait(utc(date) - Clock.now()) }
+
 pub fn edit_by_hand(statement: sql.Statement) {
   with db.Pool = db.new_pool(), db.Db = test_db.of_scene() { _ = db.execute(statement) }
+}
+
+// Runs `meanwhile`, for under 3 s, while another transaction keeps the locks that `statement`
+// takes.
+pub fn with_locks_of(statement: sql.Statement, meanwhile: fn()) {
+  with db.Pool = db.new_pool(), db.Db = test_db.of_scene() {
+    db.transaction_no_retry(tx => {
+      _ = tx.execute_and_count("set local idle_in_transaction_session_timeout = 0")
+      _ = tx.execute_and_count("set constraints all immediate")
+      _ = tx.execute_and_count(statement)
+      meanwhile()
+    })
+  }
 }
 
 // ## Administrators and tablets

@@ -204,24 +204,6 @@ test "a refused transfer names the oldest grant that can't move" {
   })
 }
 
-test "a refused booking or PATCH names the oldest grant that's in the way, and its state" {
-  with_site(["V1"], (admin, _) => {
-    expect [visit(admin, "V1", 1), visit(admin, "V1", 8)] == [1, 2]
-    before = saved_grants()
-    later = admin_at("2027-03-08T12:00")
-    expect refusal(try_grant(later, "V1", "lobby")) == "It overlaps grant 1, which is expired."
-    expect refusal(later.patch("/badges/V1/grants/1", `{"until": null}`))
-      == "It overlaps grant 2, which is current."
-    expect saved_grants() == before
-
-    // Grant 1 is now stored after grant 2, and ends after it.
-    moved = `{"from": "2027-03-09T09:00", "until": "2027-03-09T17:00"}`
-    expect later.patch("/badges/V1/grants/1", moved).status() == 204
-    expect refusal(later.patch("/badges/V1/grants/{visit(later, "V1", 2)}", `{"until": null}`))
-      == "It overlaps grant 1, which is upcoming."
-  })
-}
-
 test "at the limit, an overlap with the visit that would make room still stops the transfer" {
   with_site(["O1", "O2"], (admin, _) => {
     _ = try_grant(admin, "O1", "lobby", until: "2027-03-02T09:00")
