@@ -3,10 +3,9 @@ import tasks
 import server/scenarios { TestClient, as_user }
 import server/test_db
 import ./helpers {
-  chief, chief_settings, edit_by_hand, log_in_as, login, new_admin, new_tablet, try_password,
-  try_scan, with_server,
+  chief, edit_by_hand, log_in_as, login, new_admin, new_tablet, try_password, try_scan, with_server,
+  with_upgrade_from,
 }
-import ./main
 
 with scenarios
 
@@ -159,8 +158,7 @@ test "chiefs that an earlier build added are in their order too" {
       """,
   ]
 
-  earlier = database.Migrations.steps[..24]
-  test_db.run(main.main, earlier, settings: chief_settings, inserts: inserts, () => {
+  with_upgrade_from(:before_several_sites, inserts, () => {
     edit_by_hand("update st_member set stamp = (select stamp from st_member where name = 'chief')")
     (zoe, ann) = (log_in_as("zoe", "chief's password"), log_in_as("ann", "chief's password"))
     expect zoe.delete("/admins/m02").status() == 403

@@ -15,10 +15,24 @@ import ./week { Window, window }
 
 // ## Scenes
 
-pub const chief_settings: [Str] = ["ADMIN_NAME=chief", "ADMIN_PASSWORD=chief's password"]
+const chief_settings: [Str] = ["ADMIN_NAME=chief", "ADMIN_PASSWORD=chief's password"]
 
 pub fn with_server(scene: fn()) {
   test_db.run(main.main, database.Migrations.steps, settings: chief_settings, scene)
+}
+
+// Each earlier build had the migrations before the first one that has this SQL.
+pub table EarlierBuild | lacks: Str {
+  before_dates         | "add column valid_from"
+  before_several_sites | "create or replace function note_change"
+}
+
+// The server starts on a database that the earlier build has migrated, and that has these rows.
+pub fn with_upgrade_from(build: EarlierBuild, inserts: [Sql], scene: fn()) {
+  steps = database.Migrations.steps
+  count = steps.find_where(step => step.statement().with_placeholders().contains(build.lacks))
+    else panic("no migration is ever edited")
+  test_db.run(main.main, steps[..count], settings: chief_settings, inserts: inserts, scene)
 }
 
 // Gives the scene an administrator and a tablet, and registers these badges. The zones "lobby" and

@@ -1,13 +1,11 @@
 import json { Json }
 import sql
 import zone
-import server/db { Schema }
 import server/scenarios { Reply, TestClient }
-import server/test_db
 import ./dates { clock_of, utc }
 import ./helpers {
-  chief, chief_settings, grant, new_tablet, register, revoke_badge, set_clock, set_schedule,
-  set_zone, try_grant, try_scan, try_transfer, with_server,
+  chief, grant, new_tablet, register, revoke_badge, set_clock, set_schedule, set_zone, try_grant,
+  try_scan, try_transfer, with_server, with_upgrade_from,
 }
 import ./week { Day, window }
 
@@ -18,8 +16,7 @@ test "a grant from before there were dates has no bounds, and keeps its answers"
     "insert into zone_grant (badge, zone) values ('b1', 'lobby')",
   ]
 
-  before_dates = database.Migrations.steps[..21]
-  test_db.run(main, before_dates, settings: chief_settings, inserts: inserts, () => {
+  with_upgrade_from(:before_dates, inserts, () => {
     admin = chief()
     expect admin.get("/badges/b1").json_at("grants")
       == `[{"id":1,"zone":"lobby","schedule":null,"from":null,"until":null,"state":"current"}]`
