@@ -6,9 +6,25 @@ sessions in a schema of its own, and changes their settings between transactions
 import asyncio
 import os
 import subprocess
+import time
 from urllib.parse import urlsplit
 
 REAL = urlsplit(os.environ["DATABASE_URL"])
+
+# Once a database accepts writes, every copy has to answer from it within this long.
+RECOVERY_SECONDS = 10
+
+
+def recovery_deadline():
+    return time.monotonic() + RECOVERY_SECONDS
+
+
+async def outcome_once_recovered(deadline, tablet, badge, zone="lobby"):
+    """Scans until the 503s end, which has to be by the deadline."""
+    while (outcome := await tablet.outcome(badge, zone)) == 503 and time.monotonic() < deadline:
+        await asyncio.sleep(0.1)
+    assert time.monotonic() < deadline, (outcome, badge, zone)
+    return outcome
 
 
 def address(*hosts, options=""):

@@ -3,7 +3,7 @@
 import asyncio
 import time
 
-from two_copies import psql, run
+from harness import psql, run_on_two_copies
 
 MAX_WAIT_SECONDS = 10
 
@@ -36,7 +36,8 @@ async def change_during(statements, admin, tablets):
         await timed("DELETE", f"/badges/lost/revocations/{added['id']}", None, 204)
 
     async def delete_a_tablet():
-        path, lost = await admin.add_tablet()
+        path, added = await admin.add_tablet()
+        lost = added.on_both_copies()
         assert [await tablet.scan("nobody") for tablet in lost] == ["unknown_badge"] * 2
         await timed("DELETE", path, None, 204)
         for tablet in lost:
@@ -60,4 +61,4 @@ async def main(admin, tablets):
     assert [await tablet.scan("u100", "d1000") for tablet in tablets] == ["grant"] * 2
 
 
-run(main)
+run_on_two_copies(main)

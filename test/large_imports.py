@@ -2,7 +2,7 @@
 """Runs two copies of the built server on one database, through large imports."""
 import asyncio
 
-from two_copies import burst, psql, run
+from harness import burst, psql, run_on_two_copies
 
 
 def delete_grants_unheard(badges):
@@ -80,4 +80,4 @@ async def main(admin, tablets):
     await site_too_large_to_cache(tablets)
 
 
-run(main)
+run_on_two_copies(main)

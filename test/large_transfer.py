@@ -2,7 +2,10 @@
 """Moves the most grants allowed at each of 500 doors, through the copy that has less memory."""
 import time
 
-from two_copies import MAX_BURST_SECONDS, PORTS, Client, burst, psql, run
+from harness import burst, psql, run_on_two_copies
+
+# It takes a small part of this, but other tests share the machine.
+MAX_TRANSFER_SECONDS = 5
 
 
 async def main(admin, tablets):
@@ -19,10 +22,10 @@ async def main(admin, tablets):
         assert [await tablet.scan(badge, door) for badge in ("old", "spare")] == ["grant", "expired"]
 
     began = time.monotonic()
-    reply = await Client(PORTS[1], admin.token).call("POST", "/badges/old/transfer", {"to": "spare"})
+    reply = await admin.on_both_copies()[1].call("POST", "/badges/old/transfer", {"to": "spare"})
     seconds = time.monotonic() - began
     print(f"{reply} in {seconds:.2f} s")
-    assert reply == {"moved": 10_000} and seconds < MAX_BURST_SECONDS
+    assert reply == {"moved": 10_000} and seconds < MAX_TRANSFER_SECONDS
 
     for tablet in tablets:
         await burst("the new badge", tablet, ["spare"] * 100, "grant", door)
@@ -30,4 +33,4 @@ async def main(admin, tablets):
     assert (await admin.call("GET", "/badges/spare"))["grants"] == before
 
 
-run(main)
+run_on_two_copies(main)

@@ -5,7 +5,7 @@ import os
 import subprocess
 import time
 
-from two_copies import ALL_WEEK, DAYS, PORTS, Client, burst, run
+from harness import ALL_WEEK, DAYS, burst, run_on_two_copies
 
 BADGES = [f"b{n}" for n in range(600)]
 
@@ -65,7 +65,7 @@ async def visit_by_the_real_clock(admin, tablets):
 
 async def bookings_race_on_both_copies(admin):
     """In each round, six bookings and two extensions all want the same day."""
-    admins = [Client(port, admin.token) for port in PORTS]
+    admins = admin.on_both_copies()
     day, wanted = 86_400, int(time.time()) + 10 * 86_400
     for n in range(20):
         await admin.register(f"race{n}", [])
@@ -81,7 +81,7 @@ async def bookings_race_on_both_copies(admin):
 
 async def transfers_on_both_copies(admin, tablets):
     """A grant goes back and forth between two badges, and then every badge of a ring passes its own on."""
-    admins = [Client(port, admin.token) for port in PORTS]
+    admins = admin.on_both_copies()
     await admin.register("card0", [None])
     await admin.register("card1", [])
     for n in range(50):
@@ -141,4 +141,4 @@ async def main(admin, tablets):
     await revocation_after_a_restore(admin, tablets)
 
 
-run(main)
+run_on_two_copies(main)

@@ -5,27 +5,26 @@ That can happen to any of them, since a pool may have connections to both. This 
 itself, including any that are added later.
 """
 import asyncio
-import time
 
-from hosts import Host, address
-from two_copies import ALL_WEEK, BERLIN, PORTS, copies, log_in, psql
+from harness import ALL_WEEK, BERLIN, log_in, psql, run, servers
+from hosts import Host, address, outcome_once_recovered, recovery_deadline
 
 
 async def set_up(old, new):
     """Returns scans and their outcomes, each of which would be another at the old host."""
     psql("create schema host_a")
-    async with copies(address(old)):
-        admin = await log_in(PORTS[0])
+    async with servers(address(old)) as [port]:
+        admin = await log_in(port)
         for zone in ("lobby", "attic"):
             await admin.call("PUT", f"/zones/{zone}", BERLIN, 204)
         await admin.call("PUT", "/schedules/shift", ALL_WEEK, 204)
         for badge, schedules in [("ada", [None]), ("bob", [None]), ("cy", ["shift"]), ("dee", [None])]:
             await admin.register(badge, schedules)
-        (_, (kept, _)), (path, (lost, _)) = await admin.add_tablet(), await admin.add_tablet()
+        (_, kept), (path, lost) = await admin.add_tablet(), await admin.add_tablet()
 
     new.take_over(old)
-    async with copies(address(new)):
-        admin = await log_in(PORTS[0])
+    async with servers(address(new)) as [port]:
+        admin = await log_in(port)
         await admin.call("POST", "/badges/ada/revocations", {"note": "lost"}, 201)
         await admin.call("DELETE", "/badges/bob", status=204)
         await admin.call("PUT", "/schedules/shift", {"windows": []}, 204)
@@ -33,7 +32,7 @@ async def set_up(old, new):
         await admin.register("eve", [None])
         await admin.call("DELETE", "/zones/attic", status=204)
         await admin.call("DELETE", path, status=204)
-        _, (added, _) = await admin.add_tablet()
+        _, added = await admin.add_tablet()
 
     return [(kept, "ada", "lobby", "revocation"), (kept, "bob", "lobby", "unknown_badge"),
             (kept, "cy", "lobby", "outside_schedule"), (kept, "dee", "lobby", "no_grant"),
@@ -43,7 +42,7 @@ async def set_up(old, new):
 
 async def scan_with_detours(host, detours, scans):
     """A new server has no keys cached, and the truncate has it fill its cache again."""
-    async with copies(address(host)):
+    async with servers(address(host)):
         await asyncio.sleep(0.2)
         host.statements, host.detours = set(), detours
         psql("truncate host_b.rule_change")
@@ -54,10 +53,9 @@ async def scan_with_detours(host, detours, scans):
             await asyncio.sleep(0.3)
 
         # Nothing from the old host may have been kept.
-        host.detours, deadline = {}, time.monotonic() + 10
+        host.detours, deadline = {}, recovery_deadline()
         for tablet, badge, zone, right in scans:
-            while (outcome := await tablet.outcome(badge, zone)) == 503 and time.monotonic() < deadline:
-                await asyncio.sleep(0.1)
+            outcome = await outcome_once_recovered(deadline, tablet, badge, zone)
             assert outcome == right, (outcome, badge, zone, list(detours))
 
 
@@ -75,4 +73,4 @@ async def main():
         await scan_with_detours(new, {read: old}, scans)
 
 
-asyncio.run(asyncio.wait_for(main(), 240))
+run(main)

@@ -3,11 +3,10 @@
 import asyncio
 import time
 
-from hosts import Host, address
-from two_copies import BERLIN, PORTS, copies, log_in, psql
+from harness import BERLIN, log_in, psql, run, servers
+from hosts import Host, address, outcome_once_recovered, recovery_deadline
 
 FOLLOW = "&target_session_attrs=read-write"
-RECOVERY_SECONDS = 10
 
 
 async def set_up():
@@ -15,8 +14,8 @@ async def set_up():
     return await Host("host_a").start(), await Host("host_b").start()
 
 
-async def let_ada_in():
-    admin = await log_in(PORTS[0])
+async def let_ada_in(port):
+    admin = await log_in(port)
     await admin.call("PUT", "/zones/lobby", BERLIN, 204)
     await admin.register("ada", [None])
     return admin
@@ -32,9 +31,10 @@ async def until_saved(admin, method, path, body, status):
 async def second_host_takes_over(is_quiet):
     """Only the first copy saves anything. If it's quiet, no scan comes until the 10 s are up."""
     first, second = await set_up()
-    async with copies(*[address(first, second, options=FOLLOW)] * 2):
-        admin = await let_ada_in()
+    async with servers(*[address(first, second, options=FOLLOW)] * 2) as ports:
+        admin = await let_ada_in(ports[0])
         (_, kept), (path, lost) = await admin.add_tablet(), await admin.add_tablet()
+        kept, lost = kept.on_both_copies(), lost.on_both_copies()
 
         # The unknown zone is looked for in the database, so these open many connections.
         for _ in range(2):
@@ -42,7 +42,7 @@ async def second_host_takes_over(is_quiet):
             await asyncio.gather(*(tablet.outcome("ada", "attic") for tablet in kept * 50))
 
         second.take_over(first)
-        deadline = time.monotonic() + RECOVERY_SECONDS
+        deadline = recovery_deadline()
         await until_saved(admin, "POST", "/badges/ada/revocations", {"note": "lost"}, 201)
         await until_saved(admin, "DELETE", path, None, 204)
 
@@ -58,8 +58,9 @@ async def second_host_takes_over(is_quiet):
 
 async def only_host_is_read_only_for_a_while(options):
     host, _ = await set_up()
-    async with copies(address(host, options=options)):
-        _, (tablet, _) = await (await let_ada_in()).add_tablet()
+    async with servers(address(host, options=options)) as [port]:
+        admin = await let_ada_in(port)
+        _, tablet = await admin.add_tablet()
         assert await tablet.scan("ada") == "grant"
 
         host.is_read_only = True
@@ -68,11 +69,7 @@ async def only_host_is_read_only_for_a_while(options):
             await asyncio.sleep(0.1)
 
         host.is_read_only = False
-        deadline = time.monotonic() + RECOVERY_SECONDS
-        while (outcome := await tablet.outcome("ada")) == 503:
-            await asyncio.sleep(0.1)
-            assert time.monotonic() < deadline
-        assert outcome == "grant" and time.monotonic() < deadline
+        assert await outcome_once_recovered(recovery_deadline(), tablet, "ada") == "grant"
 
 
 async def main():
@@ -82,4 +79,4 @@ async def main():
         await only_host_is_read_only_for_a_while(options)
 
 
-asyncio.run(asyncio.wait_for(main(), 240))
+run(main)

@@ -3,7 +3,7 @@
 import asyncio
 import os
 
-from two_copies import ALL_WEEK, BERLIN, PORTS, copies, log_in, psql
+from harness import ALL_WEEK, BERLIN, log_in, psql, run, servers
 
 SITES = ["north", "south"]
 EDITS = [
@@ -33,15 +33,15 @@ async def edit_both(order, admins, tablets):
 
 async def main():
     psql("create schema north; create schema south")
-    async with copies(*(f"{os.environ['DATABASE_URL']}&schema={site}" for site in SITES)):
-        admins, tablets = [await log_in(port) for port in PORTS], []
-        for at, admin in enumerate(admins):
+    async with servers(*(f"{os.environ['DATABASE_URL']}&schema={site}" for site in SITES)) as ports:
+        admins, tablets = [await log_in(port) for port in ports], []
+        for admin in admins:
             await admin.call("PUT", "/zones/lobby", BERLIN, 204)
-            _, clients = await admin.add_tablet()
-            tablets.append(clients[at])
+            _, tablet = await admin.add_tablet()
+            tablets.append(tablet)
 
         for order in (SITES, SITES[::-1]):
             await edit_both(order, admins, tablets)
 
 
-asyncio.run(asyncio.wait_for(main(), 240))
+run(main)

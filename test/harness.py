@@ -1,4 +1,4 @@
-"""What the scripts share: two copies of the built server on one database, and their clients."""
+"""What the scripts share: starting the built server, and calling it."""
 import asyncio
 import contextlib
 import json
@@ -55,9 +55,13 @@ class Client:
             await self.call("POST", f"/badges/{badge}/grants", grant, 201)
 
     async def add_tablet(self):
-        """Returns the path that deletes it, and a client with its key for each copy."""
+        """Returns the path that deletes it, and a client of this server that has its key."""
         added = await self.call("POST", "/tablets", {"name": "door", "password": LOGIN["password"]}, 201)
-        return f"/tablets/{added['id']}", [Client(port, added["key"]) for port in PORTS]
+        return f"/tablets/{added['id']}", Client(self.port, added["key"])
+
+    def on_both_copies(self):
+        """Where two copies are running, returns a client of each with this one's token."""
+        return [Client(port, self.token) for port in PORTS]
 
 
 async def wait_until_up(port):
@@ -83,24 +87,25 @@ def psql(statements):
 
 
 @contextlib.asynccontextmanager
-async def copies(*urls):
-    """Runs a copy of the server for each address of a database. The second has less memory."""
+async def servers(*urls):
+    """Runs a server on each of one or two databases, and yields their ports. The second has less memory."""
+    ports = PORTS[:len(urls)]
     settings = {**os.environ, "ADMIN_NAME": LOGIN["name"], "ADMIN_PASSWORD": LOGIN["password"]}
-    servers = [subprocess.Popen([os.environ["PROGRAM"]], stderr=open(f"{port}.log", "w"),
-                                env={**settings, "DATABASE_URL": url, "PORT": str(port), "STET_MEMORY": memory})
-               for url, port, memory in zip(urls, PORTS, ["1G", "128M"])]
+    processes = [subprocess.Popen([os.environ["PROGRAM"]], stderr=open(f"{port}.log", "w"),
+                                  env={**settings, "DATABASE_URL": url, "PORT": str(port), "STET_MEMORY": memory})
+                 for url, port, memory in zip(urls, ports, ["1G", "128M"])]
     try:
-        for port in PORTS[:len(urls)]:
+        for port in ports:
             await wait_until_up(port)
-        yield
+        yield ports
     finally:
-        for server in servers:
-            server.terminate()
-        for server in servers:
-            await asyncio.to_thread(server.wait)
+        for process in processes:
+            process.terminate()
+        for process in processes:
+            await asyncio.to_thread(process.wait)
 
         # The library logs rows that take too much memory, a task that it stops, and a pool that churns.
-        log = [line for port in PORTS[:len(urls)] for line in open(f"{port}.log")]
+        log = [line for port in ports for line in open(f"{port}.log")]
         print("".join(line for line in log if "audit:" not in line and " caller " not in line))
         warnings = [line[:150] for line in log if re.search("rows took|was stopped|opened more than once", line)]
         assert not warnings, warnings[:2]
@@ -110,19 +115,22 @@ async def log_in(port):
     return Client(port, (await Client(port).call("POST", "/login", LOGIN))["token"])
 
 
-async def around(scene):
-    async with copies(*[os.environ["DATABASE_URL"]] * 2):
-        admin = await log_in(PORTS[0])
-        path, tablets = await admin.add_tablet()
-        await admin.call("PUT", "/zones/lobby", BERLIN, 204)
-
-        await scene(admin, tablets)
-
-        await admin.call("DELETE", path, status=204)
-        for tablet in tablets:
-            await tablet.call("GET", "/clearance?badge=b0&zone=lobby", status=401)
+def run(main):
+    asyncio.run(asyncio.wait_for(main(), 240))
 
 
-def run(scene):
-    """Gives the scene an administrator, a tablet on each copy, and the zone "lobby"."""
-    asyncio.run(asyncio.wait_for(around(scene), 240))
+def run_on_two_copies(scene):
+    """Gives the scene an administrator of the first copy, a tablet on each, and the zone "lobby"."""
+    async def main():
+        async with servers(*[os.environ["DATABASE_URL"]] * 2) as ports:
+            admin = await log_in(ports[0])
+            path, tablet = await admin.add_tablet()
+            await admin.call("PUT", "/zones/lobby", BERLIN, 204)
+
+            await scene(admin, tablet.on_both_copies())
+
+            await admin.call("DELETE", path, status=204)
+            for deleted in tablet.on_both_copies():
+                await deleted.call("GET", "/clearance?badge=b0&zone=lobby", status=401)
+
+    run(main)
