@@ -145,7 +145,7 @@ The first two assume that what the cache is told is true, as src/rule_history.st
 - That the statements read the right rules, oldest first. The whole server is compared with a plain list of rules, under generated changes, dates and crashes (src/main.tests).
 - That each scan reads the clock, finding the time at the door, reading and writing dates, and the words and JSON of an answer.
 - That no overlap is saved when administrators act at once, even on two real copies, and that the database refuses one that's made by SQL. That the limit of 20 holds in a race, and a tie for room goes to the oldest grant (src/grants.tests).
-- That a transfer is saved whole or not at all under crashes and lost replies, and that no later scan of either badge is from before it. It's raced with other transfers, a booking, a PATCH, deletions and scans, in a dozen or so orders each, and with other transfers on two real copies (src/transfers.tests, test/shift_change.py). A grant can't be on both badges, since its id is the table's primary key.
+- That a transfer is saved whole or not at all under crashes and lost replies, and that no later scan of either badge is from before it. It's raced with other transfers, a booking, a PATCH, deletions and scans, in a dozen or so orders each, and with other transfers on two real copies (src/transfers.tests, test/transfers.py). A grant can't be on both badges, since its id is the table's primary key.
 - A zone's list of grants and its filter, and that a grant from before there were dates has no bounds.
 - That the cache answers at all, and keeps what no change has touched.
 - That no answer from before a change is returned after it: for each kind of change, with a change in the middle of a fill, with crashes and lost replies, and across two real copies of the server. Scans race a revocation, a new schedule, a new time zone, and a grant's and a badge's deletion, in about a dozen orders each.
