@@ -38,46 +38,64 @@ pub fn sign_in(request: http.SignInRequest) -> auth.SignIn<Text> {
 
   if request.bearer() is none { return :unknown }
   freshness.catch_up() catch e { return :failed(e) }
-  by_cache = by_cached_key(request)
-  if by_cache is not :unknown { return by_cache }
-
-  semaphore.with_permit(KeyLookups, () => {
-    meanwhile = by_cached_key(request)
-    if meanwhile is not :unknown { return meanwhile }
-
-    // Only tablets have keys.
-    mark = Cache.mark()
-    by_key = look_up(request) catch e { return :failed(e) }
-    if by_key is :known(tablet)
-        and request.bearer() is some(key)
-        and tablet.caller_id.strip_prefix("key:") is some(id) {
-      Cache.add_key(mark, key.hash(), id, Clock.monotonic())
-    }
-
-    by_key
-  }) catch tasks.CancelReason(_) {
-    :down
-  }
+  by_cache_or(request, look_up_in_turn)
 }
 
-// The library's statement may be answered by a read-only database, so one that accepts writes has
-// to agree with it.
-fn look_up(request: http.SignInRequest) -> auth.SignIn<Text> {
-  if not has_live_key(request) { return :unknown }
-  by_key = api_keys_sql.by_api_key(request.bearer(), members_sql.account_of)
-  if by_key is :unknown and has_live_key(request) { :down } else { by_key }
-}
-
-fn has_live_key(request: http.SignInRequest) -> Bool {
-  hash = (request.bearer() else return false).hash()
-  writable.all_for_sign_in<Bool>("select is_live_key({hash})", pool_size) == [true]
-}
-
-fn by_cached_key(request: http.SignInRequest) -> auth.SignIn<Text> {
+fn by_cache_or(
+  request: http.SignInRequest,
+  otherwise: fn(http.SignInRequest) -> auth.SignIn<Text>,
+) -> auth.SignIn<Text> {
   found = auth.by_hash(request.bearer(), hash => {
     id = Cache.key_id(hash, Clock.monotonic()) else return :unknown
     :found("device:{id}", 0)
   })
 
-  auth.restrict_to_routes_of_kind("device", found)
+  if found is :unknown {
+    otherwise(request)
+  } else {
+    auth.restrict_to_routes_of_kind("device", found)
+  }
+}
+
+// While this waits for its turn, another scan from the same tablet may cache the key.
+fn look_up_in_turn(request: http.SignInRequest) -> auth.SignIn<Text> {
+  semaphore.with_permit(
+    KeyLookups,
+    () => by_cache_or(request, look_up_and_cache),
+  ) catch tasks.CancelReason(_) {
+    :down
+  }
+}
+
+fn look_up_and_cache(request: http.SignInRequest) -> auth.SignIn<Text> {
+  mark = Cache.mark()
+  by_key = look_up(request) catch e { return :failed(e) }
+
+  // Only tablets have keys.
+  if by_key is :known(tablet)
+      and request.bearer() is some(key)
+      and tablet.caller_id.strip_prefix("key:") is some(id) {
+    Cache.add_key(mark, key.hash(), id, Clock.monotonic())
+  }
+
+  by_key
+}
+
+// The library signs the tablet in and records the key's use. But its statement can't be made to
+// refuse a read-only database, so `has_live_key`, which does, has to confirm either answer.
+fn look_up(request: http.SignInRequest) -> auth.SignIn<Text> {
+  // An old database may still have a key that has been revoked.
+  if not has_live_key(request) { return :unknown }
+
+  by_key = api_keys_sql.by_api_key(request.bearer(), members_sql.account_of)
+  if by_key is not :unknown { return by_key }
+
+  // The two disagree. If the key is still live, the library asked an old database that never had
+  // it, so the tablet gets 503 and can try again. Otherwise it has just been revoked.
+  if has_live_key(request) { :down } else { :unknown }
+}
+
+fn has_live_key(request: http.SignInRequest) -> Bool {
+  hash = (request.bearer() else return false).hash()
+  writable.all_for_sign_in<Bool>("select is_live_key({hash})", pool_size) == [true]
 }
