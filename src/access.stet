@@ -161,25 +161,33 @@ Tablets is tables.Shared { name = "tablet" }
 pub fn tablets(_: Admin) -> sql.Writable<Tablets, sql.Everyone> { Tablets.rows() }
 pub fn tablets_to_add(_: KeyIssuer) -> sql.Writable<Tablets, sql.Everyone> { Tablets.rows() }
 
-// ## What scans depend on
-// A statement that reads any of these fails on a read-only database. Send it by writable.stet.
+// ## The database's own functions
 
 // These read only Postgres's catalog and settings, and whether there's a key with a given hash.
 pub const functions = tables.views_and_functions(["log_edition", "require_writable", "is_live_key"])
+
+// The library can't see which rows those reach, so it only lets a statement call them if main
+// reaches this opt-out. It does nothing at run time.
+pub fn allow_functions() { tables.any_views_and_functions() }
+
+// ## What scans depend on
+// Rows whose name ends in `_for_scans` make their whole statement fail on a read-only database.
+// Each read of the rules or the log for a scan or the cache takes some, and is sent by
+// writable.stet.
 
 pub fn zones_for_scans() -> sql.Rows<Zone> { zones().where("require_writable()") }
 pub fn schedules_for_scans() -> sql.Rows<SavedSchedule> { schedules().where("require_writable()") }
 
 // The cache reads many badges' rows at once, and only the columns that decide a scan.
-pub fn badges_to_cache() -> sql.Rows<BadgeId> {
+pub fn badges_for_scans() -> sql.Rows<BadgeId> {
   Badges.whole().any_owner_read("require_writable()")
 }
 
-pub fn grants_to_cache() -> sql.Rows<GrantToCache> {
+pub fn grants_for_scans() -> sql.Rows<GrantToCache> {
   Grants.whole().any_owner_read("require_writable()")
 }
 
-pub fn revocations_to_cache() -> sql.Rows<RevocationToCache> {
+pub fn revocations_for_scans() -> sql.Rows<RevocationToCache> {
   Revocations.whole().any_owner_read("require_writable()")
 }
 
@@ -191,7 +199,4 @@ Changes is tables.Unowned {
   Public = Change
 }
 
-pub fn changes() -> sql.Rows<Change> {
-  tables.any_views_and_functions()
-  Changes.readable().where("require_writable()")
-}
+pub fn changes_for_scans() -> sql.Rows<Change> { Changes.readable().where("require_writable()") }

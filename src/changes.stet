@@ -29,7 +29,7 @@ pub fn read_from(first: Int, limit: Int) -> Excerpt {
   rows = writable.all<ExcerptRow>("""
     select (select log_edition()) as edition, number, kind, id from (select 1) always
     left join (
-      select * from {access.changes()} where number >= {first} order by number desc limit {limit}
+      select * from {access.changes_for_scans()} where number >= {first} order by number desc limit {limit}
     ) latest on true
     order by number desc
     """)

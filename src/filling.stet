@@ -156,7 +156,7 @@ fn ids_after(kind: Kind, last: Str) -> List<Text> {
     )
     :badge => first_batch(
       writable.all<Text>(
-        "select id from {access.badges_to_cache()} where id > {last} order by id limit {batch_size}"
+        "select id from {access.badges_for_scans()} where id > {last} order by id limit {batch_size}"
       )
     )
     :key => panic("keys aren't filled")
@@ -168,7 +168,7 @@ fn first_batch(badges: [Text]) -> List<Text> {
   writable.all<Text>("""
     select id from unnest({badges}::text[]) id
     where id <= all (
-      select badge from {access.grants_to_cache()} where badge = any({badges})
+      select badge from {access.grants_for_scans()} where badge = any({badges})
       order by badge offset {grants_per_batch} limit 1)
     order by id
     """)
@@ -195,19 +195,19 @@ pub data RevocationToCache is Row { badge: Text, revocation: Revocation }
 fn read_badges(ids: [Text]) -> List<(Text, Saved)> {
   var by_id =
     Map.of(ids, id => (id, BadgeRules { is_registered: false, revocation: none, grants: [] }))
-  for id in writable.all<Text>("select id from {access.badges_to_cache()} where id = any({ids})") {
+  for id in writable.all<Text>("select id from {access.badges_for_scans()} where id = any({ids})") {
     by_id[id].is_registered = true
   }
 
   for row in writable.all<RevocationToCache>("""
-    select distinct on (badge) * from {access.revocations_to_cache()}
+    select distinct on (badge) * from {access.revocations_for_scans()}
     where badge = any({ids}) order by badge, id
     """) {
     by_id[row.badge].revocation = row.revocation
   }
 
   for row in writable.all<GrantToCache>(
-    "select * from {access.grants_to_cache()} where badge = any({ids}) order by id"
+    "select * from {access.grants_for_scans()} where badge = any({ids}) order by id"
   ) {
     by_id[row.badge].grants.push(row.grant)
   }

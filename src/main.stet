@@ -142,5 +142,6 @@ fn prepare_database() -> db.Database {
 // Transactions behave as if they ran one at a time, across all copies of the server. So what a
 // handler has checked is still true when it commits.
 fn open_database() -> db.Database {
+  access.allow_functions()
   db.open_from_settings(db.all_serializable(), plain: db.plain_of<database.Migrations>)
 }

@@ -73,6 +73,9 @@ fn RulesRow.grant(self) -> Grant? {
 fn answer_from_database(id: Code, zone_id: Code) -> Answer {
   badge = access.badge(id)
 
+  // The statement runs on one connection, and always reads the zones. So their guard against a
+  // read-only database covers the rows that are joined to them, which have none.
+  //
   // A badge can have any number of revocations, and only the oldest is ever named.
   rows = writable.all<RulesRow>("""
     select z.time_zone, exists (select 1 from {access.registration(badge)}) as is_registered,

@@ -1,7 +1,8 @@
 // A read-only database may have been replaced, so no scan is answered from one.
 //
 // A pool can have connections to both the old database and the new one. So every statement that a
-// scan depends on checks its own connection, by the rows that it takes from access.stet.
+// scan depends on checks its own connection, by the `_for_scans` rows that it takes from
+// access.stet. A key's lookup takes no rows, and has the same check inside `is_live_key`.
 import error
 import sql
 import server/db
