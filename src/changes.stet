@@ -12,10 +12,20 @@ pub type Kind = badge | zone | schedule | key
 pub Kind is Row
 pub data Change is Row { number: Int, kind: Kind, id: Text }
 
-// Numbers can only be compared within one edition of the log. A new one begins whenever the log
-// may have missed a change or lost some: when Postgres is restarted or replaced, as in a failover,
-// when a table is truncated or restored, and when a trigger is turned off or on, or made again.
-pub data Excerpt { edition: Text, changes: List<Change> }
+// One read of the log.
+pub data Excerpt {
+  // Numbers can only be compared within one edition of the log. A new one begins whenever the log
+  // may have missed a change or lost some: when Postgres is restarted or replaced, as in a
+  // failover, when a table is truncated or restored, and when a trigger is turned off or on, or
+  // made again.
+  edition: Text,
+
+  // The changes numbered `first` or higher, newest first. If it's cut off, the oldest may be
+  // missing.
+  first: Int,
+  changes: List<Change>,
+  is_cut_off: Bool,
+}
 
 // There's one for each change, or one with only the edition if there's none.
 data ExcerptRow is Row { edition: Text, number: Int?, kind: Kind?, id: Text? }
@@ -24,8 +34,11 @@ fn ExcerptRow.change(self) -> Change? {
   Change { number: try @number, kind: try @kind, id: try @id }
 }
 
-// Returns the latest `limit` of the changes numbered `first` or higher, newest first.
 pub fn read_from(first: Int, limit: Int) -> Excerpt {
+  claim if succeeds {
+    result.first == first and result.is_cut_off == (result.changes.size == limit)
+  }
+
   rows = writable.all<ExcerptRow>("""
     select (select log_edition()) as edition, number, kind, id from (select 1) always
     left join (
@@ -34,5 +47,6 @@ pub fn read_from(first: Int, limit: Int) -> Excerpt {
     order by number desc
     """)
 
-  Excerpt { edition: rows[0].edition, changes: rows.filter_map(row => row.change()) }
+  changes = rows.filter_map(row => row.change())
+  Excerpt { edition: rows[0].edition, first, is_cut_off: changes.size == limit, changes }
 }

@@ -4,7 +4,7 @@ import error
 import serving
 import tasks
 import ./changes
-import ./rule_cache { News, RuleCache }
+import ./rule_cache { RuleCache }
 
 pub locked port Cache = RuleCache {
   mark,
@@ -159,22 +159,12 @@ fn read_log() {
   // The cache hears all that was read, and is told if there may have been more.
   claim before Cache.hear(heard, _) {
     any changes.read_from(first, limit) returned read {
-      heard.edition == read.edition
-        and heard.first == first
-        and heard.changes == read.changes
-        and heard.is_cut_off == (read.changes.size == limit)
+      heard == read and heard.first == first and heard.is_cut_off == (read.changes.size == limit)
     }
   }
 
   before = Cache.mark()
-  found = changes.read_from(before.seen, max_changes)
-  news = News {
-    edition: found.edition,
-    first: before.seen,
-    is_cut_off: found.changes.size == max_changes,
-    changes: found.changes,
-  }
-
-  Cache.hear(news, Clock.monotonic())
+  excerpt = changes.read_from(before.seen, max_changes)
+  Cache.hear(excerpt, Clock.monotonic())
   if Cache.mark() != before { cache_changed.wake_all() }
 }

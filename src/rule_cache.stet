@@ -8,7 +8,7 @@ import serving
 import tzdata
 import zone
 import ./badge_table { BadgeRules, BadgeTable, GrantAtZone }
-import ./changes { Change, Kind }
+import ./changes { Change, Excerpt, Kind }
 import ./clearance { Answer, Grant, Rules, Schedule }
 import ./dates
 import ./week { Window }
@@ -35,9 +35,6 @@ table kind_of(saved: Saved) -> Kind {
   :zone(_)     => :zone
   :schedule(_) => :schedule
 }
-
-// An answer from `changes.read_from(first, limit)`.
-pub data News { edition: Text, first: Int, changes: List<Change>, is_cut_off: Bool }
 
 data KnownKey { id: Text, looked_up_at: MonotonicTime }
 
@@ -71,7 +68,7 @@ pub type RuleCache {
 }
   claim @dropped.size == Kind.all.size
   claim every name, time_zone in @time_zones { identical(tzdata.load(name), some(time_zone)) }
-  // Only news moves it on to another change.
+  // Only an excerpt of the log moves it on to another change.
   claim every method except [hear, empty] {
     @mark() == (old self).mark() and @edition == old @edition
   }
@@ -166,25 +163,31 @@ fn RuleCache.rules(self, badge: Str, zone_id: Str) -> Rules? {
 
 // ## Dropping
 
-// Drops all that the news touches. Old news does no harm.
-pub fn RuleCache.hear(edit self, news: News, now: MonotonicTime) {
+// Drops all that the excerpt touches. An old one does no harm.
+pub fn RuleCache.hear(edit self, excerpt: Excerpt, now: MonotonicTime) {
   // It has then seen the newest change, and it only goes back if the log has.
-  claim @seen >= news.read_at()
-  claim if news.edition == old @edition and news.read_at() >= news.first { @seen >= old @seen }
+  claim @seen >= read_at(excerpt)
+  claim if excerpt.edition == old @edition and read_at(excerpt) >= excerpt.first {
+    @seen >= old @seen
+  }
 
   // Nothing outlasts the edition of the log in which it was read.
-  claim @edition == news.edition
-  claim if news.edition != old @edition { @era > old @era and @is_blank() }
+  claim @edition == excerpt.edition
+  claim if excerpt.edition != old @edition { @era > old @era and @is_blank() }
 
   // So the marks of one era are in order.
   claim @era > old @era or (@era == old @era and @seen >= old @seen)
 
-  newest = news.changes.first()?.number else 0
-  is_complete_from = if news.is_cut_off { news.changes.last()?.number else 0 } else { news.first }
+  newest = excerpt.changes.first()?.number else 0
+  is_complete_from = if excerpt.is_cut_off {
+    excerpt.changes.last()?.number else 0
+  } else {
+    excerpt.first
+  }
 
   // A read includes the last change that was seen, so if that has gone, the log has been cut short.
-  if news.edition != @edition or newest < news.first {
-    @edition = news.edition
+  if excerpt.edition != @edition or newest < excerpt.first {
+    @edition = excerpt.edition
     return @empty(newest, now)
   }
 
@@ -192,11 +195,11 @@ pub fn RuleCache.hear(edit self, news: News, now: MonotonicTime) {
     return @empty(max(newest, @seen), now)
   }
 
-  for i, change in news.changes {
+  for i, change in excerpt.changes {
     invariant @seen == old @seen and identical(@past, old @past)
-    invariant every heard in news.changes[..i] {
+    invariant every heard in excerpt.changes[..i] {
       if heard.number > @seen and heard.kind is not :key {
-        @has_dropped(heard.kind, heard.id) and any same in news.changes {
+        @has_dropped(heard.kind, heard.id) and any same in excerpt.changes {
           same.kind == heard.kind
             and same.id == heard.id
             and @dropped[Int(heard.kind)].get(heard.id) == same.number
@@ -204,7 +207,7 @@ pub fn RuleCache.hear(edit self, news: News, now: MonotonicTime) {
       }
     }
 
-    invariant every heard in news.changes[..i] {
+    invariant every heard in excerpt.changes[..i] {
       if heard.number > @seen and heard.kind is :key {
         @last_key_change >= heard.number and every _, key in @keys { key.id != heard.id }
       }
@@ -214,7 +217,7 @@ pub fn RuleCache.hear(edit self, news: News, now: MonotonicTime) {
   }
 
   @seen = max(newest, @seen)
-  @past = proof_only(@past.and_then(:news(news)))
+  @past = proof_only(@past.and_then(:excerpt(excerpt)))
   if @dropped.sum(ids => ids.size) > max_dropped { @empty(@seen, now) }
 }
 

@@ -15,9 +15,9 @@ fn Database.save(edit self, id: Str, take saved: Saved) {
 
 fn Database.newest(self) -> Int { @log.first()?.number else 0 }
 
-fn Database.news(self, first: Int, limit: Int = 100) -> News {
+fn Database.excerpt(self, first: Int, limit: Int = 100) -> Excerpt {
   found = @log.filter(change => change.number >= first)
-  News {
+  Excerpt {
     edition: "first",
     first,
     changes: copy found.first_items(limit),
@@ -78,7 +78,7 @@ fn small_site() -> Database {
 }
 
 fn RuleCache.catch_up(edit self, database: Database) {
-  @hear(database.news(@seen), Clock.monotonic())
+  @hear(database.excerpt(@seen), Clock.monotonic())
 }
 
 fn RuleCache.fill_from(edit self, database: Database) {
@@ -118,13 +118,13 @@ test "a cache is emptied if the log goes back, is new or has too much to read, a
   var database = small_site(), cache = filled_from(database)
   for n in 5..8 { database.save("b{n}", holding([])) }
   now = Clock.monotonic()
-  (news, heard_at) = each(
-    (Database {}.news(cache.seen), now),
-    (News { ..database.news(cache.seen), edition: "second" }, now),
-    (database.news(cache.seen, limit: 2), now),
-    (database.news(cache.seen), now + 1h),
+  (excerpt, heard_at) = each(
+    (Database {}.excerpt(cache.seen), now),
+    (Excerpt { ..database.excerpt(cache.seen), edition: "second" }, now),
+    (database.excerpt(cache.seen, limit: 2), now),
+    (database.excerpt(cache.seen), now + 1h),
   )
-  cache.hear(news, heard_at)
+  cache.hear(excerpt, heard_at)
   expect cache.answered() == [false, false, false]
 }
 
@@ -134,7 +134,7 @@ test "a cache that isn't being filled forgets its dropped ids, and all else with
     expect cache.answered() == [true, true, true]
     change = Change { number: cache.seen + 1, kind: :badge, id: "n{n}" }
     cache.hear(
-      News { edition: "first", first: cache.seen, changes: [change], is_cut_off: false },
+      Excerpt { edition: "first", first: cache.seen, changes: [change], is_cut_off: false },
       Clock.monotonic(),
     )
   }
@@ -152,7 +152,7 @@ test "a key is kept for a minute, unless it's revoked, even while it's being loo
   revoked = Change { number: mark.seen + 1, kind: :key, id: "lost" }
   is_emptied = each(false, true)
   cache.hear(
-    News { edition: "first", first: mark.seen, changes: [revoked], is_cut_off: is_emptied },
+    Excerpt { edition: "first", first: mark.seen, changes: [revoked], is_cut_off: is_emptied },
     now,
   )
   cache.add_key(mark, lost, "lost", now)
@@ -183,7 +183,7 @@ test "whatever the order of changes, reads and fills, an answer is the database'
 ) {
   var database = small_site(), cache = filled_from(database)
   var versions = Map.of_pairs([(database.newest(), copy database)])
-  var unheard = List<News>(), unfilled = (cache.mark(), database.read_all())
+  var unheard = List<Excerpt>(), unfilled = (cache.mark(), database.read_all())
   for number, step in steps {
     match step {
       :set_badge(n, is_registered, is_revoked, grants) => database.save("b{n}", :badge(BadgeRules {
@@ -201,11 +201,11 @@ test "whatever the order of changes, reads and fills, an answer is the database'
         :zone(is_in_tokyo.map(is_there => if is_there { "Asia/Tokyo" } else { "UTC" })),
       )
       :set_schedule(which, is_day) => database.save("s{Int(which)}", hours(is_day))
-      :read_log(limit) => unheard.push(database.news(cache.seen, 1 + 3 * limit))
+      :read_log(limit) => unheard.push(database.excerpt(cache.seen, 1 + 3 * limit))
       :hear(which) => if which < unheard.size {
-        news = unheard.remove(which)
-        cache.hear(news, Clock.monotonic())
-        expect cache.seen >= news.changes[0].number
+        excerpt = unheard.remove(which)
+        cache.hear(excerpt, Clock.monotonic())
+        expect cache.seen >= excerpt.changes[0].number
       }
       :read_rows => unfilled = (cache.mark(), database.read_all())
       :fill => {

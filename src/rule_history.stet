@@ -90,7 +90,7 @@ spec fn History.has_grant(self, number: Int, saved: GrantAtZone, grant: Grant) -
 // ## What a cache has been told
 
 spec type Input =
-  | news(News)
+  | excerpt(Excerpt)
   | row(Reading, id: Text, saved: Saved)
   | whole(Reading, filled_badges: SpecSet<Text>)
   | key(Reading, hash: [u8; 32], id: Text)
@@ -134,11 +134,11 @@ spec fn Input.is_true_of(self, history: History) -> Bool {
   match self {
     // Whatever differs now from how it was after some change is in the log, under a later number.
     // That takes the triggers, and numbers that are committed in order.
-    :news(news) => every kind: Kind {
+    :excerpt(excerpt) => every kind: Kind {
       every id: Text {
-        every number in news.reaches_back_to()..=news.read_at() {
-          if history.differs(kind, id, number, news.read_at()) {
-            news.lists_after(number, kind, id)
+        every number in reaches_back_to(excerpt)..=read_at(excerpt) {
+          if history.differs(kind, id, number, read_at(excerpt)) {
+            lists_after(excerpt, number, kind, id)
           }
         }
       }
@@ -165,24 +165,24 @@ spec fn Input.is_true_of(self, history: History) -> Bool {
 
 // The claims' own account of a read of the log, which has its newest change first. They share
 // nothing with `hear`, so that a slip there fails the proof.
-spec fn News.read_at(self) -> Int {
-  if @changes.is_empty() { 0 } else { @changes[0].number }
+spec fn read_at(excerpt: Excerpt) -> Int {
+  if excerpt.changes.is_empty() { 0 } else { excerpt.changes[0].number }
 }
 
-spec fn News.reaches_back_to(self) -> Int {
-  if @is_cut_off and not @changes.is_empty() {
-    @changes[@changes.size - 1].number
-  } else if @is_cut_off {
+spec fn reaches_back_to(excerpt: Excerpt) -> Int {
+  if excerpt.is_cut_off and not excerpt.changes.is_empty() {
+    excerpt.changes[excerpt.changes.size - 1].number
+  } else if excerpt.is_cut_off {
     0
   } else {
-    @first
+    excerpt.first
   }
 }
 
 // The log has one row for each thing.
-spec fn News.lists_after(self, number: Int, kind: Kind, id: Text) -> Bool {
-  (any change in @changes { change.kind == kind and change.id == id })
-    and every change in @changes {
+spec fn lists_after(excerpt: Excerpt, number: Int, kind: Kind, id: Text) -> Bool {
+  (any change in excerpt.changes { change.kind == kind and change.id == id })
+    and every change in excerpt.changes {
       if change.kind == kind and change.id == id { change.number > number }
     }
 }
