@@ -3,6 +3,8 @@
 // The database's triggers keep it, so no handler can forget to. It has one row for each thing that
 // has ever changed, with the number of its latest change. Numbers are committed in order, so
 // whoever has seen one has seen all that are below it.
+//
+// database.stet has the triggers. freshness.stet reads the log, and `RuleCache.hear` acts on it.
 import sql { Row }
 import ./access
 import ./writable

@@ -68,11 +68,16 @@ pub Migrations is db.Schema {
       "create_tablet",
       "create table tablet (id bigserial primary key, name text not null, added_by text not null)",
     ),
+
+    // Nothing uses this table. The step has run on existing databases, so it has to stay.
     cached.create_table,
 
     // See changes.stet. The lock is taken as a transaction commits, and held until it has, so
     // numbers are committed in order. A counter in a row would do that too, but any two
     // serializable transactions that raised it would conflict.
+    //
+    // This `note_change` isn't the one that runs today: "note_each_change_once", below, replaces
+    // it.
     db.step(
       "create_rule_change",
       """
@@ -199,6 +204,8 @@ pub Migrations is db.Schema {
       "drop index grant_by_zone; create index grant_by_zone on zone_grant (zone, id)",
     ),
 
+    // This replaces the `note_change` of "create_rule_change", and takes the same lock.
+    //
     // A transaction writes each row of the log once, since every further write of it would take
     // longer, with the lock held. The rows that it has written are those numbered after `start`,
     // which it draws once it has the lock. It may edit several sites, so each log has its own

@@ -53,7 +53,8 @@ pub fn wait_for_zones_and_schedules() {
   _ = cache_changed.wait_until(20ms, () => not (has_room() and lacks_zone_or_schedule()))
 }
 
-// The cache gets the share of memory that server/cached would. Scans read the rest for themselves.
+// The cache gets a small share of memory, so that it can't crowd out requests. A scan of a badge
+// that doesn't fit reads its own rules.
 fn has_room() -> Bool {
   Cache.size_in_bytes() < (runtime.read(:memory_limit) else (1 << 30)) / 32
 }

@@ -74,7 +74,7 @@ pub type RuleCache {
   }
   // If what it has been told is true, it holds nothing from before a change that it has heard.
   claim every history: History {
-    if @past.is_true_of(history) { @is_current(history) }
+    if @past.is_true_of(history) { @matches_database(history) }
   }
   claim every history: History {
     if @past.is_true_of(history) { @remembers_changes(history) }
@@ -199,7 +199,7 @@ pub fn RuleCache.hear(edit self, excerpt: Excerpt, now: MonotonicTime) {
     invariant @seen == old @seen and identical(@past, old @past)
     invariant every heard in excerpt.changes[..i] {
       if heard.number > @seen and heard.kind is not :key {
-        @has_dropped(heard.kind, heard.id) and any same in excerpt.changes {
+        @cannot_answer_from(heard.kind, heard.id) and any same in excerpt.changes {
           same.kind == heard.kind
             and same.id == heard.id
             and @dropped[Int(heard.kind)].get(heard.id) == same.number

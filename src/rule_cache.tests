@@ -3,7 +3,7 @@ import ./dates { Period, State, unbounded }
 import ./saved_grant { SavedGrant }
 import ./week { window }
 
-// The plain version: a database in memory, with the scan as it was before there was a RuleCache.
+// The plain version: a database and its log in memory, which answers a scan straight from its rows.
 type Database { rows: Map<(Kind, Text), Saved> = Map(), log: List<Change> = [] }
 
 fn Database.save(edit self, id: Str, take saved: Saved) {

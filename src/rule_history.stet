@@ -203,11 +203,11 @@ spec fn RuleCache.is_blank(self) -> Bool {
 }
 
 // All that can go into an answer is as it was just after change number `seen`.
-spec fn RuleCache.is_current(self, history: History) -> Bool {
+spec fn RuleCache.matches_database(self, history: History) -> Bool {
   (every id, name in @time_zone_of { history.time_zone(@seen, id) == name })
     and (every id, windows in @schedules { history.windows(@seen, id) == windows })
     and every id: Text {
-      if not @is_dropped(:badge, id) {
+      if not @is_listed_as_dropped(:badge, id) {
         if @badges.held.get(id) is some(rules) {
           history.badge(@seen, id) == rules
         } else {
@@ -217,12 +217,13 @@ spec fn RuleCache.is_current(self, history: History) -> Bool {
     }
 }
 
-spec fn RuleCache.is_dropped(self, kind: Kind, id: Text) -> Bool {
+spec fn RuleCache.is_listed_as_dropped(self, kind: Kind, id: Text) -> Bool {
   @dropped.get(Int(kind)) is some(ids) and ids.has(id)
 }
 
-spec fn RuleCache.has_dropped(self, kind: Kind, id: Text) -> Bool {
-  @is_dropped(kind, id)
+// For a badge, it's enough to be listed. A zone or a schedule has to have been removed too.
+spec fn RuleCache.cannot_answer_from(self, kind: Kind, id: Text) -> Bool {
+  @is_listed_as_dropped(kind, id)
     and not (kind is :zone and @time_zone_of.has(id))
     and not (kind is :schedule and @schedules.has(id))
 }
@@ -244,7 +245,7 @@ spec fn RuleCache.remembers_changes(self, history: History) -> Bool {
 spec fn RuleCache.loses_no_badge(self, history: History) -> Bool {
   every id: Text {
     @badges.held.has(id)
-      or @is_dropped(:badge, id)
+      or @is_listed_as_dropped(:badge, id)
       or (not @past.filled_badges.has(id)
         and every number in @past.start..=@seen { not history.differs(:badge, id, number, @seen) })
   }
