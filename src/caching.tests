@@ -292,6 +292,8 @@ test "scans that arrive together each get their own answer" {
 test "whatever fails during a revocation, scans go by what was saved" {
   set_time_limit(300s)
   with_site((admin, tablet) => {
+    // With no schedule to load after a crash, there are few enough faults to try each one.
+    expect admin.delete("/schedules/nights").status() == 204
     _ = grant(admin, "b1", "lobby")
     expect decided_twice(tablet) == "grant"
     reply = simulate(() => admin.post("/badges/b1/revocations", `{"note":"lost"}`))

@@ -4,8 +4,8 @@ import zone
 import server/scenarios { Reply, TestClient }
 import ./dates { clock_of, utc }
 import ./helpers {
-  chief, grant, new_tablet, register, revoke_badge, set_clock, set_schedule, set_zone, try_grant,
-  try_scan, try_transfer, with_server, with_upgrade_from,
+  chief, new_tablet, register, revoke_badge, set_schedule, set_zone, try_grant, try_scan,
+  try_transfer, with_server, with_upgrade_from,
 }
 import ./week { Day, window }
 
